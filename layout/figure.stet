@@ -1,0 +1,79 @@
+// What the caller gives: a frame, the points in it, and the options.
+import ./geometry { Position, Rect }
+
+// With numbers of up to this size, a leader's length fits the 32-bit costs that slots are matched
+// by.
+pub const max_units = 1_000_000_000
+
+// A spot in the picture, and the size of its label. A higher importance gets a slot sooner.
+pub data Point { x: Int, y: Int, label_width: Int, label_height: Int, importance: Int = 0 }
+
+pub fn Point.position(self) -> Position { Position { x: @x, y: @y } }
+
+pub table Side | is_vertical: Bool {
+  left         | true
+  right        | true
+  top          | false
+  bottom       | false
+}
+
+pub type LeaderStyle = straight | right_angled
+
+pub data Options {
+  // The sides that may have labels. Order and repeats make no difference.
+  sides: List<Side> = [:left, :right, :top, :bottom],
+  leaders: LeaderStyle = :straight,
+  // The distance from the frame to the labels.
+  gap: Int = 24,
+  // The least distance between neighboring labels on a side, and between the key's entries.
+  label_spacing: Int = 6,
+  // The width and height of a numbered marker.
+  marker_size: Int = 16,
+}
+
+// Why the input was refused. A number is the position of a point in the caller's list.
+pub type Problem = bad_frame | bad_option(Text) | outside_frame(Int) | bad_label_size(Int)
+
+pub Problem is Shown {
+  fn text(self) -> Text {
+    limit = max_units.with_commas()
+    match self {
+      :bad_frame => "the frame needs a size from 1 to {limit}, and an x and y within {limit} of 0"
+      :bad_option(name) => "the option {name} is out of range"
+      :outside_frame(index) => "point {index} is outside the frame"
+      :bad_label_size(index) => "point {index}'s label needs a width and height from 0 to {limit}"
+    }
+  }
+}
+
+// Input that has been checked.
+pub type Figure {
+  pub readonly frame: Rect,
+  pub readonly points: List<Point>,
+  pub readonly options: Options,
+}
+
+pub fn Figure.new(frame: Rect, points: [Point], options: Options) -> Figure fails Problem {
+  claim if succeeds {
+    result.frame == frame and result.points == points and result.options == options
+  }
+
+  if not (is_in_range(frame.x, -max_units) and is_in_range(frame.y, -max_units)) { fail :bad_frame }
+  if not (is_in_range(frame.width, 1) and is_in_range(frame.height, 1)) { fail :bad_frame }
+
+  // With no gap, a leader could run along the frame's edge and touch other labels and leaders.
+  if not is_in_range(options.gap, 1) { fail :bad_option("gap") }
+  if not is_in_range(options.label_spacing, 0) { fail :bad_option("label_spacing") }
+  if not is_in_range(options.marker_size, 1) { fail :bad_option("marker_size") }
+
+  for index, point in points {
+    if not frame.contains(point.position()) { fail :outside_frame(index) }
+    if not (is_in_range(point.label_width, 0) and is_in_range(point.label_height, 0)) {
+      fail :bad_label_size(index)
+    }
+  }
+
+  Figure { frame, points, options }
+}
+
+fn is_in_range(number: Int, least: Int) -> Bool { least <= number <= max_units }
