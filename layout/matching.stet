@@ -1,0 +1,65 @@
+// Gives each point a slot, so that the leaders' total length is least. One matching covers all the
+// sides, so it also divides the points among them.
+import graph
+import ./figure { Figure }
+import ./geometry { Position }
+import ./sides
+import ./slots { Row, Slot }
+
+// Returns a different slot for each position.
+pub fn assign(figure: Figure, positions: [Position], rows: [Row]) -> List<Slot> {
+  require positions.size <= rows.sum(row => row.count)
+
+  candidates = rows.flat_map(row => useful_slots(row, positions))
+
+  // Costs are whole numbers, so lengths are scaled up as far as will fit before they're rounded.
+  longest = figure.frame.width + figure.frame.height + figure.options.gap
+  scale = F64(Int(u32.max_value()) / longest)
+
+  var costs = List<u32>()
+  costs.reserve(positions.size * candidates.size)
+  for position in positions {
+    for slot in candidates {
+      cost = (leader_length(figure, position, slot) * scale).round()
+      costs.push(u32(cost.to_int() else panic("a leader's length is finite")))
+    }
+  }
+
+  graph.min_cost_assignment(positions.size, candidates.size, costs)
+    .map(column => candidates[column else panic("there's a slot for every position")])
+}
+
+fn leader_length(figure: Figure, position: Position, slot: Slot) -> F64 {
+  outward = F64(sides.depth(slot.side, figure.frame, position) + figure.options.gap)
+  sideways = F64((sides.along(slot.side, position) - slot.center).abs())
+  match figure.options.leaders {
+    :straight => (outward * outward + sideways * sideways).sqrt()
+    :right_angled => outward + sideways
+  }
+}
+
+// Returns at most two slots for each position, which include all that a shortest matching needs. A
+// point only passes up its nearest slot for a farther one if those between are taken. So it's
+// enough to queue the points forward from their nearest slots, and then backward.
+fn useful_slots(row: Row, positions: [Position]) -> List<Slot> {
+  nearest = positions.map(position => nearest_index(row, position)).sorted()
+  var indexes = List<Int>(), forward = -1, backward = row.count
+  for index in nearest {
+    forward = max(forward + 1, index)
+    if forward < row.count { indexes.push(forward) }
+  }
+
+  for index in reverse nearest {
+    backward = min(backward - 1, index)
+    if backward >= 0 { indexes.push(backward) }
+  }
+
+  indexes.sort()
+  indexes.dedup()
+  indexes.map(index => row.slot(index))
+}
+
+fn nearest_index(row: Row, position: Position) -> Int {
+  offset = sides.along(row.side, position) - row.first_center
+  (offset + row.pitch / 2).floor_div(row.pitch).clamp(0, row.count - 1)
+}
