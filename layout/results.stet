@@ -3,6 +3,16 @@ import ./figure { Point, Side }
 import ./geometry { Position, Rect }
 import ./sides
 
+pub data Layout {
+  // One for each point, in the order that the points were given.
+  callouts: List<Callout>,
+}
+
+pub type Callout = label(Label) | marker(Marker)
+
+// `rect` is a square that's centered on the point.
+pub data Marker { number: Int, rect: Rect }
+
 // `leader` starts at the point, lists each bend, and ends on the edge of `rect`.
 pub data Label { side: Side, rect: Rect, leader: List<Position> }
 

@@ -1,0 +1,57 @@
+// With the default spacing, this has two slots on each side for labels of 40 by 20.
+const frame = Rect { x: 0, y: 0, width: 100, height: 50 }
+
+fn point_at(x: Int, y: Int, importance: Int = 0) -> Point {
+  Point { x, y, label_width: 40, label_height: 20, importance }
+}
+
+// Lists each point's side, or its marker's number.
+fn summary(layout: Layout) -> Text {
+  words = layout.callouts.map(callout => match callout {
+    :label(label) => "{label.side.name}"
+    :marker(marker) => "{marker.number}"
+  })
+
+  words.join(" ")
+}
+
+test "a point is joined to the nearest slot" {
+  expect arrange(frame, [point_at(95, 30)]).callouts[0] == :label(Label {
+    side: :right,
+    rect: Rect { x: 124, y: 29, width: 40, height: 20 },
+    leader: [Position { x: 95, y: 30 }, Position { x: 124, y: 39 }],
+  })
+}
+
+test "the least important points become markers, numbered in reading order" {
+  points = [
+    point_at(1, 40, Int.min_value()),
+    point_at(99, 10, Int.max_value()),
+    point_at(9, 5, 2),
+    point_at(90, 40, 3),
+    point_at(2, 5, 1),
+  ]
+
+  expect summary(arrange(frame, points, Options { sides: [:left] })) == "3 left 2 left 1"
+}
+
+test "of equally important points, large labels and then later points give way" {
+  options = Options { sides: [:left] }
+  tall = Point { ..point_at(5, 5), label_height: 45 }
+  others: List<Point> = [point_at(10, 10), point_at(20, 20), point_at(30, 30)]
+  expect summary(arrange(frame, [tall] + others, options)) == "1 left left 2"
+  expect summary(arrange(frame, [Point { ..tall, importance: 1 }] + others, options))
+    == "left 1 2 3"
+}
+
+test "with no sides, every point gets a marker" {
+  layout = arrange(frame, [point_at(50, 20)], Options { sides: [] })
+  expect layout.callouts[0] is :marker(marker)
+    and marker.rect == Rect { x: 42, y: 12, width: 16, height: 16 }
+}
+
+test "a figure may have no points" { expect arrange(frame, []).callouts.is_empty() }
+
+test "a point outside the frame is refused" {
+  expect arrange(frame, [point_at(5, 5), point_at(5, 51)]) fails :outside_frame(1)
+}

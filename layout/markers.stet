@@ -1,0 +1,30 @@
+// Numbered markers, for the points that have no label.
+import ./figure { Figure, Point }
+import ./geometry { Rect }
+import ./results { Callout, Label, Marker }
+
+// Gives a marker to each point that has no label. They're numbered from 1 in reading order, which
+// helps a reader of the key to find one.
+pub fn complete(figure: Figure, outcomes: [Label?]) -> List<Callout> {
+  points = figure.points
+  var marked = List<Int>()
+  for index, outcome in outcomes {
+    if outcome is none { marked.push(index) }
+  }
+
+  marked.sort_by(index => (points[index].y, points[index].x))
+  var numbers = List.filled(points.size, 0)
+  for at, index in marked { numbers[index] = at + 1 }
+
+  List<Callout>.filled_by(points.size, index => match outcomes[index] {
+    some(label) => :label(label)
+    none => :marker(Marker {
+      number: numbers[index],
+      rect: square_on(points[index], figure.options.marker_size),
+    })
+  })
+}
+
+fn square_on(point: Point, size: Int) -> Rect {
+  Rect { x: point.x - size / 2, y: point.y - size / 2, width: size, height: size }
+}
