@@ -7,6 +7,7 @@ pub module
 
 import ./layout/figure { Figure }
 import ./layout/geometry
+import ./layout/key
 import ./layout/markers
 import ./layout/results
 import ./layout/selection
@@ -24,11 +25,21 @@ pub type Layout = results.Layout
 pub type Callout = results.Callout
 pub type Label = results.Label
 pub type Marker = results.Marker
+pub type KeyEntry = results.KeyEntry
 
 // Lays out a label or a numbered marker for each point in the frame. It fails if a point is outside
 // the frame, or a number is out of range.
 pub fn arrange(frame: Rect, points: [Point], options: Options = Options {}) -> Layout
     fails Problem {
   checked = Figure(frame, points, options)
-  Layout { callouts: markers.complete(checked, selection.choose(checked)) }
+  outcomes = selection.choose(checked)
+  marked = markers.unlabeled(points, outcomes)
+  callouts = markers.complete(checked, outcomes, marked)
+
+  var bounds = frame
+  for callout in callouts { bounds = bounds.union(callout.rect()) }
+  entries = key.lay_out(checked, marked, bounds)
+  for entry in entries { bounds = bounds.union(entry.badge).union(entry.rect) }
+
+  Layout { callouts, key: entries, bounds }
 }

@@ -50,7 +50,19 @@ test "with no sides, every point gets a marker" {
     and marker.rect == Rect { x: 42, y: 12, width: 16, height: 16 }
 }
 
-test "a figure may have no points" { expect arrange(frame, []).callouts.is_empty() }
+test "a figure may have no points" {
+  expect arrange(frame, []) == Layout { callouts: [], key: [], bounds: frame }
+}
+
+test "the key explains each marker, below the figure and within the bounds" {
+  points = [point_at(50, 50), point_at(5, 5, 1), point_at(5, 45, 1), point_at(50, 20)]
+  layout = arrange(frame, points, Options { sides: [:left] })
+  expect layout.key.map(entry => (entry.number, entry.point)) == [(1, 3), (2, 0)]
+
+  // The marker on the frame's edge reaches down to 58, and then comes the gap.
+  expect layout.key[0].rect.y == 82
+  expect layout.bounds == Rect { x: -64, y: 0, width: 164, height: 102 }
+}
 
 test "a point outside the frame is refused" {
   expect arrange(frame, [point_at(5, 5), point_at(5, 51)]) fails :outside_frame(1)

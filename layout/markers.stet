@@ -3,16 +3,21 @@ import ./figure { Figure, Point }
 import ./geometry { Rect }
 import ./results { Callout, Label, Marker }
 
-// Gives a marker to each point that has no label. They're numbered from 1 in reading order, which
-// helps a reader of the key to find one.
-pub fn complete(figure: Figure, outcomes: [Label?]) -> List<Callout> {
-  points = figure.points
+// Returns the indexes of the points that have no label. They're in reading order, which helps a
+// reader of the key to find one.
+pub fn unlabeled(points: [Point], outcomes: [Label?]) -> List<Int> {
   var marked = List<Int>()
   for index, outcome in outcomes {
     if outcome is none { marked.push(index) }
   }
 
   marked.sort_by(index => (points[index].y, points[index].x))
+  marked
+}
+
+// Returns each point's callout. The marked points are numbered from 1.
+pub fn complete(figure: Figure, outcomes: [Label?], marked: [Int]) -> List<Callout> {
+  points = figure.points
   var numbers = List.filled(points.size, 0)
   for at, index in marked { numbers[index] = at + 1 }
 

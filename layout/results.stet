@@ -6,9 +6,26 @@ import ./sides
 pub data Layout {
   // One for each point, in the order that the points were given.
   callouts: List<Callout>,
+
+  // One for each marker, in the order of their numbers.
+  key: List<KeyEntry>,
+
+  // The smallest rectangle that holds the frame, the callouts and the key.
+  bounds: Rect,
 }
 
 pub type Callout = label(Label) | marker(Marker)
+
+pub fn Callout.rect(self) -> Rect {
+  match self {
+    :label(label) => label.rect
+    :marker(marker) => marker.rect
+  }
+}
+
+// `point` is a position in the caller's list. The number goes in `badge`, and the point's label in
+// `rect`.
+pub data KeyEntry { number: Int, point: Int, badge: Rect, rect: Rect }
 
 // `rect` is a square that's centered on the point.
 pub data Marker { number: Int, rect: Rect }
