@@ -27,6 +27,9 @@ pub data Options {
   gap: Int = 24,
   // The least distance between neighboring labels on a side, and between the key's entries.
   label_spacing: Int = 6,
+  // The distance to keep between right-angled leaders, where the points leave room for it.
+  leader_spacing: Int = 6,
+
   // The width and height of a numbered marker.
   marker_size: Int = 16,
 }
@@ -64,6 +67,7 @@ pub fn Figure.new(frame: Rect, points: [Point], options: Options) -> Figure fail
   // With no gap, a leader could run along the frame's edge and touch other labels and leaders.
   if not is_in_range(options.gap, 1) { fail :bad_option("gap") }
   if not is_in_range(options.label_spacing, 0) { fail :bad_option("label_spacing") }
+  if not is_in_range(options.leader_spacing, 1) { fail :bad_option("leader_spacing") }
   if not is_in_range(options.marker_size, 1) { fail :bad_option("marker_size") }
 
   for index, point in points {

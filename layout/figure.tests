@@ -28,6 +28,7 @@ test "an empty or enormous frame is refused" {
 test "an option that's out of range is named" {
   expect Figure(frame, [], Options { gap: 0 }) fails :bad_option("gap")
   expect Figure(frame, [], Options { label_spacing: -1 }) fails :bad_option("label_spacing")
+  expect Figure(frame, [], Options { leader_spacing: 0 }) fails :bad_option("leader_spacing")
   expect Figure(frame, [], Options { marker_size: 0 }) fails :bad_option("marker_size")
   expect "{Problem.bad_option("gap")}" == "the option gap is out of range"
 }

@@ -1,0 +1,28 @@
+import ./figure { Options }
+
+// Routes the points to these slots on the left, and describes each leader.
+fn leaders(spots: [(Int, Int)], centers: [Int], gap: Int = 24) -> List<Text> {
+  points = spots.map(((x, y)) => Point { x, y, label_width: 30, label_height: 10 })
+  figure = Figure(Rect { x: 0, y: 0, width: 100, height: 100 }, points, Options { gap })
+  assigned = centers.map(center => Slot { side: :left, center })
+  labels = route(figure, points, assigned) else panic("every point has a way out")
+  labels.map(label => label.leader.map(corner => "{corner.x},{corner.y}").join(" "))
+}
+
+test "a point that's in line with its slot needs no bend" {
+  expect leaders([(40, 30)], [30], gap: 2) == ["40,30 -2,30"]
+}
+
+test "a column of points fans out in the gutter" {
+  expect leaders([(50, 35), (50, 45), (50, 55), (50, 65)], [5, 35, 65, 95]) == [
+    "50,35 -8,35 -8,5 -24,5",
+    "50,45 -16,45 -16,35 -24,35",
+    "50,55 -16,55 -16,65 -24,65",
+    "50,65 -8,65 -8,95 -24,95",
+  ]
+}
+
+test "the gutter widens to hold its tracks" {
+  expect leaders([(50, 10), (50, 20)], [60, 80], gap: 2)
+    == ["50,10 -12,10 -12,60 -18,60", "50,20 -6,20 -6,80 -18,80"]
+}
