@@ -25,6 +25,7 @@ pub type Layout = results.Layout
 pub type Callout = results.Callout
 pub type Label = results.Label
 pub type Marker = results.Marker
+pub type MarkerReason = results.MarkerReason
 pub type KeyEntry = results.KeyEntry
 
 // Lays out a label or a numbered marker for each point in the frame. It fails if a point is outside

@@ -67,3 +67,17 @@ test "the key explains each marker, below the figure and within the bounds" {
 test "a point outside the frame is refused" {
   expect arrange(frame, [point_at(5, 5), point_at(5, 51)]) fails :outside_frame(1)
 }
+
+test "a point with no way out becomes a marker, and its slot goes to the next in line" {
+  tall_frame = Rect { ..frame, height: 100 }  // This has four slots.
+  stacked = [6, 5, 8, 7].map(importance => point_at(50, 50, importance))
+  points = stacked + [point_at(10, 95, 2), point_at(10, 99, 1)]
+
+  layout = arrange(tall_frame, points, Options { sides: [:left], leaders: :right_angled })
+  expect summary(layout) == "left 1 left left left 2"
+  expect layout.callouts[1] is :marker(Marker { reason: :crowded, .. })
+  expect layout.callouts[5] is :marker(Marker { reason: :no_slot, .. })
+
+  expect summary(arrange(tall_frame, points, Options { sides: [:left] }))
+    == "left left left left 1 2"
+}

@@ -1,14 +1,15 @@
 // Numbered markers, for the points that have no label.
 import ./figure { Figure, Point }
 import ./geometry { Rect }
-import ./results { Callout, Label, Marker }
+import ./results { Callout, Marker }
+import ./selection { Outcome }
 
 // Returns the indexes of the points that have no label. They're in reading order, which helps a
 // reader of the key to find one.
-pub fn unlabeled(points: [Point], outcomes: [Label?]) -> List<Int> {
+pub fn unlabeled(points: [Point], outcomes: [Outcome]) -> List<Int> {
   var marked = List<Int>()
   for index, outcome in outcomes {
-    if outcome is none { marked.push(index) }
+    if outcome is :marker(_) { marked.push(index) }
   }
 
   marked.sort_by(index => (points[index].y, points[index].x))
@@ -16,16 +17,17 @@ pub fn unlabeled(points: [Point], outcomes: [Label?]) -> List<Int> {
 }
 
 // Returns each point's callout. The marked points are numbered from 1.
-pub fn complete(figure: Figure, outcomes: [Label?], marked: [Int]) -> List<Callout> {
+pub fn complete(figure: Figure, outcomes: [Outcome], marked: [Int]) -> List<Callout> {
   points = figure.points
   var numbers = List.filled(points.size, 0)
   for at, index in marked { numbers[index] = at + 1 }
 
   List<Callout>.filled_by(points.size, index => match outcomes[index] {
-    some(label) => :label(label)
-    none => :marker(Marker {
+    :label(label) => :label(label)
+    :marker(reason) => :marker(Marker {
       number: numbers[index],
       rect: square_on(points[index], figure.options.marker_size),
+      reason,
     })
   })
 }

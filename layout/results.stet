@@ -28,7 +28,12 @@ pub fn Callout.rect(self) -> Rect {
 pub data KeyEntry { number: Int, point: Int, badge: Rect, rect: Rect }
 
 // `rect` is a square that's centered on the point.
-pub data Marker { number: Int, rect: Rect }
+pub data Marker { number: Int, rect: Rect, reason: MarkerReason }
+
+// `no_slot` means that the slots ran out before the point's turn. `crowded` means that there was a
+// slot, but no right-angled leader was found that stays clear of those of the points ranked above
+// it.
+pub type MarkerReason = no_slot | crowded
 
 // `leader` starts at the point, lists each bend, and ends on the edge of `rect`.
 pub data Label { side: Side, rect: Rect, leader: List<Position> }

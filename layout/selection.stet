@@ -1,19 +1,42 @@
 // Decides which points get labels.
 import ./figure { Figure, Point }
 import ./matching
-import ./results { Label }
+import ./results { Label, MarkerReason }
+import ./right_angled
 import ./slots { SlotSize }
 import ./straight
 
-// Returns each point's label, or none if the slots ran out before its turn.
-pub fn choose(figure: Figure) -> List<Label?> {
+pub type Outcome = label(Label) | marker(MarkerReason)
+
+// Returns each point's outcome. Points are admitted in order of importance until the slots run out,
+// and one that can't be routed along with those before it is passed over.
+pub fn choose(figure: Figure) -> List<Outcome> {
   ranked = ranking(figure)
-  chosen = ranked[..count_that_fit(figure, ranked)]
-  var outcomes = List<Label?>.filled(figure.points.size, none)
-  for at, label in place(figure, chosen.map(index => figure.points[index])) {
-    outcomes[chosen[at]] = label
+  var outcomes = List<Outcome>.filled(ranked.size, :marker(:no_slot))
+  var admitted = List<Int>(), labels = List<Label>()
+
+  // The first batch is usually the only one. If it can't be routed, halving it finds the point at
+  // fault.
+  var next = 0, batch_limit = ranked.size
+  while next < ranked.size {
+    batch_size = min(count_that_fit(figure, admitted, ranked[next..]), batch_limit)
+    if batch_size == 0 { break }
+
+    trial = admitted + ranked[next..next + batch_size]
+    if place(figure, trial.map(index => figure.points[index])) is some(placed) {
+      admitted = trial
+      labels = placed
+      next += batch_size
+      batch_limit = 2 * batch_size
+    } else if batch_size > 1 {
+      batch_limit = batch_size / 2
+    } else {
+      outcomes[ranked[next]] = :marker(:crowded)
+      next += 1
+    }
   }
 
+  for at, index in admitted { outcomes[index] = :label(labels[at]) }
   outcomes
 }
 
@@ -28,22 +51,26 @@ fn ranking(figure: Figure) -> List<Int> {
   ranked
 }
 
-// Returns how many of the waiting points, from the front, there are slots for.
-fn count_that_fit(figure: Figure, waiting: [Int]) -> Size {
-  var size = SlotSize {}
+// Returns how many of the waiting points, from the front, there are slots for beside the admitted.
+fn count_that_fit(figure: Figure, admitted: [Int], waiting: [Int]) -> Size {
+  var size = slot_size_for(admitted.map(index => figure.points[index]))
   for count, index in waiting {
     size = size.grown_for(figure.points[index])
-    if slots.count(figure, size) <= count { return count }
+    if slots.count(figure, size) <= admitted.size + count { return count }
   }
 
   waiting.size
 }
 
-// Returns a label for each of the points, for which there have to be enough slots.
-fn place(figure: Figure, points: [Point]) -> List<Label> {
+// Returns a label for each of the points, or none if their leaders can't all be routed. There have
+// to be enough slots.
+fn place(figure: Figure, points: [Point]) -> List<Label>? {
   rows = slots.rows(figure, slot_size_for(points))
   assigned = matching.assign(figure, points.map(point => point.position()), rows)
-  straight.route(figure, points, assigned)
+  match figure.options.leaders {
+    :straight => straight.route(figure, points, assigned)
+    :right_angled => right_angled.route(figure, points, assigned)
+  }
 }
 
 fn slot_size_for(points: [Point]) -> SlotSize {
