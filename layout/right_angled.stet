@@ -1,5 +1,6 @@
 // Right-angled leaders. Each leaves the picture by its lane, and if that isn't in line with its
 // slot, it moves across on a track in the gutter between the frame and the labels.
+import ./elbows
 import ./figure { Figure, Point, Side }
 import ./geometry { Position, Rect }
 import ./lanes { Exit }
@@ -10,7 +11,8 @@ import ./slots { Slot }
 // Returns a label for each point, or none if one of them has no way out. Points may exchange slots.
 pub fn route(figure: Figure, points: [Point], assigned: [Slot]) -> List<Label>? {
   spacing = figure.options.leader_spacing
-  exits = try lanes.find(figure.frame, points.map(point => point.position()), assigned, spacing)
+  var exits = try lanes.find(figure.frame, points.map(point => point.position()), assigned, spacing)
+  elbows.simplify(figure.frame, edit exits, spacing)
 
   var leaders = List.filled(points.size, List<Position>())
   for side in Side.all {

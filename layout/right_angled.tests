@@ -15,14 +15,14 @@ test "a point that's in line with its slot needs no bend" {
 
 test "a column of points fans out in the gutter" {
   expect leaders([(50, 35), (50, 45), (50, 55), (50, 65)], [5, 35, 65, 95]) == [
-    "50,35 -8,35 -8,5 -24,5",
-    "50,45 -16,45 -16,35 -24,35",
-    "50,55 -16,55 -16,65 -24,65",
-    "50,65 -8,65 -8,95 -24,95",
+    "50,35 50,5 -24,5",
+    "50,45 -12,45 -12,35 -24,35",
+    "50,55 -12,55 -12,65 -24,65",
+    "50,65 50,95 -24,95",
   ]
 }
 
 test "the gutter widens to hold its tracks" {
-  expect leaders([(50, 10), (50, 20)], [60, 80], gap: 2)
-    == ["50,10 -12,10 -12,60 -18,60", "50,20 -6,20 -6,80 -18,80"]
+  expect leaders([(50, 10), (50, 20), (50, 30)], [60, 80, 100], gap: 2)
+    == ["50,10 -12,10 -12,60 -18,60", "50,20 -6,20 -6,80 -18,80", "50,30 50,100 -18,100"]
 }

@@ -1,0 +1,79 @@
+// Tidies right-angled leaders. One whose lane is in line with its slot has at most one bend, which
+// is easier to follow than a zigzag through the gutter.
+import ./figure { Side }
+import ./geometry { Rect, Segment }
+import ./lanes { Exit }
+
+// Moves lanes into line with their slots, wherever that keeps `spacing` from the other leaders.
+pub fn simplify(frame: Rect, edit exits: List<Exit>, spacing: Int) {
+  // Each change leaves fewer zigzags, and may make room for another.
+  var is_settled = false
+  while not is_settled {
+    is_settled = true
+    for side in Side.all {
+      members = lanes.in_lane_order(exits, side)
+      singles = members.map(i => List.filled(1, i))
+      for group in bundles(exits, members) + singles {
+        if group.all(i => exits[i].lane == exits[i].slot.center) { continue }
+        proposal = with_elbows(frame, exits, group)
+        if is_in_order(proposal, side) and group.all(i => is_clear(frame, proposal, i, spacing)) {
+          exits = proposal
+          is_settled = false
+        }
+      }
+    }
+  }
+}
+
+// Splits one side's exits, in lane order, into runs that pass each other's lanes and so have to
+// move together.
+fn bundles(exits: [Exit], members: [Int]) -> List<List<Int>> {
+  var found = List<List<Int>>()
+  for at, i in members {
+    if at > 0 and are_interlocked(exits[members[at - 1]], exits[i]) {
+      found[found.size - 1].push(i)
+    } else {
+      found.push([i])
+    }
+  }
+
+  found
+}
+
+fn are_interlocked(first: Exit, second: Exit) -> Bool {
+  max(first.lane, first.slot.center) >= min(second.lane, second.slot.center)
+}
+
+// Sends each of the group along the side to its slot, and then straight out. Where that would cross
+// a deeper point's leader, the two exchange slots.
+fn with_elbows(frame: Rect, take exits: List<Exit>, group: [Int]) -> List<Exit> {
+  by_depth = group.sorted_by(i => exits[i].depth(frame))
+  for at, i in by_depth {
+    own = exits[i].own_lane()
+    for j in by_depth[at + 1..] {
+      (mine, theirs) = (exits[i].slot, exits[j].slot)
+      if min(own, mine.center) <= theirs.center <= max(own, mine.center) {
+        exits[i].slot = theirs
+        exits[j].slot = mine
+      }
+    }
+
+    exits[i].lane = exits[i].slot.center
+  }
+
+  exits
+}
+
+// Leaders would cross in the gutter if their lanes and their slots were in different orders.
+fn is_in_order(exits: [Exit], side: Side) -> Bool {
+  lanes.in_lane_order(exits, side).map(i => exits[i].slot.center).is_sorted()
+}
+
+fn is_clear(frame: Rect, exits: [Exit], index: Int, spacing: Int) -> Bool {
+  var obstacles = List<Segment>()
+  for other, exit in exits {
+    if other != index { exit.add_segments(frame, edit obstacles) }
+  }
+
+  obstacles.all(obstacle => exits[index].is_clear_of(frame, obstacle, spacing))
+}
