@@ -17,7 +17,7 @@ pub fn route(figure: Figure, points: [Point], assigned: [Slot]) -> List<Label>? 
   var leaders = List.filled(points.size, List<Position>())
   for side in Side.all {
     members = lanes.in_lane_order(exits, side)
-    tracks = assign_tracks(members.map(i => exits[i]))
+    tracks = assign_tracks(members.map(i => exits[i]), spacing)
     track_count = tracks.max() else continue
     gutter = gutter_width(track_count, figure.options.gap, spacing)
     for at, i in members {
@@ -34,14 +34,19 @@ fn gutter_width(track_count: Int, gap: Int, spacing: Int) -> Int {
 
 // Takes one side's exits in lane order, and numbers their tracks outward from 1, with 0 for none. A
 // leader that moves past its neighbor's lane has to go around the outside of that neighbor's turn.
-fn assign_tracks(exits: [Exit]) -> List<Int> {
+// So does one that stops just short of it, or the two would look like one line.
+fn assign_tracks(exits: [Exit], spacing: Int) -> List<Int> {
   var tracks: List<Int> = exits.map(exit => if exit.lane == exit.slot.center { 0 } else { 1 })
   for i in 1..exits.size {
-    if exits[i].slot.center <= exits[i - 1].lane { tracks[i] = tracks[i - 1] + 1 }
+    if exits[i].slot.center < min(exits[i].lane, exits[i - 1].lane + spacing) {
+      tracks[i] = tracks[i - 1] + 1
+    }
   }
 
   for i in reverse 1..exits.size {
-    if exits[i - 1].slot.center >= exits[i].lane { tracks[i - 1] = tracks[i] + 1 }
+    if exits[i - 1].slot.center > max(exits[i - 1].lane, exits[i].lane - spacing) {
+      tracks[i - 1] = tracks[i] + 1
+    }
   }
 
   tracks

@@ -26,3 +26,11 @@ test "the gutter widens to hold its tracks" {
   expect leaders([(50, 10), (50, 20), (50, 30)], [60, 80, 100], gap: 2)
     == ["50,10 -12,10 -12,60 -18,60", "50,20 -6,20 -6,80 -18,80", "50,30 50,100 -18,100"]
 }
+
+test "leaders that would nearly meet on a track get one each" {
+  exits = [(10, 19), (20, 40), (60, 70)].map(
+    ((y, center)) => Exit.direct(Position { x: 50, y }, Slot { side: :left, center })
+  )
+
+  expect assign_tracks(exits, 6) == [2, 1, 1]
+}
