@@ -1,0 +1,219 @@
+// Tries every rule on random figures, with geometry that shares no code with the package's.
+import callouts { Label, Layout, LeaderStyle, Options, Point, Position, Rect, Side }
+import random
+
+// Solves a + s(b - a) = c + t(d - c) by Cramer's rule. Neither segment may be a single point.
+fn segments_touch(a: Position, b: Position, c: Position, d: Position) -> Bool {
+  whole = cross(a, b, c, d)
+  if whole == 0 { return is_on(a, c, d) or is_on(b, c, d) or is_on(c, a, b) }
+  s = cross(a, c, c, d) * whole.sign()
+  t = cross(a, c, a, b) * whole.sign()
+  0 <= s <= whole.abs() and 0 <= t <= whole.abs()
+}
+
+fn cross(a: Position, b: Position, c: Position, d: Position) -> i128 {
+  i128(b.x - a.x) * (d.y - c.y) - i128(b.y - a.y) * (d.x - c.x)
+}
+
+fn is_on(p: Position, a: Position, b: Position) -> Bool {
+  cross(p, a, p, b) == 0 and i128(a.x - p.x) * (b.x - p.x) + i128(a.y - p.y) * (b.y - p.y) <= 0
+}
+
+fn expect_uncrossed(a: [Position], b: [Position]) {
+  for i in 1..a.size {
+    for j in 1..b.size {
+      if i == 1 and j == 1 and a[0] == b[0] {
+        expect not is_on(a[1], b[0], b[1]) and not is_on(b[1], a[0], a[1])
+      } else {
+        expect not segments_touch(a[i - 1], a[i], b[j - 1], b[j])
+      }
+    }
+  }
+}
+
+fn share_area(a: Rect, b: Rect) -> Bool {
+  max(a.x, b.x) < min(a.x + a.width, b.x + b.width)
+    and max(a.y, b.y) < min(a.y + a.height, b.y + b.height)
+}
+
+fn holds(rect: Rect, x: Int, y: Int) -> Bool {
+  0 <= x - rect.x <= rect.width and 0 <= y - rect.y <= rect.height
+}
+
+// How far a position is in front of the label's edge that faces the picture.
+fn in_front(label: Label, x: Int, y: Int) -> Int {
+  match label.side {
+    :left => x - label.rect.x - label.rect.width
+    :right => label.rect.x - x
+    :top => y - label.rect.y - label.rect.height
+    :bottom => label.rect.y - y
+  }
+}
+
+fn expect_joined(frame: Rect, point: Point, options: Options, label: Label) {
+  leader = label.leader
+  end = leader[leader.size - 1]
+  expect leader[0] == Position { x: point.x, y: point.y }
+  expect holds(label.rect, end.x, end.y) and in_front(label, end.x, end.y) == 0
+  expect label.rect.width == point.label_width and label.rect.height == point.label_height
+  expect options.sides.has(label.side)
+  expect in_front(label, frame.x, frame.y) >= options.gap
+  expect in_front(label, frame.x + frame.width, frame.y + frame.height) >= options.gap
+
+  if options.leaders is :straight {
+    expect leader.size == 2
+    return
+  }
+
+  expect leader.size <= 5
+  for i in 1..leader.size {
+    is_vertical = leader[i].x == leader[i - 1].x
+    expect is_vertical != (leader[i].y == leader[i - 1].y)
+    if i > 1 { expect is_vertical != (leader[i - 1].x == leader[i - 2].x) }
+  }
+}
+
+fn expect_rules(frame: Rect, points: [Point], options: Options) -> Layout {
+  layout = callouts.arrange(frame, points, options)
+  expect layout.callouts.size == points.size
+
+  var labels = List<Label>(), boxes: List<Rect> = [frame]
+  for index, callout in layout.callouts {
+    match callout {
+      :label(label) => {
+        expect_joined(frame, points[index], options, label)
+        labels.push(label)
+        boxes.push(label.rect)
+      }
+      :marker(marker) => {
+        entry = layout.key[marker.number - 1]
+        expect entry.number == marker.number and entry.point == index
+        expect entry.rect.width == points[index].label_width
+        expect entry.rect.height == points[index].label_height
+        boxes.extend([entry.badge, entry.rect])
+        if marker.reason is :crowded {
+          expect options.leaders is :right_angled
+          continue
+        }
+
+        for other, point in points {
+          if point.importance < points[index].importance {
+            expect layout.callouts[other] is :marker(_)
+          }
+        }
+      }
+    }
+  }
+
+  expect labels.size + layout.key.size == points.size
+  for i, box in boxes {
+    expect not boxes[..i].any(other => share_area(box, other))
+    expect holds(layout.bounds, box.x, box.y)
+    expect holds(layout.bounds, box.x + box.width, box.y + box.height)
+  }
+
+  for i, label in labels {
+    for other in labels[..i] { expect_uncrossed(label.leader, other.leader) }
+    for corner in label.leader {
+      expect labels.all(other => in_front(other, corner.x, corner.y) >= 0)
+      expect layout.key.all(entry => corner.y < min(entry.rect.y, entry.badge.y))
+      expect holds(layout.bounds, corner.x, corner.y)
+    }
+  }
+
+  layout
+}
+
+// In the smallest frames most points coincide or line up, and the largest are at the limit.
+test "the rules hold for random figures" (seed: u32) {
+  var rng = random.new(seed)
+  for scale in [3, 10, 40, 600, 1_000_000_000] {
+    frame = Rect {
+      x: rng.between(-scale, scale),
+      y: rng.between(-scale, scale),
+      width: 1 + rng.below(scale),
+      height: 1 + rng.below(scale),
+    }
+
+    label_limit = 1 + scale / (1 + rng.below(12))
+    points = List.filled_by(rng.below(30), _ => Point {
+      x: frame.x + rng.below(frame.width + 1),
+      y: frame.y + rng.below(frame.height + 1),
+      label_width: rng.below(label_limit),
+      label_height: rng.below(label_limit),
+      importance: rng.below(4),
+    })
+
+    options = Options {
+      sides: Side.all.filter(_ => rng.chance(0.7)),
+      gap: 1 + rng.below(scale),
+      label_spacing: rng.below(1 + scale / 20),
+      leader_spacing: 1 + rng.below(2 + scale / 20),
+      marker_size: 1 + rng.below(scale),
+    }
+
+    for leaders in LeaderStyle.all {
+      _ = expect_rules(frame, points, Options { ..options, leaders })
+    }
+  }
+}
+
+test "the rules hold with every number at its limit" {
+  limit = 1_000_000_000
+  origin = each(-limit, limit)
+  size = each(0, limit)
+  points = List.filled_by(12, i => Point {
+    x: origin + i % 2 * limit,
+    y: origin + i / 2 % 2 * limit,
+    label_width: size,
+    label_height: size,
+  })
+
+  _ = expect_rules(Rect { x: origin, y: origin, width: limit, height: limit }, points, Options {
+    leaders: each(LeaderStyle.all),
+    gap: limit,
+    label_spacing: each(0, limit),
+    leader_spacing: limit,
+    marker_size: limit,
+  })
+}
+
+const screen = Rect { x: 0, y: 0, width: 800, height: 600 }
+
+fn control_at(x: Int, y: Int) -> Point { Point { x, y, label_width: 24, label_height: 16 } }
+
+// Each bit stands for a side.
+type SideSet = Int where 1 <= it <= 15
+
+fn expect_all_labeled(points: [Point], set: SideSet) {
+  sides = Side.all.filter(side => ((set >> Int(side)) & 1) == 1)
+  for leaders in LeaderStyle.all {
+    expect expect_rules(screen, points, Options { sides, leaders }).key.is_empty()
+  }
+}
+
+test "every control of a menu, a keypad or a toolbar gets a label" {
+  columns = each(1, 5, 20)
+  points = List.filled_by(20, i => control_at(60 + i % columns * 24, 40 + i / columns * 24))
+  expect_all_labeled(points, each(1..=15))
+}
+
+test "every control gets a label when they were marked by an unsteady hand" (
+  seed: u32,
+  set: SideSet,
+) {
+  var rng = random.new(seed)
+  for columns in [1, 5, 20] {
+    points = List.filled_by(20, i => {
+      control_at(60 + i % columns * 24 + rng.below(3), 40 + i / columns * 24 + rng.below(3))
+    })
+
+    expect_all_labeled(points, set)
+  }
+}
+
+test "points that share no x or y all get labels, however close" (seed: u32, set: SideSet) {
+  var rng = random.new(seed), rows = List.filled_by(20, i => 300 + i)
+  rng.shuffle(edit rows)
+  expect_all_labeled(List.filled_by(20, i => control_at(400 + i, rows[i])), set)
+}
