@@ -10,6 +10,7 @@ import ./layout/geometry
 import ./layout/key
 import ./layout/markers
 import ./layout/results
+import ./layout/rules
 import ./layout/selection
 
 pub type Position = geometry.Position
@@ -32,10 +33,13 @@ pub type KeyEntry = results.KeyEntry
 // the frame, or a number is out of range.
 pub fn arrange(frame: Rect, points: [Point], options: Options = Options {}) -> Layout
     fails Problem {
+  claim if succeeds { rules.labels_are_clear(frame, result.callouts) }
+
   checked = Figure(frame, points, options)
   outcomes = selection.choose(checked)
   marked = markers.unlabeled(points, outcomes)
   callouts = markers.complete(checked, outcomes, marked)
+  rules.check_labels(frame, callouts)
 
   var bounds = frame
   for callout in callouts { bounds = bounds.union(callout.rect()) }
