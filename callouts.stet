@@ -34,6 +34,9 @@ pub type KeyEntry = results.KeyEntry
 pub fn arrange(frame: Rect, points: [Point], options: Options = Options {}) -> Layout
     fails Problem {
   claim if succeeds { rules.labels_are_clear(frame, result.callouts) }
+  claim if succeeds { result.callouts.size == points.size }
+  claim if succeeds { rules.importance_is_respected(points, result.callouts) }
+  claim if succeeds and options.leaders is :straight { rules.none_is_crowded(result.callouts) }
 
   checked = Figure(frame, points, options)
   outcomes = selection.choose(checked)

@@ -18,6 +18,15 @@ pub fn unlabeled(points: [Point], outcomes: [Outcome]) -> List<Int> {
 
 // Returns each point's callout. The marked points are numbered from 1.
 pub fn complete(figure: Figure, outcomes: [Outcome], marked: [Int]) -> List<Callout> {
+  proved require outcomes.size == figure.points.size
+  claim result.size == outcomes.size
+  claim every i in 0..result.size {
+    match result[i] {
+      :label(_) => outcomes[i] is :label(_)
+      :marker(marker) => outcomes[i] is :marker(reason) and reason == marker.reason
+    }
+  }
+
   points = figure.points
   var numbers = List.filled(points.size, 0)
   for at, index in marked { numbers[index] = at + 1 }

@@ -36,3 +36,20 @@ pub fn check_labels(frame: Rect, callouts: [Callout]) {
     earlier.push(label)
   }
 }
+
+// No point goes without a slot while a less important one has a label.
+pub spec fn importance_is_respected(points: [Point], callouts: [Callout]) -> Bool {
+  callouts.size == points.size and every i in 0..points.size {
+    every j in 0..points.size {
+      if callouts[i] is :marker(marker) and marker.reason is :no_slot and callouts[j] is :label(_) {
+        points[i].importance <= points[j].importance
+      }
+    }
+  }
+}
+
+pub spec fn none_is_crowded(callouts: [Callout]) -> Bool {
+  every callout in callouts {
+    if callout is :marker(marker) { marker.reason is :no_slot }
+  }
+}

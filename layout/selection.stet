@@ -11,6 +11,19 @@ pub type Outcome = label(Label) | marker(MarkerReason)
 // Returns each point's outcome. Points are admitted in order of importance until the slots run out,
 // and one that can't be routed along with those before it is passed over.
 pub fn choose(figure: Figure) -> List<Outcome> {
+  claim result.size == figure.points.size
+  claim every i in 0..result.size {
+    every j in 0..result.size {
+      if result[i] is :marker(:no_slot) and result[j] is :label(_) {
+        figure.points[i].importance <= figure.points[j].importance
+      }
+    }
+  }
+
+  claim if figure.options.leaders is :straight {
+    every outcome in result { outcome is not :marker(:crowded) }
+  }
+
   ranked = ranking(figure)
   var outcomes = List<Outcome>.filled(ranked.size, :marker(:no_slot))
   var admitted = List<Int>(), labels = List<Label>()
@@ -19,6 +32,16 @@ pub fn choose(figure: Figure) -> List<Outcome> {
   // fault.
   var next = 0, batch_limit = ranked.size
   while next < ranked.size {
+    invariant 0 <= next <= ranked.size and outcomes.size == ranked.size
+    invariant every index in admitted { ranked[..next].has(index) }
+    invariant every rank in 0..next {
+      admitted.has(ranked[rank]) or outcomes[ranked[rank]] is :marker(:crowded)
+    }
+
+    invariant every outcome in outcomes {
+      outcome is :marker(reason) and (reason is :no_slot or figure.options.leaders is :right_angled)
+    }
+
     batch_size = min(count_that_fit(figure, admitted, ranked[next..]), batch_limit)
     if batch_size == 0 { break }
 
@@ -36,13 +59,27 @@ pub fn choose(figure: Figure) -> List<Outcome> {
     }
   }
 
-  for at, index in admitted { outcomes[index] = :label(labels[at]) }
+  spec unlabeled = outcomes
+  for at, index in admitted {
+    invariant outcomes.size == ranked.size
+    invariant every i in 0..ranked.size {
+      if admitted[..at].has(i) { outcomes[i] is :label(_) } else { outcomes[i] == unlabeled[i] }
+    }
+
+    outcomes[index] = :label(labels[at])
+  }
+
   outcomes
 }
 
 // Returns the points' indexes, most important first. Of equals, those whose labels leave room for
 // more slots go first, so that one large label doesn't push out many small ones.
 fn ranking(figure: Figure) -> List<Int> {
+  claim result.size == figure.points.size
+  claim every index in result { 0 <= index < result.size }
+  claim every index in 0..result.size { result.has(index) }
+  claim result.sorted((a, b) => figure.points[a].importance > figure.points[b].importance)
+
   points = figure.points
   room = points.map(point => slots.count(figure, SlotSize {}.grown_for(point)))
   var ranked = List.filled_by(points.size, index => Int(index))
@@ -65,6 +102,8 @@ fn count_that_fit(figure: Figure, admitted: [Int], waiting: [Int]) -> Size {
 // Returns a label for each of the points, or none if their leaders can't all be routed. There have
 // to be enough slots.
 fn place(figure: Figure, points: [Point]) -> List<Label>? {
+  claim if figure.options.leaders is :straight { result is not none }
+
   rows = slots.rows(figure, slot_size_for(points))
   assigned = matching.assign(figure, points.map(point => point.position()), rows)
   match figure.options.leaders {
