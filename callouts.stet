@@ -33,10 +33,13 @@ pub type KeyEntry = results.KeyEntry
 // the frame, or a number is out of range.
 pub fn arrange(frame: Rect, points: [Point], options: Options = Options {}) -> Layout
     fails Problem {
-  claim if succeeds { rules.labels_are_clear(frame, result.callouts) }
   claim if succeeds { result.callouts.size == points.size }
+  claim if succeeds { rules.labels_are_clear(frame, result.callouts) }
   claim if succeeds { rules.importance_is_respected(points, result.callouts) }
   claim if succeeds and options.leaders is :straight { rules.none_is_crowded(result.callouts) }
+  claim if succeeds { rules.key_matches_markers(result.callouts, result.key) }
+  claim if succeeds { rules.key_is_clear(frame, result.callouts, result.key) }
+  claim succeeds == figure.is_valid(frame, points, options)
 
   checked = Figure(frame, points, options)
   outcomes = selection.choose(checked)
@@ -45,7 +48,15 @@ pub fn arrange(frame: Rect, points: [Point], options: Options = Options {}) -> L
   rules.check_labels(frame, callouts)
 
   var bounds = frame
-  for callout in callouts { bounds = bounds.union(callout.rect()) }
+  for at, callout in callouts {
+    invariant geometry.bottom_of(frame) <= geometry.bottom_of(bounds)
+    invariant every done in callouts[..at] {
+      geometry.bottom_of(done.rect()) <= geometry.bottom_of(bounds)
+    }
+
+    bounds = bounds.union(callout.rect())
+  }
+
   entries = key.lay_out(checked, marked, bounds)
   for entry in entries { bounds = bounds.union(entry.badge).union(entry.rect) }
 

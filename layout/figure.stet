@@ -55,8 +55,27 @@ pub type Figure {
   pub readonly points: List<Point>,
   pub readonly options: Options,
 }
+  claim is_valid(@frame, @points, @options)
+
+pub spec fn is_valid(frame: Rect, points: [Point], options: Options) -> Bool {
+  -max_units <= frame.x <= max_units
+    and -max_units <= frame.y <= max_units
+    and 1 <= frame.width <= max_units
+    and 1 <= frame.height <= max_units
+    and 1 <= options.gap <= max_units
+    and 0 <= options.label_spacing <= max_units
+    and 1 <= options.leader_spacing <= max_units
+    and 1 <= options.marker_size <= max_units
+    and every point in points {
+      0 <= point.x - frame.x <= frame.width
+        and 0 <= point.y - frame.y <= frame.height
+        and 0 <= point.label_width <= max_units
+        and 0 <= point.label_height <= max_units
+    }
+}
 
 pub fn Figure.new(frame: Rect, points: [Point], options: Options) -> Figure fails Problem {
+  claim succeeds == is_valid(frame, points, options)
   claim if succeeds {
     result.frame == frame and result.points == points and result.options == options
   }

@@ -8,6 +8,9 @@ pub data Rect { x: Int, y: Int, width: Int, height: Int }
 pub fn Rect.right(self) -> Int { @x + @width }
 pub fn Rect.bottom(self) -> Int { @y + @height }
 
+// Unlike `bottom`, this can't overflow.
+pub spec fn bottom_of(rect: Rect) -> Int { rect.y + rect.height }
+
 // A position on the edge counts as inside.
 pub fn Rect.contains(self, position: Position) -> Bool {
   @x <= position.x <= @right() and @y <= position.y <= @bottom()

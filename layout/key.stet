@@ -1,11 +1,17 @@
 // The key, which says what each numbered marker stands for.
 import ./figure { Figure }
-import ./geometry { Rect }
+import ./geometry { Rect, bottom_of }
 import ./results { KeyEntry }
+import ./rules
 
 // Lists the marked points under `above`, in as many columns as fit its width. The numbers run down
 // each column.
 pub fn lay_out(figure: Figure, marked: [Int], above: Rect) -> List<KeyEntry> {
+  claim result.size == marked.size
+  claim every at, entry in result { entry.number == at + 1 and entry.point == marked[at] }
+  claim every entry in result { min(entry.badge.y, entry.rect.y) >= bottom_of(above) }
+  claim rules.entries_are_apart(result)
+
   badge_size = figure.options.marker_size
   spacing = figure.options.label_spacing
   widest = marked.map(index => figure.points[index].label_width).max() else return []
@@ -19,6 +25,13 @@ pub fn lay_out(figure: Figure, marked: [Int], above: Rect) -> List<KeyEntry> {
   top = above.bottom() + figure.options.gap
   var entries = List<KeyEntry>(), x = above.x, y = top
   for at, index in marked {
+    invariant entries.size == at and y >= top and rules.entries_are_apart(entries)
+    invariant every i, entry in entries { entry.number == i + 1 and entry.point == marked[i] }
+    invariant every entry in entries { min(entry.badge.y, entry.rect.y) >= top }
+    invariant every entry in entries {
+      is_before(entry.badge, x, y) and is_before(entry.rect, x, y)
+    }
+
     width = figure.points[index].label_width
     height = figure.points[index].label_height
     line_height = max(height, badge_size)
@@ -42,4 +55,9 @@ pub fn lay_out(figure: Figure, marked: [Int], above: Rect) -> List<KeyEntry> {
   }
 
   entries
+}
+
+// The rectangle is in an earlier column, or higher up.
+spec fn is_before(rect: Rect, x: Int, y: Int) -> Bool {
+  rect.x + rect.width <= x or bottom_of(rect) <= y
 }

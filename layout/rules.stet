@@ -53,3 +53,36 @@ pub spec fn none_is_crowded(callouts: [Callout]) -> Bool {
     if callout is :marker(marker) { marker.reason is :no_slot }
   }
 }
+
+// The key is numbered from 1 with no gaps, and its entries and the markers name each other.
+pub spec fn key_matches_markers(callouts: [Callout], key: [KeyEntry]) -> Bool {
+  (every at, entry in key {
+    entry.number == at + 1
+      and 0 <= entry.point < callouts.size
+      and callouts[entry.point] is :marker(marker)
+      and marker.number == entry.number
+  })
+    and every index, callout in callouts {
+      if callout is :marker(marker) {
+        1 <= marker.number <= key.size and key[marker.number - 1].point == index
+      }
+    }
+}
+
+// No part of the key covers another part, the picture, a label or a marker.
+pub spec fn key_is_clear(frame: Rect, callouts: [Callout], key: [KeyEntry]) -> Bool {
+  entries_are_apart(key) and every entry in key {
+    avoids(entry, frame) and every callout in callouts { avoids(entry, callout.rect()) }
+  }
+}
+
+pub spec fn entries_are_apart(key: [KeyEntry]) -> Bool {
+  every i, entry in key {
+    are_apart(entry.badge, entry.rect)
+      and every j in 0..i { avoids(entry, key[j].badge) and avoids(entry, key[j].rect) }
+  }
+}
+
+spec fn avoids(entry: KeyEntry, rect: Rect) -> Bool {
+  are_apart(entry.badge, rect) and are_apart(entry.rect, rect)
+}
