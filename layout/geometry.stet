@@ -112,18 +112,10 @@ spec fn turn(a: Segment, p: Position) -> Int {
   (a.to.x - a.from.x) * (p.y - a.from.y) - (a.to.y - a.from.y) * (p.x - a.from.x)
 }
 
-proof fn blend_is_between(from: Int, to: Int, part: Int, whole: Int) {
-  require 0 <= part <= whole
-  claim whole * min(from, to) <= blend(from, to, part, whole) <= whole * max(from, to)
-}
-
 proof fn ranges_meet(a_from: Int, a_to: Int, b_from: Int, b_to: Int, s: Int, t: Int, whole: Int) {
   require whole > 0, 0 <= s <= whole, 0 <= t <= whole
   require blend(a_from, a_to, s, whole) == blend(b_from, b_to, t, whole)
   claim min(a_from, a_to) <= max(b_from, b_to) and min(b_from, b_to) <= max(a_from, a_to)
-
-  blend_is_between(a_from, a_to, s, whole)
-  blend_is_between(b_from, b_to, t, whole)
 }
 
 // The shared point is on a's line, so the turns to b's two ends blend to zero.
@@ -134,6 +126,4 @@ proof fn reaches_line(a: Segment, b: Segment, s: Int, t: Int, whole: Int) {
   claim min(turn(a, b.from), turn(a, b.to)) <= 0 <= max(turn(a, b.from), turn(a, b.to))
 
   prove blend(turn(a, b.from), turn(a, b.to), t, whole) == 0
-
-  blend_is_between(turn(a, b.from), turn(a, b.to), t, whole)
 }

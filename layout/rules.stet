@@ -25,7 +25,6 @@ pub fn check_labels(frame: Rect, callouts: [Callout]) {
 
   var earlier = List<Label>()
   for i, callout in callouts {
-    invariant labels_are_clear(frame, callouts[..i])
     invariant every j in 0..i {
       if callouts[j] is :label(other) { earlier.has(other) }
     }

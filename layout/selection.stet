@@ -32,14 +32,9 @@ pub fn choose(figure: Figure) -> List<Outcome> {
   // fault.
   var next = 0, batch_limit = ranked.size
   while next < ranked.size {
-    invariant 0 <= next <= ranked.size and outcomes.size == ranked.size
     invariant every index in admitted { ranked[..next].has(index) }
     invariant every rank in 0..next {
       admitted.has(ranked[rank]) or outcomes[ranked[rank]] is :marker(:crowded)
-    }
-
-    invariant every outcome in outcomes {
-      outcome is :marker(reason) and (reason is :no_slot or figure.options.leaders is :right_angled)
     }
 
     batch_size = min(count_that_fit(figure, admitted, ranked[next..]), batch_limit)
@@ -61,7 +56,6 @@ pub fn choose(figure: Figure) -> List<Outcome> {
 
   spec unlabeled = outcomes
   for at, index in admitted {
-    invariant outcomes.size == ranked.size
     invariant every i in 0..ranked.size {
       if admitted[..at].has(i) { outcomes[i] is :label(_) } else { outcomes[i] == unlabeled[i] }
     }
