@@ -16,8 +16,20 @@
 1. No label covers another label or the picture. That goes for the key too.
 2. No two leaders cross or touch, except at the start when their points are at the same spot.
 3. Every point gets exactly one label or one numbered marker, and each number is in the key once.
-4. No point goes without a slot while a less important point has one.
+4. No point goes without a slot while a less important point has one, unless it's `crowded`.
 5. A leader runs from its own point to its own label, and through no label.
 6. A label has the size that I gave, and is on a side that I allowed.
 
 ## Other rules
+- Of equally important points, those whose labels would leave fewer slots become markers first, and
+  then those that are later in the list.
+- Once a point's label would leave too few slots, it and all the points ranked below it become
+  markers, even if a smaller label among them would fit.
+- Slots are spread evenly along each side, and a leader ends at the middle of its label's near edge.
+- A side that's shorter than a label still has one slot, which overhangs its ends. If slots would
+  overhang in both directions, and the left or right is allowed, the top and bottom have none.
+- With no sides allowed, every point gets a marker.
+- A point may be on the frame's edge, or at the same spot as another. A label's size may be 0.
+- If no two points share an x or a y, none is `crowded`.
+- Markers are numbered from top to bottom, and then from left to right.
+- The key starts `gap` below the rest, and runs down as many columns as fit the figure's width.
