@@ -17,6 +17,9 @@ pub data Layout {
 pub type Callout = label(Label) | marker(Marker)
 
 pub fn Callout.rect(self) -> Rect {
+  claim if self is :label(label) { result == label.rect }
+  claim if self is :marker(marker) { result == marker.rect }
+
   match self {
     :label(label) => label.rect
     :marker(marker) => marker.rect
