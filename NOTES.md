@@ -7,7 +7,9 @@
 - **What if there's a slot, but no way to reach it?** Five right-angled leaders can't leave one spot
   without overlapping. Uncrossed leaders come first: a point whose leader can't be routed along with
   those of the points ranked above it becomes a marker, with the reason `crowded`, and a less
-  important point elsewhere may still get a label.
+  important point elsewhere may still get a label. That can happen to a point that's in the open, if
+  its nearest slot is one that a clump needs. Trying its other slots would cure that, but would route
+  each crowded point several more times.
 - **Must markers be kept clear?** A marker is centered on its point, since nothing else says which
   point it means. So it may lie over a leader or another marker, or reach a label if `gap` is less
   than half of `marker_size`.

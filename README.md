@@ -65,8 +65,9 @@ Every slot is as large as the largest label that's shown, so labels of similar s
 
 ## What you get
 - `callouts` has a label or a marker for each point, in the order that you gave them. A marker's
-  `reason` is `:no_slot`, or `:crowded` if its point is packed in so tightly that no right-angled
-  leader was found for it. Draw the markers after the leaders, which may pass behind them.
+  `reason` is `:no_slot`, or `:crowded` if no right-angled leaders were found for its point and the
+  more important ones together. That takes a tight clump, but the point itself may be outside it.
+  Draw the markers after the leaders, which may pass behind them.
 - `key` has an entry for each marker, under the figure, with a `badge` for the number and a `rect`
   for the label.
 - `bounds` holds all of it, and so says how large a canvas you need.

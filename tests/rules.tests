@@ -1,5 +1,5 @@
 // Tries every rule on random figures, with geometry that shares no code with the package's.
-import callouts { Label, Layout, LeaderStyle, Options, Point, Position, Rect, Side }
+import callouts { Label, Layout, LeaderStyle, Marker, Options, Point, Position, Rect, Side }
 import random
 
 // Solves a + s(b - a) = c + t(d - c) by Cramer's rule. Neither segment may be a single point.
@@ -73,9 +73,57 @@ fn expect_joined(frame: Rect, point: Point, options: Options, label: Label) {
   }
 }
 
+// How many slots there are for these points' labels, as NOTES.md describes them.
+fn slots_for(frame: Rect, points: [Point], options: Options) -> Int {
+  var width = 1, height = 1
+  for point in points {
+    width = max(width, point.label_width)
+    height = max(height, point.label_height)
+  }
+
+  spacing = options.label_spacing
+  down = max((frame.height + spacing) / (height + spacing), 1)
+  across = max((frame.width + spacing) / (width + spacing), 1)
+  columns = [Side.left, :right].count(side => options.sides.has(side))
+  rows = [Side.top, :bottom].count(side => options.sides.has(side))
+  if columns > 0 and width > frame.width and height > frame.height { return columns * down }
+  columns * down + rows * across
+}
+
+// The last of these points was crowded out by the others, which were ranked above it.
+fn expect_crowded(frame: Rect, points: [Point], options: Options) {
+  expect options.leaders is :right_angled and points.size > 2
+  columns = Set.of(points.map(point => point.x))
+  rows = Set.of(points.map(point => point.y))
+  expect min(columns.size, rows.size) < points.size
+
+  // It wasn't for lack of trying, or because of a less important point.
+  expect not callouts.arrange(frame, points, options).key.is_empty()
+}
+
+// Goes through the points in turn, and expects a good reason for each marker.
+fn expect_markers_are_needed(frame: Rect, points: [Point], options: Options, layout: Layout) {
+  ranked = List
+    .filled_by(points.size, i => Int(i))
+    .sorted_by(i => (-points[i].importance, -slots_for(frame, [points[i]], options)))
+
+  var labeled = List<Point>(), is_full = false
+  for index in ranked {
+    trial = labeled + [points[index]]
+    if slots_for(frame, trial, options) < trial.size { is_full = true }
+    expect is_full == (layout.callouts[index] is :marker(Marker { reason: :no_slot, .. }))
+    if layout.callouts[index] is :label(_) {
+      labeled = trial
+    } else if not is_full {
+      expect_crowded(frame, trial, options)
+    }
+  }
+}
+
 fn expect_rules(frame: Rect, points: [Point], options: Options) -> Layout {
   layout = callouts.arrange(frame, points, options)
   expect layout.callouts.size == points.size
+  expect_markers_are_needed(frame, points, options, layout)
 
   var labels = List<Label>(), boxes: List<Rect> = [frame]
   for index, callout in layout.callouts {
@@ -185,8 +233,10 @@ fn control_at(x: Int, y: Int) -> Point { Point { x, y, label_width: 24, label_he
 // Each bit stands for a side.
 type SideSet = Int where 1 <= it <= 15
 
+fn sides_in(set: SideSet) -> List<Side> { Side.all.filter(side => ((set >> Int(side)) & 1) == 1) }
+
 fn expect_all_labeled(points: [Point], set: SideSet) {
-  sides = Side.all.filter(side => ((set >> Int(side)) & 1) == 1)
+  sides = sides_in(set)
   for leaders in LeaderStyle.all {
     expect expect_rules(screen, points, Options { sides, leaders }).key.is_empty()
   }
@@ -216,4 +266,24 @@ test "points that share no x or y all get labels, however close" (seed: u32, set
   var rng = random.new(seed), rows = List.filled_by(20, i => 300 + i)
   rng.shuffle(edit rows)
   expect_all_labeled(List.filled_by(20, i => control_at(400 + i, rows[i])), set)
+}
+
+test "controls on any cells of a grid all get labels" (seed: u32, set: SideSet) {
+  var rng = random.new(seed)
+  cells = List.filled_by(36, i => control_at(60 + i % 6 * 24, 40 + i / 6 * 24))
+  expect_all_labeled(rng.sample(cells, 20), set)
+}
+
+// Nothing says how many leaders can get out of a clump, so this only keeps a change from finding
+// fewer than are found today. Raise a number if the routing gets better.
+test "no fewer points of a tight clump get labels than before" {
+  (spread, least) = each((4, 168), (10, 292), (25, 360))
+  var rng = random.new(1), labeled = 0
+  for set in 1..=15 {
+    points = List.filled_by(24, _ => control_at(300 + rng.below(spread), 300 + rng.below(spread)))
+    options = Options { sides: sides_in(set), leaders: :right_angled }
+    labeled += points.size - expect_rules(screen, points, options).key.size
+  }
+
+  expect labeled >= least
 }
