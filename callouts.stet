@@ -36,6 +36,10 @@ pub fn arrange(frame: Rect, points: [Point], options: Options = Options {}) -> L
   claim if succeeds { result.callouts.size == points.size }
   claim if succeeds { rules.labels_are_clear(frame, result.callouts) }
   claim if succeeds { rules.importance_is_respected(points, result.callouts) }
+  claim if succeeds {
+    rules.slots_have_run_out(frame, points, options, result.callouts)
+  }
+
   claim if succeeds and options.leaders is :straight { rules.none_is_crowded(result.callouts) }
   claim if succeeds { rules.key_matches_markers(result.callouts, result.key) }
   claim if succeeds { rules.key_is_clear(frame, result.callouts, result.key) }

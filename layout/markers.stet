@@ -25,6 +25,8 @@ pub fn complete(figure: Figure, outcomes: [Outcome], marked: [Int]) -> List<Call
   proved require outcomes.size == figure.points.size
   proved require lists_each_marker_once(marked, outcomes)
   claim result.size == outcomes.size
+  claim result.count(callout => callout is :label(_))
+    == outcomes.count(outcome => outcome is :label(_))
   claim every at, index in marked { result[index] is :marker(marker) and marker.number == at + 1 }
   claim every i in 0..result.size {
     match result[i] {

@@ -1,7 +1,8 @@
 // The rules that a layout keeps, as `arrange` claims them.
-import ./figure { Point }
+import ./figure { Options, Point }
 import ./geometry { Rect, are_apart, paths_cross }
 import ./results { Callout, KeyEntry, Label }
+import ./slots { SlotSize, capacity, holds }
 
 pub spec fn labels_are_clear(frame: Rect, callouts: [Callout]) -> Bool {
   every i, callout in callouts {
@@ -44,6 +45,39 @@ pub spec fn importance_is_respected(points: [Point], callouts: [Callout]) -> Boo
         points[i].importance <= points[j].importance
       }
     }
+  }
+}
+
+// A point only goes without a slot if one that's at least as important found none left: however
+// slots are sized to hold its label and those that are shown, there are no more slots than labels.
+pub spec fn slots_have_run_out(
+  frame: Rect,
+  points: [Point],
+  options: Options,
+  callouts: [Callout],
+) -> Bool {
+  callouts.size == points.size and every i in 0..points.size {
+    if has_no_slot(callouts[i]) {
+      any first in 0..points.size {
+        has_no_slot(callouts[first])
+          and points[first].importance >= points[i].importance
+          and every size: SlotSize {
+            if holds(size, points[first]) and holds_every_label(size, points, callouts) {
+              capacity(frame, options, size) <= callouts.count(callout => callout is :label(_))
+            }
+          }
+      }
+    }
+  }
+}
+
+spec fn has_no_slot(callout: Callout) -> Bool {
+  callout is :marker(marker) and marker.reason is :no_slot
+}
+
+spec fn holds_every_label(size: SlotSize, points: [Point], callouts: [Callout]) -> Bool {
+  callouts.size == points.size and every i, point in points {
+    if callouts[i] is :label(_) { holds(size, point) }
   }
 }
 

@@ -3,7 +3,7 @@ import ./figure { Figure, Point }
 import ./matching
 import ./results { Label, MarkerReason }
 import ./right_angled
-import ./slots { SlotSize }
+import ./slots { SlotSize, capacity, holds }
 import ./straight
 
 pub type Outcome = label(Label) | marker(MarkerReason)
@@ -16,6 +16,16 @@ pub fn choose(figure: Figure) -> List<Outcome> {
     every j in 0..result.size {
       if result[i] is :marker(:no_slot) and result[j] is :label(_) {
         figure.points[i].importance <= figure.points[j].importance
+      }
+    }
+  }
+
+  claim every i in 0..result.size {
+    if result[i] is :marker(:no_slot) {
+      any first in 0..result.size {
+        result[first] is :marker(:no_slot)
+          and figure.points[first].importance >= figure.points[i].importance
+          and finds_no_slot(figure, result, first)
       }
     }
   }
@@ -33,6 +43,9 @@ pub fn choose(figure: Figure) -> List<Outcome> {
   var next = 0, batch_limit = ranked.size
   while next < ranked.size {
     invariant every index in admitted { ranked[..next].has(index) }
+    invariant admitted.all_distinct(index => index)
+    invariant every rank in next..ranked.size { outcomes[ranked[rank]] is :marker(:no_slot) }
+    invariant every outcome in outcomes { outcome is :marker(_) }
     invariant every rank in 0..next {
       admitted.has(ranked[rank]) or outcomes[ranked[rank]] is :marker(:crowded)
     }
@@ -54,8 +67,10 @@ pub fn choose(figure: Figure) -> List<Outcome> {
     }
   }
 
+  prove if next < ranked.size { is_full_for(figure, admitted, ranked[next]) }
   spec unlabeled = outcomes
   for at, index in admitted {
+    invariant outcomes.count(outcome => outcome is :label(_)) == at
     invariant every i in 0..ranked.size {
       if admitted[..at].has(i) { outcomes[i] is :label(_) } else { outcomes[i] == unlabeled[i] }
     }
@@ -63,7 +78,39 @@ pub fn choose(figure: Figure) -> List<Outcome> {
     outcomes[index] = :label(labels[at])
   }
 
+  prove if next < ranked.size {
+    outcomes[ranked[next]] is :marker(:no_slot) and finds_no_slot(figure, outcomes, ranked[next])
+  }
+
   outcomes
+}
+
+// However slots are sized to hold this point's label and those that are shown, none is spare.
+spec fn finds_no_slot(figure: Figure, outcomes: [Outcome], index: Int) -> Bool {
+  outcomes.size == figure.points.size and 0 <= index < outcomes.size and every size: SlotSize {
+    holds_labels = every i, point in figure.points {
+      if outcomes[i] is :label(_) { holds(size, point) }
+    }
+
+    if holds(size, figure.points[index]) and holds_labels {
+      capacity(figure.frame, figure.options, size)
+        <= outcomes.count(outcome => outcome is :label(_))
+    }
+  }
+}
+
+spec fn is_full_for(figure: Figure, admitted: [Int], index: Int) -> Bool {
+  every size: SlotSize {
+    if holds_all(figure, size, admitted) and holds_all(figure, size, [index]) {
+      capacity(figure.frame, figure.options, size) <= admitted.size
+    }
+  }
+}
+
+spec fn holds_all(figure: Figure, size: SlotSize, indexes: [Int]) -> Bool {
+  every index in indexes {
+    0 <= index < figure.points.size and holds(size, figure.points[index])
+  }
 }
 
 // Returns the points' indexes, most important first. Of equals, those whose labels leave room for
@@ -72,6 +119,7 @@ fn ranking(figure: Figure) -> List<Int> {
   claim result.size == figure.points.size
   claim every index in result { 0 <= index < result.size }
   claim every index in 0..result.size { result.has(index) }
+  claim result.all_distinct(index => index)
   claim result.sorted((a, b) => figure.points[a].importance > figure.points[b].importance)
 
   points = figure.points
@@ -84,10 +132,25 @@ fn ranking(figure: Figure) -> List<Int> {
 
 // Returns how many of the waiting points, from the front, there are slots for beside the admitted.
 fn count_that_fit(figure: Figure, admitted: [Int], waiting: [Int]) -> Size {
+  claim result <= waiting.size
+  claim if result == 0 and waiting.size > 0 { is_full_for(figure, admitted, waiting[0]) }
+
   var size = slot_size_for(admitted.map(index => figure.points[index]))
   for count, index in waiting {
     size = size.grown_for(figure.points[index])
-    if slots.count(figure, size) <= admitted.size + count { return count }
+    if slots.count(figure, size) <= admitted.size + count {
+      prove every other: SlotSize {
+        if count == 0
+            and holds_all(figure, other, admitted)
+            and holds(other, figure.points[index]) {
+          capacity(figure.frame, figure.options, other) <= admitted.size
+        }
+      } by {
+        slots.larger_slots_are_no_more(figure, size, other)
+      }
+
+      return count
+    }
   }
 
   waiting.size
@@ -107,6 +170,10 @@ fn place(figure: Figure, points: [Point]) -> List<Label>? {
 }
 
 fn slot_size_for(points: [Point]) -> SlotSize {
+  claim every point in points { holds(result, point) }
+  claim result.width == 1 or any point in points { point.label_width == result.width }
+  claim result.height == 1 or any point in points { point.label_height == result.height }
+
   var size = SlotSize {}
   for point in points { size = size.grown_for(point) }
   size

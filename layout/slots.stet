@@ -1,6 +1,7 @@
 // Divides the allowed sides into slots. Every slot holds the largest label, so any two labels can
 // exchange theirs.
-import ./figure { Figure, Point, Side }
+import ./figure { Figure, Options, Point, Side }
+import ./geometry { Rect }
 import ./sides
 
 // `center` is the coordinate along the side.
@@ -12,6 +13,46 @@ pub fn SlotSize.grown_for(self, point: Point) -> SlotSize {
   SlotSize { width: max(@width, point.label_width), height: max(@height, point.label_height) }
 }
 
+pub spec fn holds(size: SlotSize, point: Point) -> Bool {
+  size.width >= max(point.label_width, 1) and size.height >= max(point.label_height, 1)
+}
+
+// How many slots of this size a figure has. Each allowed side has as many as fit along it, and at
+// least one. But if they'd overhang in both directions, the top and bottom give way to the others.
+pub spec fn capacity(frame: Rect, options: Options, size: SlotSize) -> Int {
+  down = most_in_line(frame.height, size.height, options.label_spacing)
+  across = most_in_line(frame.width, size.width, options.label_spacing)
+  beside = if_allowed(options, :left, down) + if_allowed(options, :right, down)
+  if beside > 0 and size.width > frame.width and size.height > frame.height { return beside }
+  beside + if_allowed(options, :top, across) + if_allowed(options, :bottom, across)
+}
+
+spec fn most_in_line(length: Int, slot_length: Int, spacing: Int) -> Int {
+  max((length + spacing) / max(slot_length + spacing, 1), 1)
+}
+
+spec fn if_allowed(options: Options, side: Side, count: Int) -> Int {
+  if options.sides.has(side) { count } else { 0 }
+}
+
+pub proof fn larger_slots_are_no_more(figure: Figure, small: SlotSize, large: SlotSize) {
+  require 1 <= small.width <= large.width, 1 <= small.height <= large.height
+  claim capacity(figure.frame, figure.options, large)
+    <= capacity(figure.frame, figure.options, small)
+
+  longer_slots_are_no_more(
+    figure.frame.width, small.width, large.width, figure.options.label_spacing,
+  )
+  longer_slots_are_no_more(
+    figure.frame.height, small.height, large.height, figure.options.label_spacing,
+  )
+}
+
+proof fn longer_slots_are_no_more(length: Int, short: Int, long: Int, spacing: Int) {
+  require length >= 1, 1 <= short <= long, spacing >= 0
+  claim most_in_line(length, long, spacing) <= most_in_line(length, short, spacing)
+}
+
 // The evenly spaced slots of one side. There may be far too many to list.
 pub data Row { side: Side, first_center: Int, pitch: Int, count: Int }
 
@@ -21,6 +62,8 @@ pub fn Row.slot(self, index: Int) -> Slot {
 
 // Returns a row for each side that has slots.
 pub fn rows(figure: Figure, size: SlotSize) -> List<Row> {
+  claim result.sum(row => row.count) == capacity(figure.frame, figure.options, size)
+
   frame = figure.frame
   allowed = figure.options.sides
 
@@ -47,11 +90,17 @@ pub fn rows(figure: Figure, size: SlotSize) -> List<Row> {
   found
 }
 
-pub fn count(figure: Figure, size: SlotSize) -> Int { rows(figure, size).sum(row => row.count) }
+pub fn count(figure: Figure, size: SlotSize) -> Int {
+  claim result == capacity(figure.frame, figure.options, size)
+
+  rows(figure, size).sum(row => row.count)
+}
 
 // A side that's shorter than a slot still gets one, which overhangs both of its ends.
 fn divide(side: Side, start: Int, length: Int, slot_length: Int, spacing: Int) -> Row {
   require length >= 1, slot_length >= 1, spacing >= 0
+
+  claim result.count == most_in_line(length, slot_length, spacing)
 
   // Neighbors keep their distance, and there's no room for one more.
   claim result.count == 1 or result.pitch >= slot_length + spacing
