@@ -35,6 +35,10 @@ pub fn arrange(frame: Rect, points: [Point], options: Options = Options {}) -> L
     fails Problem {
   claim if succeeds { result.callouts.size == points.size }
   claim if succeeds { rules.labels_are_clear(frame, result.callouts) }
+  claim if succeeds {
+    rules.labels_match_points(frame, points, options, result.callouts)
+  }
+
   claim if succeeds { rules.importance_is_respected(points, result.callouts) }
   claim if succeeds {
     rules.slots_have_run_out(frame, points, options, result.callouts)

@@ -2,18 +2,28 @@
 // is easier to follow than a zigzag through the gutter.
 import ./figure { Side }
 import ./geometry { Rect, Segment }
-import ./lanes { Exit }
+import ./lanes { Exit, are_rerouted, is_inside }
 
 // Moves lanes into line with their slots, wherever that keeps `spacing` from the other leaders.
 pub fn simplify(frame: Rect, edit exits: List<Exit>, spacing: Int) {
+  proved require every exit in exits { is_inside(frame, exit) }
+  claim are_rerouted(frame, exits, old exits)
+
   // Each change leaves fewer zigzags, and may make room for another.
   var is_settled = false
   while not is_settled {
+    invariant are_rerouted(frame, exits, old exits)
+
     is_settled = true
     for side in Side.all {
+      invariant are_rerouted(frame, exits, old exits)
+
       members = lanes.in_lane_order(exits, side)
       singles = members.map(i => List.filled(1, i))
       for group in bundles(exits, members) + singles {
+        invariant are_rerouted(frame, exits, old exits)
+        invariant every i in members { exits[i].slot.side == side }
+
         if group.all(i => exits[i].lane == exits[i].slot.center) { continue }
         proposal = with_elbows(frame, exits, group)
         if is_in_order(proposal, side) and group.all(i => is_clear(frame, proposal, i, spacing)) {
@@ -28,6 +38,10 @@ pub fn simplify(frame: Rect, edit exits: List<Exit>, spacing: Int) {
 // Splits one side's exits, in lane order, into runs that pass each other's lanes and so have to
 // move together.
 fn bundles(exits: [Exit], members: [Int]) -> List<List<Int>> {
+  claim every group in result {
+    every i in group { members.has(i) }
+  }
+
   var found = List<List<Int>>()
   for at, i in members {
     if at > 0 and are_interlocked(exits[members[at - 1]], exits[i]) {
@@ -47,10 +61,24 @@ fn are_interlocked(first: Exit, second: Exit) -> Bool {
 // Sends each of the group along the side to its slot, and then straight out. Where that would cross
 // a deeper point's leader, the two exchange slots.
 fn with_elbows(frame: Rect, take exits: List<Exit>, group: [Int]) -> List<Exit> {
+  proved require every exit in exits { is_inside(frame, exit) }
+  proved require every i in group {
+    0 <= i < exits.size and exits[i].slot.side == exits[group[0]].slot.side
+  }
+
+  claim are_rerouted(frame, result, old exits)
+  claim every i, exit in result { exit.slot.side == (old exits)[i].slot.side }
+
   by_depth = group.sorted_by(i => exits[i].depth(frame))
   for at, i in by_depth {
+    invariant are_rerouted(frame, exits, old exits)
+    invariant every k, exit in exits { exit.slot.side == (old exits)[k].slot.side }
+
     own = exits[i].own_lane()
     for j in by_depth[at + 1..] {
+      invariant are_rerouted(frame, exits, old exits)
+      invariant every k, exit in exits { exit.slot.side == (old exits)[k].slot.side }
+
       (mine, theirs) = (exits[i].slot, exits[j].slot)
       if min(own, mine.center) <= theirs.center <= max(own, mine.center) {
         exits[i].slot = theirs

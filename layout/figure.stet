@@ -66,12 +66,14 @@ pub spec fn is_valid(frame: Rect, points: [Point], options: Options) -> Bool {
     and 0 <= options.label_spacing <= max_units
     and 1 <= options.leader_spacing <= max_units
     and 1 <= options.marker_size <= max_units
-    and every point in points {
-      0 <= point.x - frame.x <= frame.width
-        and 0 <= point.y - frame.y <= frame.height
-        and 0 <= point.label_width <= max_units
-        and 0 <= point.label_height <= max_units
-    }
+    and every point in points { is_valid_point(frame, point) }
+}
+
+pub spec fn is_valid_point(frame: Rect, point: Point) -> Bool {
+  0 <= point.x - frame.x <= frame.width
+    and 0 <= point.y - frame.y <= frame.height
+    and 0 <= point.label_width <= max_units
+    and 0 <= point.label_height <= max_units
 }
 
 pub fn Figure.new(frame: Rect, points: [Point], options: Options) -> Figure fails Problem {

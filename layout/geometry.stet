@@ -16,6 +16,11 @@ pub fn Rect.contains(self, position: Position) -> Bool {
   @x <= position.x <= @right() and @y <= position.y <= @bottom()
 }
 
+// Like `contains`, but this can't overflow.
+pub spec fn is_within(rect: Rect, position: Position) -> Bool {
+  0 <= position.x - rect.x <= rect.width and 0 <= position.y - rect.y <= rect.height
+}
+
 // Rectangles that only share an edge don't overlap.
 pub fn Rect.overlaps(self, other: Rect) -> Bool {
   claim result == not are_apart(self, other)
@@ -36,6 +41,9 @@ pub fn Rect.union(self, other: Rect) -> Rect {
 }
 
 pub data Segment { from: Position, to: Position }
+
+// The line between the positions is horizontal or vertical, and has some length.
+pub spec fn is_square(from: Position, to: Position) -> Bool { (from.x == to.x) != (from.y == to.y) }
 
 // Returns how far apart the segments' bounding boxes are, on the axis where that's greater. It's 0
 // or less if the boxes meet.

@@ -4,7 +4,7 @@
 // through its point. But points in a row can't all use the same lane, so the deeper ones first step
 // sideways to a free one.
 import ./figure { Side }
-import ./geometry { Position, Rect, Segment }
+import ./geometry { Position, Rect, Segment, is_within }
 import ./sides
 import ./slots { Slot }
 
@@ -17,6 +17,19 @@ pub fn Exit.direct(from: Position, slot: Slot) -> Exit {
 
 pub fn Exit.own_lane(self) -> Int { sides.along(@slot.side, @from) }
 pub fn Exit.depth(self, frame: Rect) -> Int { sides.depth(@slot.side, frame, @from) }
+
+// Each exit leaves from its own position, by a lane inside the frame, for one of the slots.
+pub spec fn lead_out(frame: Rect, positions: [Position], assigned: [Slot], exits: [Exit]) -> Bool {
+  exits.size == positions.size and every i, exit in exits {
+    exit.from == positions[i] and is_inside(frame, exit) and assigned.has(exit.slot)
+  }
+}
+
+pub spec fn is_inside(frame: Rect, exit: Exit) -> Bool {
+  is_within(frame, exit.from)
+    and sides.spans(exit.slot.side, frame, exit.lane)
+    and sides.spans(exit.slot.side, frame, exit.slot.center)
+}
 
 // From the point to its lane. It has no length if the point uses its own.
 fn Exit.sidestep(self, frame: Rect) -> Segment {
@@ -55,6 +68,9 @@ fn dot(position: Position) -> Segment { Segment { from: position, to: position }
 // assigned slots, and on each side the lanes are in the same order as the slots.
 pub fn find(frame: Rect, positions: [Position], assigned: [Slot], spacing: Int) -> List<Exit>? {
   require assigned.size == positions.size, spacing >= 1
+  proved require every position in positions { is_within(frame, position) }
+  proved require every slot in assigned { sides.spans(slot.side, frame, slot.center) }
+  claim if result is some(exits) { lead_out(frame, positions, assigned, exits) }
 
   var direct = List.filled_by(positions.size, i => Exit.direct(positions[i], assigned[i]))
   separate_sides(frame, edit direct)
@@ -62,16 +78,59 @@ pub fn find(frame: Rect, positions: [Position], assigned: [Slot], spacing: Int) 
   // Generous sidesteps can box in a later point, which tight ones would have let out.
   var exits = try (choose_lanes(frame, direct, spacing) else choose_lanes(frame, direct, 1))
   for side in Side.all {
-    members = in_lane_order(exits, side)
-    centers = members.map(i => exits[i].slot.center).sorted()
-    for at, i in members { exits[i].slot.center = centers[at] }
+    invariant lead_out(frame, positions, assigned, exits)
+
+    sort_slots(edit exits, side)
   }
 
   exits
 }
 
+// Puts one side's slots in the order of its lanes.
+fn sort_slots(edit exits: [Exit], side: Side) {
+  claim every i, exit in exits { has_same_lane(exit, (old exits)[i]) }
+  claim take_slots_from(exits, old exits)
+
+  members = in_lane_order(exits, side)
+  centers = members.map(i => exits[i].slot.center).sorted()
+  prove every center in centers {
+    any exit in exits { exit.slot.side == side and exit.slot.center == center }
+  }
+
+  for at, i in members {
+    invariant every j, exit in exits { has_same_lane(exit, (old exits)[j]) }
+    invariant take_slots_from(exits, old exits)
+
+    exits[i].slot.center = centers[at]
+  }
+}
+
+spec fn has_same_lane(a: Exit, b: Exit) -> Bool {
+  a.from == b.from and a.slot.side == b.slot.side and a.lane == b.lane
+}
+
+pub spec fn take_slots_from(exits: [Exit], earlier: [Exit]) -> Bool {
+  every exit in exits {
+    any other in earlier { other.slot == exit.slot }
+  }
+}
+
+// The exits leave from the same positions as the earlier ones, for slots that those had.
+pub spec fn are_rerouted(frame: Rect, exits: [Exit], earlier: [Exit]) -> Bool {
+  exits.size == earlier.size
+    and take_slots_from(exits, earlier)
+    and every i, exit in exits { exit.from == earlier[i].from and is_inside(frame, exit) }
+}
+
 // Returns the indexes of one side's exits.
 pub fn in_lane_order(exits: [Exit], side: Side) -> List<Int> {
+  claim every i in result { 0 <= i < exits.size and exits[i].slot.side == side }
+  claim every i, exit in exits {
+    if exit.slot.side == side { result.has(i) }
+  }
+
+  claim result.all_distinct(i => i)
+
   indexes(exits).filter(i => exits[i].slot.side == side).sorted_by(i => exits[i].lane)
 }
 
@@ -80,11 +139,20 @@ fn indexes(exits: [Exit]) -> List<Int> { List.filled_by(exits.size, i => Int(i))
 // Exchanges slots until no two direct exits to different sides cross. Each exchange lowers the
 // points' total depth from their sides, so this always ends.
 fn separate_sides(frame: Rect, edit exits: [Exit]) {
+  proved require every exit in exits { is_inside(frame, exit) }
+  claim are_rerouted(frame, exits, old exits)
+
   var is_settled = false
   while not is_settled {
+    invariant are_rerouted(frame, exits, old exits)
+
     is_settled = true
     for i in 0..exits.size {
+      invariant are_rerouted(frame, exits, old exits)
+
       for j in 0..i {
+        invariant are_rerouted(frame, exits, old exits)
+
         (a, b) = (exits[i], exits[j])
         if a.slot.side != b.slot.side and a.run(frame).crosses(b.run(frame)) {
           exits[i] = Exit.direct(a.from, b.slot)
@@ -99,8 +167,13 @@ fn separate_sides(frame: Rect, edit exits: [Exit]) {
 // The shallowest points choose first, since their leaders can't be in the way of a deeper point's
 // sidestep toward the same side.
 fn choose_lanes(frame: Rect, take exits: List<Exit>, spacing: Int) -> List<Exit>? {
+  proved require every exit in exits { is_inside(frame, exit) }
+  claim if result is some(chosen) { differ_in_lanes(frame, chosen, old exits) }
+
   order = indexes(exits).sorted_by(i => exits[i].depth(frame))
   for turn, i in order {
+    invariant differ_in_lanes(frame, exits, old exits)
+
     var obstacles = List<Segment>()
     for j in order[..turn] { exits[j].add_segments(frame, edit obstacles) }
     for j in order[turn + 1..] {
@@ -116,8 +189,18 @@ fn choose_lanes(frame: Rect, take exits: List<Exit>, spacing: Int) -> List<Exit>
   exits
 }
 
+spec fn differ_in_lanes(frame: Rect, exits: [Exit], earlier: [Exit]) -> Bool {
+  exits.size == earlier.size and every i, exit in exits {
+    exit.from == earlier[i].from and exit.slot == earlier[i].slot and is_inside(frame, exit)
+  }
+}
+
 // Halves the clearance until there's a lane that has it.
 fn roomiest_lane(frame: Rect, direct: Exit, obstacles: [Segment], spacing: Int) -> Int? {
+  claim if result is some(lane) and is_inside(frame, direct) {
+    sides.spans(direct.slot.side, frame, lane)
+  }
+
   var clearance = spacing
   while clearance >= 1 {
     if nearest_lane(frame, direct, obstacles, clearance) is some(lane) { return lane }
@@ -128,6 +211,10 @@ fn roomiest_lane(frame: Rect, direct: Exit, obstacles: [Segment], spacing: Int) 
 }
 
 fn nearest_lane(frame: Rect, direct: Exit, obstacles: [Segment], clearance: Int) -> Int? {
+  claim if result is some(lane) and is_inside(frame, direct) {
+    sides.spans(direct.slot.side, frame, lane)
+  }
+
   own = direct.lane
   if obstacles.all(obstacle => direct.is_clear_of(frame, obstacle, clearance)) { return own }
 

@@ -30,7 +30,7 @@ pub fn complete(figure: Figure, outcomes: [Outcome], marked: [Int]) -> List<Call
   claim every at, index in marked { result[index] is :marker(marker) and marker.number == at + 1 }
   claim every i in 0..result.size {
     match result[i] {
-      :label(_) => outcomes[i] is :label(_)
+      :label(label) => outcomes[i] is :label(chosen) and chosen == label
       :marker(marker) => outcomes[i] is :marker(reason) and reason == marker.reason
     }
   }

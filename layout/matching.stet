@@ -9,6 +9,8 @@ import ./slots { Row, Slot }
 // Returns a different slot for each position.
 pub fn assign(figure: Figure, positions: [Position], rows: [Row]) -> List<Slot> {
   require positions.size <= rows.sum(row => row.count)
+  claim result.size == positions.size
+  claim every slot in result { slots.is_in(rows, slot) }
 
   candidates = rows.flat_map(row => useful_slots(row, positions))
 
@@ -42,6 +44,8 @@ fn leader_length(figure: Figure, position: Position, slot: Slot) -> F64 {
 // point only passes up its nearest slot for a farther one if those between are taken. So it's
 // enough to queue the points forward from their nearest slots, and then backward.
 fn useful_slots(row: Row, positions: [Position]) -> List<Slot> {
+  claim every slot in result { row.has(slot) }
+
   nearest = positions.map(position => nearest_index(row, position)).sorted()
   var indexes = List<Int>(), forward = -1, backward = row.count
   for index in nearest {
@@ -54,6 +58,7 @@ fn useful_slots(row: Row, positions: [Position]) -> List<Slot> {
     if backward >= 0 { indexes.push(backward) }
   }
 
+  prove every index in indexes { 0 <= index < row.count }
   indexes.sort()
   indexes.dedup()
   indexes.map(index => row.slot(index))

@@ -1,31 +1,98 @@
 // Right-angled leaders. Each leaves the picture by its lane, and if that isn't in line with its
 // slot, it moves across on a track in the gutter between the frame and the labels.
 import ./elbows
-import ./figure { Figure, Point, Side }
+import ./figure { Figure, Point, Side, is_valid_point }
 import ./geometry { Position, Rect }
 import ./lanes { Exit }
 import ./results { Label }
+import ./rules
 import ./sides
 import ./slots { Slot }
 
+// How a leader gets through the gutter. Both numbers are distances from the frame.
+data Passage { track: Int, gutter: Int }
+
 // Returns a label for each point, or none if one of them has no way out. Points may exchange slots.
 pub fn route(figure: Figure, points: [Point], assigned: [Slot]) -> List<Label>? {
-  spacing = figure.options.leader_spacing
-  var exits = try lanes.find(figure.frame, points.map(point => point.position()), assigned, spacing)
-  elbows.simplify(figure.frame, edit exits, spacing)
-
-  var leaders = List.filled(points.size, List<Position>())
-  for side in Side.all {
-    members = lanes.in_lane_order(exits, side)
-    tracks = assign_tracks(members.map(i => exits[i]), spacing)
-    track_count = tracks.max() else continue
-    gutter = gutter_width(track_count, figure.options.gap, spacing)
-    for at, i in members {
-      leaders[i] = path(figure.frame, exits[i], gutter * tracks[at] / (track_count + 1), gutter)
+  proved require figure.options.leaders is :right_angled
+  proved require every point in points { is_valid_point(figure.frame, point) }
+  proved require every slot in assigned { slots.is_allowed(figure, slot) }
+  claim if result is some(labels) {
+    labels.size == points.size and every i, label in labels {
+      rules.matches_point(figure.frame, points[i], figure.options, label)
     }
   }
 
-  List.filled_by(points.size, i => results.label_at_end(points[i], exits[i].slot.side, leaders[i]))
+  spacing = figure.options.leader_spacing
+  var exits = try lanes.find(figure.frame, points.map(point => point.position()), assigned, spacing)
+  elbows.simplify(figure.frame, edit exits, spacing)
+  prove every exit in exits { assigned.has(exit.slot) }
+
+  passages = plan_gutters(exits, figure.options.gap, spacing)
+  List.filled_by(points.size, i => {
+    results.label_at_end(points[i], exits[i].slot.side, path(figure.frame, exits[i], passages[i]))
+  })
+}
+
+// Returns a passage for each exit.
+fn plan_gutters(exits: [Exit], gap: Int, spacing: Int) -> List<Passage> {
+  proved require gap >= 1 and spacing >= 1
+  claim result.size == exits.size
+  claim every i, passage in result { passage.gutter >= gap and suits(passage, exits[i]) }
+
+  var passages = List.filled(exits.size, Passage { track: 0, gutter: gap })
+  for done, side in Side.all {
+    invariant passages.size == exits.size
+    invariant every i, passage in passages {
+      if Int(exits[i].slot.side) < done { passage.gutter >= gap and suits(passage, exits[i]) }
+    }
+
+    members = lanes.in_lane_order(exits, side)
+    planned = plan_gutter(members.map(i => exits[i]), gap, spacing)
+    spec earlier = passages
+    for at, i in members {
+      invariant passages.size == exits.size
+      invariant every j, passage in passages {
+        if exits[j].slot.side != side { passage == earlier[j] }
+      }
+
+      invariant every k in 0..at { passages[members[k]] == planned[k] }
+
+      passages[i] = planned[at]
+    }
+  }
+
+  passages
+}
+
+// Takes one side's exits in lane order, and spreads their tracks evenly over its gutter.
+fn plan_gutter(exits: [Exit], gap: Int, spacing: Int) -> List<Passage> {
+  proved require gap >= 1 and spacing >= 1
+  claim result.size == exits.size
+  claim every i, passage in result { passage.gutter >= gap and suits(passage, exits[i]) }
+
+  tracks = assign_tracks(exits, spacing)
+  track_count = tracks.max() else return []
+  gutter = gutter_width(track_count, gap, spacing)
+  prove gutter >= track_count + 1
+  prove every track in tracks {
+    if track >= 1 { 0 < gutter * track / (track_count + 1) < gutter }
+  } by {
+    tracks_stay_in_order(gutter, track_count + 1, 0, track)
+    tracks_stay_in_order(gutter, track_count + 1, track, track_count + 1)
+  }
+
+  tracks.map(track => Passage { track: gutter * track / (track_count + 1), gutter })
+}
+
+proof fn tracks_stay_in_order(gutter: Int, parts: Int, inner: Int, outer: Int) {
+  require 1 <= parts <= gutter, 0 <= inner < outer
+  claim gutter * inner / parts < gutter * outer / parts
+}
+
+// A leader that has to move across does so between the frame and the labels.
+spec fn suits(passage: Passage, exit: Exit) -> Bool {
+  passage.gutter >= 1 and (exit.lane == exit.slot.center or 0 < passage.track < passage.gutter)
 }
 
 fn gutter_width(track_count: Int, gap: Int, spacing: Int) -> Int {
@@ -36,6 +103,11 @@ fn gutter_width(track_count: Int, gap: Int, spacing: Int) -> Int {
 // leader that moves past its neighbor's lane has to go around the outside of that neighbor's turn.
 // So does one that stops just short of it, or the two would look like one line.
 fn assign_tracks(exits: [Exit], spacing: Int) -> List<Int> {
+  claim result.size == exits.size
+  claim every i, track in result {
+    track >= 1 or (track == 0 and exits[i].lane == exits[i].slot.center)
+  }
+
   var tracks: List<Int> = exits.map(exit => if exit.lane == exit.slot.center { 0 } else { 1 })
   for i in 1..exits.size {
     if exits[i].slot.center < min(exits[i].lane, exits[i - 1].lane + spacing) {
@@ -52,8 +124,13 @@ fn assign_tracks(exits: [Exit], spacing: Int) -> List<Int> {
   tracks
 }
 
-// `track` and `gutter` are distances from the frame.
-fn path(frame: Rect, exit: Exit, track: Int, gutter: Int) -> List<Position> {
+fn path(frame: Rect, exit: Exit, passage: Passage) -> List<Position> {
+  proved require lanes.is_inside(frame, exit) and suits(passage, exit)
+  claim rules.has_style(result, :right_angled) and result[0] == exit.from
+  claim sides.along(exit.slot.side, result[result.size - 1]) == exit.slot.center
+  claim sides.depth_of(exit.slot.side, frame, result[result.size - 1]) == -passage.gutter
+
+  Passage { track, gutter } = passage
   Slot { side, center } = exit.slot
   var corners: List<Position> = [exit.from]
   if exit.lane != exit.own_lane() {

@@ -1,6 +1,6 @@
 // The rules that a layout keeps, as `arrange` claims them.
-import ./figure { Options, Point }
-import ./geometry { Rect, are_apart, paths_cross }
+import ./figure { LeaderStyle, Options, Point }
+import ./geometry { Position, Rect, are_apart, is_square, is_within, paths_cross }
 import ./results { Callout, KeyEntry, Label }
 import ./slots { SlotSize, capacity, holds }
 
@@ -34,6 +34,51 @@ pub fn check_labels(frame: Rect, callouts: [Callout]) {
     if label.rect.overlaps(frame) { panic("a label covers the picture") }
     if earlier.any(other => collide(label, other)) { panic("two labels or leaders collide") }
     earlier.push(label)
+  }
+}
+
+pub spec fn labels_match_points(
+  frame: Rect,
+  points: [Point],
+  options: Options,
+  callouts: [Callout],
+) -> Bool {
+  callouts.size == points.size and every i, callout in callouts {
+    if callout is :label(label) { matches_point(frame, points[i], options, label) }
+  }
+}
+
+// The label has the point's size, and is at least `gap` beyond a side that's allowed. Its leader
+// has the chosen style, and runs from the point to the edge of the label that faces the picture.
+pub spec fn matches_point(frame: Rect, point: Point, options: Options, label: Label) -> Bool {
+  leader = label.leader
+  label.rect.width == point.label_width
+    and label.rect.height == point.label_height
+    and options.sides.has(label.side)
+    and in_front(label, frame.x, frame.y) >= options.gap
+    and in_front(label, frame.x + frame.width, frame.y + frame.height) >= options.gap
+    and has_style(leader, options.leaders)
+    and leader[0].x == point.x
+    and leader[0].y == point.y
+    and is_within(label.rect, leader[leader.size - 1])
+    and in_front(label, leader[leader.size - 1].x, leader[leader.size - 1].y) == 0
+}
+
+// How far a position is in front of the label's edge that faces the picture.
+spec fn in_front(label: Label, x: Int, y: Int) -> Int {
+  match label.side {
+    :left => x - label.rect.x - label.rect.width
+    :right => label.rect.x - x
+    :top => y - label.rect.y - label.rect.height
+    :bottom => label.rect.y - y
+  }
+}
+
+pub spec fn has_style(leader: [Position], style: LeaderStyle) -> Bool {
+  match style {
+    :straight => leader.size == 2
+    :right_angled => 2 <= leader.size <= 5
+      and every i in 1..leader.size { is_square(leader[i - 1], leader[i]) }
   }
 }
 

@@ -1,8 +1,9 @@
 // Decides which points get labels.
-import ./figure { Figure, Point }
+import ./figure { Figure, Point, is_valid_point }
 import ./matching
 import ./results { Label, MarkerReason }
 import ./right_angled
+import ./rules
 import ./slots { SlotSize, capacity, holds }
 import ./straight
 
@@ -12,6 +13,12 @@ pub type Outcome = label(Label) | marker(MarkerReason)
 // and one that can't be routed along with those before it is passed over.
 pub fn choose(figure: Figure) -> List<Outcome> {
   claim result.size == figure.points.size
+  claim every i, outcome in result {
+    if outcome is :label(label) {
+      rules.matches_point(figure.frame, figure.points[i], figure.options, label)
+    }
+  }
+
   claim every i in 0..result.size {
     every j in 0..result.size {
       if result[i] is :marker(:no_slot) and result[j] is :label(_) {
@@ -43,6 +50,11 @@ pub fn choose(figure: Figure) -> List<Outcome> {
   var next = 0, batch_limit = ranked.size
   while next < ranked.size {
     invariant every index in admitted { ranked[..next].has(index) }
+    invariant labels.size == admitted.size
+    invariant every at, label in labels {
+      rules.matches_point(figure.frame, figure.points[admitted[at]], figure.options, label)
+    }
+
     invariant admitted.all_distinct(index => index)
     invariant every rank in next..ranked.size { outcomes[ranked[rank]] is :marker(:no_slot) }
     invariant every outcome in outcomes { outcome is :marker(_) }
@@ -70,6 +82,10 @@ pub fn choose(figure: Figure) -> List<Outcome> {
   prove if next < ranked.size { is_full_for(figure, admitted, ranked[next]) }
   spec unlabeled = outcomes
   for at, index in admitted {
+    invariant every k in 0..at {
+      outcomes[admitted[k]] is :label(label) and label == labels[k]
+    }
+
     invariant outcomes.count(outcome => outcome is :label(_)) == at
     invariant every i in 0..ranked.size {
       if admitted[..at].has(i) { outcomes[i] is :label(_) } else { outcomes[i] == unlabeled[i] }
@@ -159,7 +175,13 @@ fn count_that_fit(figure: Figure, admitted: [Int], waiting: [Int]) -> Size {
 // Returns a label for each of the points, or none if their leaders can't all be routed. There have
 // to be enough slots.
 fn place(figure: Figure, points: [Point]) -> List<Label>? {
+  proved require every point in points { is_valid_point(figure.frame, point) }
   claim if figure.options.leaders is :straight { result is not none }
+  claim if result is some(labels) {
+    labels.size == points.size and every i, label in labels {
+      rules.matches_point(figure.frame, points[i], figure.options, label)
+    }
+  }
 
   rows = slots.rows(figure, slot_size_for(points))
   assigned = matching.assign(figure, points.map(point => point.position()), rows)

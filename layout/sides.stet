@@ -25,6 +25,21 @@ pub fn depth(side: Side, frame: Rect, position: Position) -> Int {
   }
 }
 
+// Like `depth`, but this can't overflow.
+pub spec fn depth_of(side: Side, frame: Rect, position: Position) -> Int {
+  match side {
+    :left => position.x - frame.x
+    :right => frame.x + frame.width - position.x
+    :top => position.y - frame.y
+    :bottom => frame.y + frame.height - position.y
+  }
+}
+
+// The coordinate is between the side's two ends.
+pub spec fn spans(side: Side, frame: Rect, along: Int) -> Bool {
+  0 <= along - start(side, frame) <= length(side, frame)
+}
+
 pub fn position_at(side: Side, frame: Rect, along: Int, depth: Int) -> Position {
   match side {
     :left => Position { x: frame.x + depth, y: along }

@@ -60,9 +60,25 @@ pub fn Row.slot(self, index: Int) -> Slot {
   Slot { side: @side, center: @first_center + index * @pitch }
 }
 
+pub spec fn Row.has(self, slot: Slot) -> Bool {
+  slot.side == @side and any index in 0..@count { slot.center == @first_center + index * @pitch }
+}
+
+pub spec fn is_in(rows: [Row], slot: Slot) -> Bool {
+  any row in rows { row.has(slot) }
+}
+
+// The slot is on an allowed side, and its center is between that side's ends.
+pub spec fn is_allowed(figure: Figure, slot: Slot) -> Bool {
+  figure.options.sides.has(slot.side) and sides.spans(slot.side, figure.frame, slot.center)
+}
+
 // Returns a row for each side that has slots.
 pub fn rows(figure: Figure, size: SlotSize) -> List<Row> {
   claim result.sum(row => row.count) == capacity(figure.frame, figure.options, size)
+  claim every slot: Slot {
+    if is_in(result, slot) { is_allowed(figure, slot) }
+  }
 
   frame = figure.frame
   allowed = figure.options.sides
@@ -101,6 +117,11 @@ fn divide(side: Side, start: Int, length: Int, slot_length: Int, spacing: Int) -
   require length >= 1, slot_length >= 1, spacing >= 0
 
   claim result.count == most_in_line(length, slot_length, spacing)
+
+  claim result.side == side
+  claim every slot: Slot {
+    if result.has(slot) { start <= slot.center <= start + length }
+  }
 
   // Neighbors keep their distance, and there's no room for one more.
   claim result.count == 1 or result.pitch >= slot_length + spacing

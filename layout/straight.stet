@@ -1,7 +1,8 @@
 // Straight leaders.
-import ./figure { Figure, Point }
+import ./figure { Figure, Point, is_valid_point }
 import ./geometry { Segment }
 import ./results { Label }
+import ./rules
 import ./sides
 import ./slots { Slot }
 
@@ -11,6 +12,13 @@ import ./slots { Slot }
 // triangle inequality each exchange shortens the true total, so this always ends.
 pub fn route(figure: Figure, points: [Point], take assigned: List<Slot>) -> List<Label> {
   require assigned.size == points.size
+  proved require figure.options.leaders is :straight
+  proved require every point in points { is_valid_point(figure.frame, point) }
+  proved require every slot in assigned { slots.is_allowed(figure, slot) }
+  claim result.size == points.size
+  claim every i, label in result {
+    rules.matches_point(figure.frame, points[i], figure.options, label)
+  }
 
   var is_settled = false
   while not is_settled {
