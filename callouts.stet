@@ -6,7 +6,7 @@
 pub module
 
 import ./layout/figure { Figure }
-import ./layout/geometry
+import ./layout/geometry { encloses }
 import ./layout/key
 import ./layout/markers
 import ./layout/results
@@ -39,6 +39,7 @@ pub fn arrange(frame: Rect, points: [Point], options: Options = Options {}) -> L
     rules.labels_match_points(frame, points, options, result.callouts)
   }
 
+  claim if succeeds { rules.leaders_cover_no_text(result.callouts, result.key) }
   claim if succeeds { rules.importance_is_respected(points, result.callouts) }
   claim if succeeds {
     rules.slots_have_run_out(frame, points, options, result.callouts)
@@ -47,6 +48,7 @@ pub fn arrange(frame: Rect, points: [Point], options: Options = Options {}) -> L
   claim if succeeds and options.leaders is :straight { rules.none_is_crowded(result.callouts) }
   claim if succeeds { rules.key_matches_markers(result.callouts, result.key) }
   claim if succeeds { rules.key_is_clear(frame, result.callouts, result.key) }
+  claim if succeeds { rules.bounds_hold_everything(frame, result) }
   claim succeeds == figure.is_valid(frame, points, options)
 
   checked = Figure(frame, points, options)
@@ -57,16 +59,22 @@ pub fn arrange(frame: Rect, points: [Point], options: Options = Options {}) -> L
 
   var bounds = frame
   for at, callout in callouts {
-    invariant geometry.bottom_of(frame) <= geometry.bottom_of(bounds)
-    invariant every done in callouts[..at] {
-      geometry.bottom_of(done.rect()) <= geometry.bottom_of(bounds)
-    }
+    invariant encloses(bounds, frame)
+    invariant every done in callouts[..at] { encloses(bounds, done.rect()) }
 
     bounds = bounds.union(callout.rect())
   }
 
   entries = key.lay_out(checked, marked, bounds)
-  for entry in entries { bounds = bounds.union(entry.badge).union(entry.rect) }
+  spec above_key = bounds
+  for at, entry in entries {
+    invariant encloses(bounds, above_key)
+    invariant every done in entries[..at] {
+      encloses(bounds, done.badge) and encloses(bounds, done.rect)
+    }
+
+    bounds = bounds.union(entry.badge).union(entry.rect)
+  }
 
   Layout { callouts, key: entries, bounds }
 }

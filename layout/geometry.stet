@@ -33,8 +33,25 @@ pub spec fn are_apart(a: Rect, b: Rect) -> Bool {
   a.x + a.width <= b.x or b.x + b.width <= a.x or a.y + a.height <= b.y or b.y + b.height <= a.y
 }
 
+// The whole path keeps to one side of the rectangle, so at most it touches the edge.
+pub spec fn passes_by(path: [Position], rect: Rect) -> Bool {
+  (every corner in path { corner.x <= rect.x })
+    or (every corner in path { corner.x >= rect.x + rect.width })
+    or (every corner in path { corner.y <= rect.y })
+    or (every corner in path { corner.y >= rect.y + rect.height })
+}
+
+pub spec fn encloses(outer: Rect, inner: Rect) -> Bool {
+  outer.x <= inner.x
+    and outer.y <= inner.y
+    and inner.x + inner.width <= outer.x + outer.width
+    and inner.y + inner.height <= outer.y + outer.height
+}
+
 // Returns the smallest rectangle that holds both.
 pub fn Rect.union(self, other: Rect) -> Rect {
+  claim encloses(result, self) and encloses(result, other)
+
   x = min(@x, other.x)
   y = min(@y, other.y)
   Rect { x, y, width: max(@right(), other.right()) - x, height: max(@bottom(), other.bottom()) - y }

@@ -2,7 +2,7 @@
 // slot, it moves across on a track in the gutter between the frame and the labels.
 import ./elbows
 import ./figure { Figure, Point, Side, is_valid_point }
-import ./geometry { Position, Rect }
+import ./geometry { Position, Rect, is_within }
 import ./lanes { Exit }
 import ./results { Label }
 import ./rules
@@ -18,9 +18,7 @@ pub fn route(figure: Figure, points: [Point], assigned: [Slot]) -> List<Label>? 
   proved require every point in points { is_valid_point(figure.frame, point) }
   proved require every slot in assigned { slots.is_allowed(figure, slot) }
   claim if result is some(labels) {
-    labels.size == points.size and every i, label in labels {
-      rules.matches_point(figure.frame, points[i], figure.options, label)
-    }
+    rules.are_routed(figure.frame, points, figure.options, labels)
   }
 
   spacing = figure.options.leader_spacing
@@ -40,11 +38,23 @@ fn plan_gutters(exits: [Exit], gap: Int, spacing: Int) -> List<Passage> {
   claim result.size == exits.size
   claim every i, passage in result { passage.gutter >= gap and suits(passage, exits[i]) }
 
+  claim every i, passage in result {
+    every j in 0..i {
+      if exits[i].slot.side == exits[j].slot.side { passage.gutter == result[j].gutter }
+    }
+  }
+
   var passages = List.filled(exits.size, Passage { track: 0, gutter: gap })
   for done, side in Side.all {
     invariant passages.size == exits.size
     invariant every i, passage in passages {
       if Int(exits[i].slot.side) < done { passage.gutter >= gap and suits(passage, exits[i]) }
+    }
+
+    invariant every i, passage in passages {
+      every j in 0..i {
+        if exits[i].slot.side == exits[j].slot.side { passage.gutter == passages[j].gutter }
+      }
     }
 
     members = lanes.in_lane_order(exits, side)
@@ -70,6 +80,8 @@ fn plan_gutter(exits: [Exit], gap: Int, spacing: Int) -> List<Passage> {
   proved require gap >= 1 and spacing >= 1
   claim result.size == exits.size
   claim every i, passage in result { passage.gutter >= gap and suits(passage, exits[i]) }
+
+  claim every passage in result { passage.gutter == result[0].gutter }
 
   tracks = assign_tracks(exits, spacing)
   track_count = tracks.max() else return []
@@ -129,6 +141,12 @@ fn path(frame: Rect, exit: Exit, passage: Passage) -> List<Position> {
   claim rules.has_style(result, :right_angled) and result[0] == exit.from
   claim sides.along(exit.slot.side, result[result.size - 1]) == exit.slot.center
   claim sides.depth_of(exit.slot.side, frame, result[result.size - 1]) == -passage.gutter
+
+  claim every corner in result {
+    is_within(frame, corner)
+      or (sides.spans(exit.slot.side, frame, sides.along(exit.slot.side, corner))
+        and -passage.gutter <= sides.depth_of(exit.slot.side, frame, corner) < 0)
+  }
 
   Passage { track, gutter } = passage
   Slot { side, center } = exit.slot

@@ -1,7 +1,9 @@
 // The rules that a layout keeps, as `arrange` claims them.
 import ./figure { LeaderStyle, Options, Point }
-import ./geometry { Position, Rect, are_apart, is_square, is_within, paths_cross }
-import ./results { Callout, KeyEntry, Label }
+import ./geometry {
+  Position, Rect, are_apart, encloses, is_square, is_within, passes_by, paths_cross,
+}
+import ./results { Callout, KeyEntry, Label, Layout }
 import ./slots { SlotSize, capacity, holds }
 
 pub spec fn labels_are_clear(frame: Rect, callouts: [Callout]) -> Bool {
@@ -79,6 +81,53 @@ pub spec fn has_style(leader: [Position], style: LeaderStyle) -> Bool {
     :straight => leader.size == 2
     :right_angled => 2 <= leader.size <= 5
       and every i in 1..leader.size { is_square(leader[i - 1], leader[i]) }
+  }
+}
+
+// No leader passes through a label, even its own, or through the key.
+pub spec fn leaders_cover_no_text(callouts: [Callout], key: [KeyEntry]) -> Bool {
+  every callout in callouts {
+    if callout is :label(label) {
+      (every other in callouts {
+        if other is :label(passed) { passes_by(label.leader, passed.rect) }
+      })
+        and every entry in key {
+          passes_by(label.leader, entry.badge) and passes_by(label.leader, entry.rect)
+        }
+    }
+  }
+}
+
+pub spec fn bounds_hold_everything(frame: Rect, layout: Layout) -> Bool {
+  bounds = layout.bounds
+  encloses(bounds, frame)
+    and (every entry in layout.key {
+      encloses(bounds, entry.badge) and encloses(bounds, entry.rect)
+    })
+    and every callout in layout.callouts {
+      match callout {
+        :marker(marker) => encloses(bounds, marker.rect)
+        :label(label) => encloses(bounds, label.rect)
+          and every corner in label.leader { is_within(bounds, corner) }
+      }
+    }
+}
+
+// What a way of routing has to give, for the points that were chosen to have labels.
+pub spec fn are_routed(frame: Rect, points: [Point], options: Options, labels: [Label]) -> Bool {
+  labels.size == points.size and every i, label in labels {
+    matches_point(frame, points[i], options, label)
+      and stays_near(frame, label)
+      and every other in labels { passes_by(label.leader, other.rect) }
+  }
+}
+
+// The leader stays within the smallest rectangle that holds the frame and its label.
+pub spec fn stays_near(frame: Rect, label: Label) -> Bool {
+  rect = label.rect
+  every corner in label.leader {
+    min(frame.x, rect.x) <= corner.x <= max(frame.x + frame.width, rect.x + rect.width)
+      and min(frame.y, rect.y) <= corner.y <= max(frame.y + frame.height, rect.y + rect.height)
   }
 }
 

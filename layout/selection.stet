@@ -1,5 +1,6 @@
 // Decides which points get labels.
 import ./figure { Figure, Point, is_valid_point }
+import ./geometry { passes_by }
 import ./matching
 import ./results { Label, MarkerReason }
 import ./right_angled
@@ -16,6 +17,10 @@ pub fn choose(figure: Figure) -> List<Outcome> {
   claim every i, outcome in result {
     if outcome is :label(label) {
       rules.matches_point(figure.frame, figure.points[i], figure.options, label)
+        and rules.stays_near(figure.frame, label)
+        and every other in result {
+          if other is :label(passed) { passes_by(label.leader, passed.rect) }
+        }
     }
   }
 
@@ -50,10 +55,13 @@ pub fn choose(figure: Figure) -> List<Outcome> {
   var next = 0, batch_limit = ranked.size
   while next < ranked.size {
     invariant every index in admitted { ranked[..next].has(index) }
-    invariant labels.size == admitted.size
-    invariant every at, label in labels {
-      rules.matches_point(figure.frame, figure.points[admitted[at]], figure.options, label)
-    }
+    invariant every index in admitted { 0 <= index < ranked.size }
+    invariant rules.are_routed(
+      figure.frame,
+      admitted.map(index => figure.points[index]),
+      figure.options,
+      labels,
+    )
 
     invariant admitted.all_distinct(index => index)
     invariant every rank in next..ranked.size { outcomes[ranked[rank]] is :marker(:no_slot) }
@@ -178,9 +186,7 @@ fn place(figure: Figure, points: [Point]) -> List<Label>? {
   proved require every point in points { is_valid_point(figure.frame, point) }
   claim if figure.options.leaders is :straight { result is not none }
   claim if result is some(labels) {
-    labels.size == points.size and every i, label in labels {
-      rules.matches_point(figure.frame, points[i], figure.options, label)
-    }
+    rules.are_routed(figure.frame, points, figure.options, labels)
   }
 
   rows = slots.rows(figure, slot_size_for(points))

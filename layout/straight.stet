@@ -15,16 +15,19 @@ pub fn route(figure: Figure, points: [Point], take assigned: List<Slot>) -> List
   proved require figure.options.leaders is :straight
   proved require every point in points { is_valid_point(figure.frame, point) }
   proved require every slot in assigned { slots.is_allowed(figure, slot) }
-  claim result.size == points.size
-  claim every i, label in result {
-    rules.matches_point(figure.frame, points[i], figure.options, label)
-  }
+  claim rules.are_routed(figure.frame, points, figure.options, result)
 
   var is_settled = false
   while not is_settled {
+    invariant is_permutation(assigned, old assigned)
+
     is_settled = true
     for i in 0..points.size {
+      invariant is_permutation(assigned, old assigned)
+
       for j in 0..i {
+        invariant is_permutation(assigned, old assigned)
+
         if leader(figure, points[i], assigned[i]).crosses(leader(figure, points[j], assigned[j])) {
           assigned.swap(i, j)
           is_settled = false
