@@ -1,4 +1,5 @@
 // Exact geometry on whole numbers. x grows to the right, and y grows downward.
+part proofs/geometry
 
 pub data Position { x: Int, y: Int }
 
@@ -77,13 +78,26 @@ fn range_distance(a_from: Int, a_to: Int, b_from: Int, b_to: Int) -> Int {
 
 // Whether the segments have any point in common, including their ends.
 pub fn Segment.meets(self, other: Segment) -> Bool {
+  claim result == touch(self, other)
+
+  proof meeting_is_decided(self, other)
   @box_distance(other) <= 0 and not @has_on_one_side(other) and not other.has_on_one_side(self)
 }
 
 // Like `meets`, but two segments may start at the same spot if they leave it in different
 // directions.
 pub fn Segment.crosses(self, other: Segment) -> Bool {
+  claim if @from != other.from { result == touch(self, other) }
+  claim if @from != @to and other.from != other.to { result == touch_past_start(self, other) }
+
   if @from != other.from { return @meets(other) }
+  prove if @from != @to and other.from != other.to {
+    touch_past_start(self, other)
+      == (turn(self, other.to) == 0 and heading_of(self) == heading_of(other))
+  } by {
+    shared_start_is_decided(self, other)
+  }
+
   @turn_to(other.to) == 0 and @heading() == other.heading()
 }
 
@@ -114,18 +128,15 @@ pub fn paths_cross(a: [Position], b: [Position]) -> Bool {
   false
 }
 
-// `meets` misses nothing: it's true whenever the point s/whole of the way along a is also the point
-// t/whole of the way along b.
-pub proof fn shared_point_is_found(a: Segment, b: Segment, s: Int, t: Int, whole: Int) {
-  require whole > 0, 0 <= s <= whole, 0 <= t <= whole
-  require blend(a.from.x, a.to.x, s, whole) == blend(b.from.x, b.to.x, t, whole)
-  require blend(a.from.y, a.to.y, s, whole) == blend(b.from.y, b.to.y, t, whole)
-  claim a.meets(b)
+// The point that's s/whole of the way along one segment, and t/whole of the way along another.
+pub spec data Meeting { s: Int, t: Int, whole: Int }
 
-  ranges_meet(a.from.x, a.to.x, b.from.x, b.to.x, s, t, whole)
-  ranges_meet(a.from.y, a.to.y, b.from.y, b.to.y, s, t, whole)
-  reaches_line(a, b, s, t, whole)
-  reaches_line(b, a, t, s, whole)
+pub spec fn meet_at(a: Segment, b: Segment, at: Meeting) -> Bool {
+  at.whole > 0
+    and 0 <= at.s <= at.whole
+    and 0 <= at.t <= at.whole
+    and blend(a.from.x, a.to.x, at.s, at.whole) == blend(b.from.x, b.to.x, at.t, at.whole)
+    and blend(a.from.y, a.to.y, at.s, at.whole) == blend(b.from.y, b.to.y, at.t, at.whole)
 }
 
 // The number that's part/whole of the way between two others, multiplied by whole.
@@ -133,22 +144,28 @@ pub spec fn blend(from: Int, to: Int, part: Int, whole: Int) -> Int {
   (whole - part) * from + part * to
 }
 
-spec fn turn(a: Segment, p: Position) -> Int {
+pub spec fn touch(a: Segment, b: Segment) -> Bool {
+  opaque
+  any at: Meeting { meet_at(a, b, at) }
+}
+
+// The segments have a point in common that isn't the start of both.
+pub spec fn touch_past_start(a: Segment, b: Segment) -> Bool {
+  opaque
+  any at: Meeting { meet_at(a, b, at) and (at.s > 0 or at.t > 0) }
+}
+
+pub spec fn boxes_meet(a: Segment, b: Segment) -> Bool {
+  min(a.from.x, a.to.x) <= max(b.from.x, b.to.x)
+    and min(b.from.x, b.to.x) <= max(a.from.x, a.to.x)
+    and min(a.from.y, a.to.y) <= max(b.from.y, b.to.y)
+    and min(b.from.y, b.to.y) <= max(a.from.y, a.to.y)
+}
+
+pub spec fn turn(a: Segment, p: Position) -> Int {
   (a.to.x - a.from.x) * (p.y - a.from.y) - (a.to.y - a.from.y) * (p.x - a.from.x)
 }
 
-proof fn ranges_meet(a_from: Int, a_to: Int, b_from: Int, b_to: Int, s: Int, t: Int, whole: Int) {
-  require whole > 0, 0 <= s <= whole, 0 <= t <= whole
-  require blend(a_from, a_to, s, whole) == blend(b_from, b_to, t, whole)
-  claim min(a_from, a_to) <= max(b_from, b_to) and min(b_from, b_to) <= max(a_from, a_to)
-}
-
-// The shared point is on a's line, so the turns to b's two ends blend to zero.
-proof fn reaches_line(a: Segment, b: Segment, s: Int, t: Int, whole: Int) {
-  require whole > 0, 0 <= t <= whole
-  require blend(a.from.x, a.to.x, s, whole) == blend(b.from.x, b.to.x, t, whole)
-  require blend(a.from.y, a.to.y, s, whole) == blend(b.from.y, b.to.y, t, whole)
-  claim min(turn(a, b.from), turn(a, b.to)) <= 0 <= max(turn(a, b.from), turn(a, b.to))
-
-  prove blend(turn(a, b.from), turn(a, b.to), t, whole) == 0
+pub spec fn heading_of(a: Segment) -> (Int, Int) {
+  ((a.to.x - a.from.x).sign(), (a.to.y - a.from.y).sign())
 }
