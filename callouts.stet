@@ -34,7 +34,11 @@ pub type KeyEntry = results.KeyEntry
 pub fn arrange(frame: Rect, points: [Point], options: Options = Options {}) -> Layout
     fails Problem {
   claim if succeeds { result.callouts.size == points.size }
-  claim if succeeds { rules.labels_are_clear(frame, result.callouts) }
+  claim if succeeds {
+    rules.labels_are_apart(frame, options.label_spacing, result.callouts)
+  }
+
+  claim if succeeds { rules.leaders_are_apart(result.callouts) }
   claim if succeeds {
     rules.labels_match_points(frame, points, options, result.callouts)
   }
@@ -55,7 +59,7 @@ pub fn arrange(frame: Rect, points: [Point], options: Options = Options {}) -> L
   outcomes = selection.choose(checked)
   marked = markers.unlabeled(points, outcomes)
   callouts = markers.complete(checked, outcomes, marked)
-  rules.check_labels(frame, callouts)
+  rules.check_leaders(callouts)
 
   var bounds = frame
   for at, callout in callouts {

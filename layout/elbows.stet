@@ -7,6 +7,7 @@ import ./lanes { Exit, are_rerouted, is_inside }
 // Moves lanes into line with their slots, wherever that keeps `spacing` from the other leaders.
 pub fn simplify(frame: Rect, edit exits: List<Exit>, spacing: Int) {
   proved require every exit in exits { is_inside(frame, exit) }
+  proved require lanes.have_own_slots(exits)
   claim are_rerouted(frame, exits, old exits)
 
   // Each change leaves fewer zigzags, and may make room for another.
@@ -62,6 +63,7 @@ fn are_interlocked(first: Exit, second: Exit) -> Bool {
 // a deeper point's leader, the two exchange slots.
 fn with_elbows(frame: Rect, take exits: List<Exit>, group: [Int]) -> List<Exit> {
   proved require every exit in exits { is_inside(frame, exit) }
+  proved require lanes.have_own_slots(exits)
   proved require every i in group {
     0 <= i < exits.size and exits[i].slot.side == exits[group[0]].slot.side
   }

@@ -20,7 +20,7 @@ pub fn Exit.depth(self, frame: Rect) -> Int { sides.depth(@slot.side, frame, @fr
 
 // Each exit leaves from its own position, by a lane inside the frame, for one of the slots.
 pub spec fn lead_out(frame: Rect, positions: [Position], assigned: [Slot], exits: [Exit]) -> Bool {
-  exits.size == positions.size and every i, exit in exits {
+  exits.size == positions.size and have_own_slots(exits) and every i, exit in exits {
     exit.from == positions[i] and is_inside(frame, exit) and assigned.has(exit.slot)
   }
 }
@@ -70,6 +70,7 @@ pub fn find(frame: Rect, positions: [Position], assigned: [Slot], spacing: Int) 
   require assigned.size == positions.size, spacing >= 1
   proved require every position in positions { is_within(frame, position) }
   proved require every slot in assigned { sides.spans(slot.side, frame, slot.center) }
+  proved require assigned.all_distinct(slot => slot)
   claim if result is some(exits) { lead_out(frame, positions, assigned, exits) }
 
   var direct = List.filled_by(positions.size, i => Exit.direct(positions[i], assigned[i]))
@@ -88,8 +89,13 @@ pub fn find(frame: Rect, positions: [Position], assigned: [Slot], spacing: Int) 
 
 // Puts one side's slots in the order of its lanes.
 fn sort_slots(edit exits: [Exit], side: Side) {
+  proved require have_own_slots(exits)
   claim every i, exit in exits { has_same_lane(exit, (old exits)[i]) }
-  claim take_slots_from(exits, old exits)
+  claim take_slots_from(exits, old exits) and have_own_slots(exits)
+  claim slots_follow_lanes(exits, side)
+  claim every i, exit in exits {
+    if exit.slot.side != side { exit == (old exits)[i] }
+  }
 
   members = in_lane_order(exits, side)
   centers = members.map(i => exits[i].slot.center).sorted()
@@ -97,11 +103,34 @@ fn sort_slots(edit exits: [Exit], side: Side) {
     any exit in exits { exit.slot.side == side and exit.slot.center == center }
   }
 
+  prove members.map(i => exits[i].slot.center).all_distinct(center => center)
+  prove centers.all_distinct(center => center)
   for at, i in members {
+    invariant every j, exit in exits {
+      if exit.slot.side != side { exit == (old exits)[j] }
+    }
+
+    invariant every k in 0..at { exits[members[k]].slot.center == centers[k] }
     invariant every j, exit in exits { has_same_lane(exit, (old exits)[j]) }
     invariant take_slots_from(exits, old exits)
 
     exits[i].slot.center = centers[at]
+  }
+}
+
+pub spec fn slots_follow_lanes(exits: [Exit], side: Side) -> Bool {
+  every a in exits {
+    every b in exits {
+      if a.slot.side == side and b.slot.side == side and a.lane < b.lane {
+        a.slot.center <= b.slot.center
+      }
+    }
+  }
+}
+
+pub spec fn have_own_slots(exits: [Exit]) -> Bool {
+  every i, exit in exits {
+    every j in 0..i { exit.slot != exits[j].slot }
   }
 }
 
@@ -119,6 +148,7 @@ pub spec fn take_slots_from(exits: [Exit], earlier: [Exit]) -> Bool {
 pub spec fn are_rerouted(frame: Rect, exits: [Exit], earlier: [Exit]) -> Bool {
   exits.size == earlier.size
     and take_slots_from(exits, earlier)
+    and have_own_slots(exits)
     and every i, exit in exits { exit.from == earlier[i].from and is_inside(frame, exit) }
 }
 
@@ -130,6 +160,9 @@ pub fn in_lane_order(exits: [Exit], side: Side) -> List<Int> {
   }
 
   claim result.all_distinct(i => i)
+  claim every b in 0..result.size {
+    every a in 0..b { exits[result[a]].lane <= exits[result[b]].lane }
+  }
 
   indexes(exits).filter(i => exits[i].slot.side == side).sorted_by(i => exits[i].lane)
 }
@@ -140,6 +173,7 @@ fn indexes(exits: [Exit]) -> List<Int> { List.filled_by(exits.size, i => Int(i))
 // points' total depth from their sides, so this always ends.
 fn separate_sides(frame: Rect, edit exits: [Exit]) {
   proved require every exit in exits { is_inside(frame, exit) }
+  proved require have_own_slots(exits)
   claim are_rerouted(frame, exits, old exits)
 
   var is_settled = false

@@ -10,9 +10,17 @@ import ./slots { Row, Slot }
 pub fn assign(figure: Figure, positions: [Position], rows: [Row]) -> List<Slot> {
   require positions.size <= rows.sum(row => row.count)
   claim result.size == positions.size
+  proved require rows.all_distinct(row => row.side) and every row in rows { row.pitch >= 1 }
   claim every slot in result { slots.is_in(rows, slot) }
+  claim result.all_distinct(slot => slot)
 
-  candidates = rows.flat_map(row => useful_slots(row, positions))
+  var candidates = List<Slot>()
+  for at, row in rows {
+    invariant candidates.all_distinct(slot => slot)
+    invariant every slot in candidates { slots.is_in(rows[..at], slot) }
+
+    candidates.append(useful_slots(row, positions))
+  }
 
   // Costs are whole numbers, so lengths are scaled up as far as will fit before they're rounded.
   longest = figure.frame.width + figure.frame.height + figure.options.gap
@@ -27,8 +35,27 @@ pub fn assign(figure: Figure, positions: [Position], rows: [Row]) -> List<Slot> 
     }
   }
 
-  graph.min_cost_assignment(positions.size, candidates.size, costs)
-    .map(column => candidates[column else panic("there's a slot for every position")])
+  columns = graph.min_cost_assignment(positions.size, candidates.size, costs)
+  checked_columns(columns, candidates.size).map(column => candidates[column])
+}
+
+// The library doesn't claim that it gives each row a column of its own, and our proofs need that.
+fn checked_columns(columns: [u32?], column_count: Size) -> List<Size> {
+  claim result.size == columns.size and result.all_distinct(column => column)
+  claim every column in result { column < column_count }
+
+  var checked = List<Size>(), is_taken = List.filled(column_count, false)
+  for given in columns {
+    invariant checked.all_distinct(column => column)
+    invariant every column in checked { column < column_count and is_taken[column] }
+
+    column = given else panic("there's a slot for every position")
+    if column >= column_count or is_taken[column] { panic("each position has a slot of its own") }
+    is_taken[column] = true
+    checked.push(column)
+  }
+
+  checked
 }
 
 fn leader_length(figure: Figure, position: Position, slot: Slot) -> F64 {
@@ -45,6 +72,7 @@ fn leader_length(figure: Figure, position: Position, slot: Slot) -> F64 {
 // enough to queue the points forward from their nearest slots, and then backward.
 fn useful_slots(row: Row, positions: [Position]) -> List<Slot> {
   claim every slot in result { row.has(slot) }
+  claim if row.pitch >= 1 { result.all_distinct(slot => slot) }
 
   nearest = positions.map(position => nearest_index(row, position)).sorted()
   var indexes = List<Int>(), forward = -1, backward = row.count

@@ -17,9 +17,12 @@ pub fn route(figure: Figure, points: [Point], assigned: [Slot]) -> List<Label>? 
   proved require figure.options.leaders is :right_angled
   proved require every point in points { is_valid_point(figure.frame, point) }
   proved require every slot in assigned { slots.is_allowed(figure, slot) }
+  proved require assigned.all_distinct(slot => slot)
   claim if result is some(labels) {
     rules.are_routed(figure.frame, points, figure.options, labels)
   }
+
+  claim if result is some(labels) { rules.fill_slots(labels, assigned) }
 
   spacing = figure.options.leader_spacing
   var exits = try lanes.find(figure.frame, points.map(point => point.position()), assigned, spacing)

@@ -4,27 +4,44 @@ import ./geometry {
   Position, Rect, are_apart, encloses, is_square, is_within, passes_by, paths_cross,
 }
 import ./results { Callout, KeyEntry, Label, Layout }
-import ./slots { SlotSize, capacity, holds }
+import ./sides
+import ./slots { Slot, SlotSize, capacity, holds }
 
-pub spec fn labels_are_clear(frame: Rect, callouts: [Callout]) -> Bool {
+// No label covers the picture or another label, and those on one side are `spacing` apart.
+pub spec fn labels_are_apart(frame: Rect, spacing: Int, callouts: [Callout]) -> Bool {
   every i, callout in callouts {
     if callout is :label(label) {
       are_apart(label.rect, frame) and every j in 0..i {
-        if callouts[j] is :label(other) { not collide(label, other) }
+        if callouts[j] is :label(other) { are_spaced(spacing, label, other) }
       }
     }
   }
 }
 
-pub fn collide(a: Label, b: Label) -> Bool {
-  claim result == (not are_apart(a.rect, b.rect) or paths_cross(a.leader, b.leader))
+pub spec fn are_spaced(spacing: Int, first: Label, second: Label) -> Bool {
+  (a, b) = (first.rect, second.rect)
+  between = if first.side.is_vertical {
+    max(b.y - a.y - a.height, a.y - b.y - b.height)
+  } else {
+    max(b.x - a.x - a.width, a.x - b.x - b.width)
+  }
 
-  a.rect.overlaps(b.rect) or paths_cross(a.leader, b.leader)
+  are_apart(a, b) and (first.side != second.side or between >= spacing)
 }
 
-// The matching and the routing aren't proved, so their answer is checked. Only a bug can fail this.
-pub fn check_labels(frame: Rect, callouts: [Callout]) {
-  claim labels_are_clear(frame, callouts)
+pub spec fn leaders_are_apart(callouts: [Callout]) -> Bool {
+  every i, callout in callouts {
+    if callout is :label(label) {
+      every j in 0..i {
+        if callouts[j] is :label(other) { not paths_cross(label.leader, other.leader) }
+      }
+    }
+  }
+}
+
+// The routing isn't proved, so its answer is checked. Only a bug can fail this.
+pub fn check_leaders(callouts: [Callout]) {
+  claim leaders_are_apart(callouts)
 
   var earlier = List<Label>()
   for i, callout in callouts {
@@ -33,8 +50,7 @@ pub fn check_labels(frame: Rect, callouts: [Callout]) {
     }
 
     :label(label) = callout else continue
-    if label.rect.overlaps(frame) { panic("a label covers the picture") }
-    if earlier.any(other => collide(label, other)) { panic("two labels or leaders collide") }
+    if earlier.any(other => paths_cross(label.leader, other.leader)) { panic("two leaders cross") }
     earlier.push(label)
   }
 }
@@ -51,7 +67,8 @@ pub spec fn labels_match_points(
 }
 
 // The label has the point's size, and is at least `gap` beyond a side that's allowed. Its leader
-// has the chosen style, and runs from the point to the edge of the label that faces the picture.
+// has the chosen style, and runs from the point to the middle of the label's edge that faces the
+// picture.
 pub spec fn matches_point(frame: Rect, point: Point, options: Options, label: Label) -> Bool {
   leader = label.leader
   label.rect.width == point.label_width
@@ -64,6 +81,13 @@ pub spec fn matches_point(frame: Rect, point: Point, options: Options, label: La
     and leader[0].y == point.y
     and is_within(label.rect, leader[leader.size - 1])
     and in_front(label, leader[leader.size - 1].x, leader[leader.size - 1].y) == 0
+    and sides.along(label.side, leader[leader.size - 1]) == center_of(label)
+}
+
+// Where the label's middle is along its side.
+pub spec fn center_of(label: Label) -> Int {
+  rect = label.rect
+  if label.side.is_vertical { rect.y + rect.height / 2 } else { rect.x + rect.width / 2 }
 }
 
 // How far a position is in front of the label's edge that faces the picture.
@@ -119,6 +143,16 @@ pub spec fn are_routed(frame: Rect, points: [Point], options: Options, labels: [
     matches_point(frame, points[i], options, label)
       and stays_near(frame, label)
       and every other in labels { passes_by(label.leader, other.rect) }
+  }
+}
+
+// Each label is in one of the slots, and no two are in the same one.
+pub spec fn fill_slots(labels: [Label], slots: [Slot]) -> Bool {
+  every i, label in labels {
+    (any slot in slots { slot.side == label.side and slot.center == center_of(label) })
+      and every j in 0..i {
+        label.side != labels[j].side or center_of(label) != center_of(labels[j])
+      }
   }
 }
 

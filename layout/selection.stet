@@ -5,7 +5,7 @@ import ./matching
 import ./results { Label, MarkerReason }
 import ./right_angled
 import ./rules
-import ./slots { SlotSize, capacity, holds }
+import ./slots { Slot, SlotSize, capacity, holds }
 import ./straight
 
 pub type Outcome = label(Label) | marker(MarkerReason)
@@ -21,6 +21,14 @@ pub fn choose(figure: Figure) -> List<Outcome> {
         and every other in result {
           if other is :label(passed) { passes_by(label.leader, passed.rect) }
         }
+    }
+  }
+
+  claim every i in 0..result.size {
+    every j in 0..i {
+      if result[i] is :label(label) and result[j] is :label(other) {
+        rules.are_spaced(figure.options.label_spacing, label, other)
+      }
     }
   }
 
@@ -63,6 +71,7 @@ pub fn choose(figure: Figure) -> List<Outcome> {
       labels,
     )
 
+    invariant are_all_spaced(figure, labels)
     invariant admitted.all_distinct(index => index)
     invariant every rank in next..ranked.size { outcomes[ranked[rank]] is :marker(:no_slot) }
     invariant every outcome in outcomes { outcome is :marker(_) }
@@ -189,11 +198,43 @@ fn place(figure: Figure, points: [Point]) -> List<Label>? {
     rules.are_routed(figure.frame, points, figure.options, labels)
   }
 
-  rows = slots.rows(figure, slot_size_for(points))
+  claim if result is some(labels) { are_all_spaced(figure, labels) }
+
+  size = slot_size_for(points)
+  rows = slots.rows(figure, size)
   assigned = matching.assign(figure, points.map(point => point.position()), rows)
-  match figure.options.leaders {
+  spec matched = assigned
+  labels = match figure.options.leaders {
     :straight => straight.route(figure, points, assigned)
-    :right_angled => right_angled.route(figure, points, assigned)
+    :right_angled => try right_angled.route(figure, points, assigned)
+  }
+
+  proof labels_in_slots_are_spaced(figure, points, size, matched, labels)
+  labels
+}
+
+proof fn labels_in_slots_are_spaced(
+  figure: Figure,
+  points: [Point],
+  size: SlotSize,
+  assigned: [Slot],
+  labels: [Label],
+) {
+  require rules.are_routed(figure.frame, points, figure.options, labels)
+  require rules.fill_slots(labels, assigned)
+  require every point in points { is_valid_point(figure.frame, point) and holds(size, point) }
+  require every a in assigned {
+    every b in assigned { a == b or slots.keep_apart(figure, size, a, b) }
+  }
+
+  claim are_all_spaced(figure, labels)
+}
+
+spec fn are_all_spaced(figure: Figure, labels: [Label]) -> Bool {
+  every i, label in labels {
+    every j, other in labels {
+      i == j or rules.are_spaced(figure.options.label_spacing, label, other)
+    }
   }
 }
 

@@ -13,6 +13,10 @@ pub fn SlotSize.grown_for(self, point: Point) -> SlotSize {
   SlotSize { width: max(@width, point.label_width), height: max(@height, point.label_height) }
 }
 
+pub fn SlotSize.along(self, side: Side) -> Int {
+  if side.is_vertical { @height } else { @width }
+}
+
 pub spec fn holds(size: SlotSize, point: Point) -> Bool {
   size.width >= max(point.label_width, 1) and size.height >= max(point.label_height, 1)
 }
@@ -73,11 +77,36 @@ pub spec fn is_allowed(figure: Figure, slot: Slot) -> Bool {
   figure.options.sides.has(slot.side) and sides.spans(slot.side, figure.frame, slot.center)
 }
 
+// Labels of up to this size can't run into each other in these two slots. At a corner, it's enough
+// that one of the slots doesn't overhang its side.
+pub spec fn keep_apart(figure: Figure, size: SlotSize, a: Slot, b: Slot) -> Bool {
+  if a.side == b.side {
+    return (a.center - b.center).abs() >= size.along(a.side) + figure.options.label_spacing
+  }
+
+  a.side.is_vertical == b.side.is_vertical
+    or is_flush(figure.frame, size, a)
+    or is_flush(figure.frame, size, b)
+}
+
+spec fn is_flush(frame: Rect, size: SlotSize, slot: Slot) -> Bool {
+  start = slot.center - size.along(slot.side) / 2
+  sides.spans(slot.side, frame, start)
+    and sides.spans(slot.side, frame, start + size.along(slot.side))
+}
+
 // Returns a row for each side that has slots.
 pub fn rows(figure: Figure, size: SlotSize) -> List<Row> {
   claim result.sum(row => row.count) == capacity(figure.frame, figure.options, size)
   claim every slot: Slot {
     if is_in(result, slot) { is_allowed(figure, slot) }
+  }
+
+  claim result.all_distinct(row => row.side) and every row in result { row.pitch >= 1 }
+  claim every a: Slot {
+    every b: Slot {
+      if is_in(result, a) and is_in(result, b) and a != b { keep_apart(figure, size, a, b) }
+    }
   }
 
   frame = figure.frame
@@ -91,13 +120,12 @@ pub fn rows(figure: Figure, size: SlotSize) -> List<Row> {
   var found = List<Row>()
   for side in Side.all {
     if not allowed.has(side) or (is_vertical_only and not side.is_vertical) { continue }
-    slot_length = if side.is_vertical { size.height } else { size.width }
     found.push(
       divide(
         side,
         sides.start(side, frame),
         sides.length(side, frame),
-        slot_length,
+        size.along(side),
         figure.options.label_spacing,
       )
     )
@@ -121,6 +149,21 @@ fn divide(side: Side, start: Int, length: Int, slot_length: Int, spacing: Int) -
   claim result.side == side
   claim every slot: Slot {
     if result.has(slot) { start <= slot.center <= start + length }
+  }
+
+  claim every slot: Slot {
+    if result.has(slot) and slot_length <= length {
+      0 <= slot.center - slot_length / 2 - start <= length - slot_length
+    }
+  }
+
+  claim result.pitch >= 1
+  claim every a: Slot {
+    every b: Slot {
+      if result.has(a) and result.has(b) and a != b {
+        (a.center - b.center).abs() >= slot_length + spacing
+      }
+    }
   }
 
   // Neighbors keep their distance, and there's no room for one more.

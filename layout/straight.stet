@@ -15,7 +15,9 @@ pub fn route(figure: Figure, points: [Point], take assigned: List<Slot>) -> List
   proved require figure.options.leaders is :straight
   proved require every point in points { is_valid_point(figure.frame, point) }
   proved require every slot in assigned { slots.is_allowed(figure, slot) }
+  proved require assigned.all_distinct(slot => slot)
   claim rules.are_routed(figure.frame, points, figure.options, result)
+  claim rules.fill_slots(result, old assigned)
 
   var is_settled = false
   while not is_settled {
