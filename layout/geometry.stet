@@ -155,6 +155,23 @@ pub spec fn touch_past_start(a: Segment, b: Segment) -> Bool {
   any at: Meeting { meet_at(a, b, at) and (at.s > 0 or at.t > 0) }
 }
 
+// The paths have no point in common, other than a start that they share.
+pub spec fn stay_apart(a: [Position], b: [Position]) -> Bool {
+  every i in 1..a.size {
+    every j in 1..b.size {
+      (first, second) = (piece(a, i), piece(b, j))
+      if i == 1 and j == 1 { not touch_past_start(first, second) } else { not touch(first, second) }
+    }
+  }
+}
+
+// The segment of a path that leads to one of its corners.
+pub spec fn piece(path: [Position], to: Int) -> Segment {
+  require 1 <= to < path.size
+
+  Segment { from: path[to - 1], to: path[to] }
+}
+
 pub spec fn boxes_meet(a: Segment, b: Segment) -> Bool {
   min(a.from.x, a.to.x) <= max(b.from.x, b.to.x)
     and min(b.from.x, b.to.x) <= max(a.from.x, a.to.x)

@@ -146,6 +146,12 @@ pub spec fn are_routed(frame: Rect, points: [Point], options: Options, labels: [
   }
 }
 
+pub spec fn are_uncrossed(labels: [Label]) -> Bool {
+  every i, label in labels {
+    every j, other in labels { i == j or geometry.stay_apart(label.leader, other.leader) }
+  }
+}
+
 // Each label is in one of the slots, and no two are in the same one.
 pub spec fn fill_slots(labels: [Label], slots: [Slot]) -> Bool {
   every i, label in labels {

@@ -1,15 +1,12 @@
 // Straight leaders.
 import ./figure { Figure, Point, is_valid_point }
-import ./geometry { Segment }
+import ./geometry { Segment, touch_past_start }
 import ./results { Label }
 import ./rules
 import ./sides
 import ./slots { Slot }
 
-// Exchanges the slots of leaders that cross until none do, and returns a label for each point.
-//
-// A shortest matching has no crossings, but one that was found with rounded lengths may. By the
-// triangle inequality each exchange shortens the true total, so this always ends.
+// Returns a label for each point. Points may exchange slots.
 pub fn route(figure: Figure, points: [Point], take assigned: List<Slot>) -> List<Label> {
   require assigned.size == points.size
   proved require figure.options.leaders is :straight
@@ -18,17 +15,61 @@ pub fn route(figure: Figure, points: [Point], take assigned: List<Slot>) -> List
   proved require assigned.all_distinct(slot => slot)
   claim rules.are_routed(figure.frame, points, figure.options, result)
   claim rules.fill_slots(result, old assigned)
+  claim rules.are_uncrossed(result)
+
+  untangle(figure, points, edit assigned)
+  prove every i in 0..points.size {
+    every j in 0..i {
+      not touch_past_start(
+        leader(figure, points[j], assigned[j]),
+        leader(figure, points[i], assigned[i]),
+      )
+    }
+  } by {
+    geometry.touch_past_start_is_mutual(
+      leader(figure, points[j], assigned[j]),
+      leader(figure, points[i], assigned[i]),
+    )
+  }
+
+  List.filled_by(points.size, i => {
+    line = leader(figure, points[i], assigned[i])
+    results.label_at_end(points[i], assigned[i].side, [line.from, line.to])
+  })
+}
+
+// Exchanges the slots of leaders that cross until none do.
+//
+// A shortest matching has no crossings, but one that was found with rounded lengths may. By the
+// triangle inequality each exchange shortens the true total, so this always ends.
+fn untangle(figure: Figure, points: [Point], edit assigned: [Slot]) {
+  require assigned.size == points.size
+  proved require every point in points { is_valid_point(figure.frame, point) }
+  proved require every slot in assigned { slots.is_allowed(figure, slot) }
+  claim is_permutation(assigned, old assigned)
+  claim every i in 0..points.size { avoids_first(figure, points, assigned, i, i) }
 
   var is_settled = false
   while not is_settled {
     invariant is_permutation(assigned, old assigned)
+    invariant if is_settled {
+      every i in 0..points.size { avoids_first(figure, points, assigned, i, i) }
+    }
 
     is_settled = true
     for i in 0..points.size {
       invariant is_permutation(assigned, old assigned)
+      invariant if is_settled {
+        every k in 0..i { avoids_first(figure, points, assigned, k, k) }
+      }
 
       for j in 0..i {
         invariant is_permutation(assigned, old assigned)
+        invariant if is_settled {
+          every k in 0..i { avoids_first(figure, points, assigned, k, k) }
+        }
+
+        invariant if is_settled { avoids_first(figure, points, assigned, i, j) }
 
         if leader(figure, points[i], assigned[i]).crosses(leader(figure, points[j], assigned[j])) {
           assigned.swap(i, j)
@@ -37,11 +78,24 @@ pub fn route(figure: Figure, points: [Point], take assigned: List<Slot>) -> List
       }
     }
   }
+}
 
-  List.filled_by(points.size, i => {
-    line = leader(figure, points[i], assigned[i])
-    results.label_at_end(points[i], assigned[i].side, [line.from, line.to])
-  })
+// Leader i crosses none of the first `count`.
+spec fn avoids_first(
+  figure: Figure,
+  points: [Point],
+  assigned: [Slot],
+  i: Int,
+  count: Int,
+) -> Bool {
+  require assigned.size == points.size, 0 <= count <= i < points.size
+
+  every j in 0..count {
+    not touch_past_start(
+      leader(figure, points[i], assigned[i]),
+      leader(figure, points[j], assigned[j]),
+    )
+  }
 }
 
 fn leader(figure: Figure, point: Point, slot: Slot) -> Segment {

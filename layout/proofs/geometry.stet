@@ -99,6 +99,16 @@ pub proof fn touch_is_mutual(a: Segment, b: Segment) {
   }
 }
 
+pub proof fn touch_past_start_is_mutual(a: Segment, b: Segment) {
+  claim if touch_past_start(a, b) { touch_past_start(b, a) }
+
+  prove every at: Meeting {
+    if meet_at(a, b, at) and (at.s > 0 or at.t > 0) { touch_past_start(b, a) }
+  } by {
+    prove meet_at(b, a, Meeting { s: at.t, t: at.s, whole: at.whole })
+  }
+}
+
 proof fn meeting_is_decided(a: Segment, b: Segment) {
   claim touch(a, b) == (boxes_meet(a, b) and straddles(a, b) and straddles(b, a))
 
