@@ -172,6 +172,18 @@ pub spec fn piece(path: [Position], to: Int) -> Segment {
   Segment { from: path[to - 1], to: path[to] }
 }
 
+// Like a Position, but with no limit on its numbers.
+pub spec data Spot { x: Int, y: Int }
+
+pub spec fn Spot.is_at(self, position: Position) -> Bool { @x == position.x and @y == position.y }
+
+// For a horizontal or vertical segment, this says that the spot is on it.
+pub spec fn Spot.is_in_box(self, a: Segment) -> Bool {
+  is_between(@x, a.from.x, a.to.x) and is_between(@y, a.from.y, a.to.y)
+}
+
+pub spec fn is_between(number: Int, a: Int, b: Int) -> Bool { min(a, b) <= number <= max(a, b) }
+
 pub spec fn boxes_meet(a: Segment, b: Segment) -> Bool {
   min(a.from.x, a.to.x) <= max(b.from.x, b.to.x)
     and min(b.from.x, b.to.x) <= max(a.from.x, a.to.x)

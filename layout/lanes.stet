@@ -4,7 +4,7 @@
 // through its point. But points in a row can't all use the same lane, so the deeper ones first step
 // sideways to a free one.
 import ./figure { Side }
-import ./geometry { Position, Rect, Segment, is_within }
+import ./geometry { Position, Rect, Segment, Spot, is_between, is_within }
 import ./sides
 import ./slots { Slot }
 
@@ -31,6 +31,63 @@ pub spec fn is_inside(frame: Rect, exit: Exit) -> Bool {
     and sides.spans(exit.slot.side, frame, exit.slot.center)
 }
 
+// The spot is on the exit's sidestep, or on its lane as far as just outside the frame.
+pub spec fn Exit.covers(self, frame: Rect, spot: Spot) -> Bool {
+  (along, depth) = sides.seen_from(@slot.side, frame, spot)
+  own_depth = sides.depth_of(@slot.side, frame, @from)
+  (depth == own_depth and is_between(along, @own_lane(), @lane))
+    or (along == @lane and -1 <= depth <= own_depth)
+}
+
+// The exits have no spot in common, unless both start there.
+pub spec fn are_clear(frame: Rect, a: Exit, b: Exit) -> Bool {
+  opaque
+  every spot: Spot {
+    if a.covers(frame, spot) and b.covers(frame, spot) { spot.is_at(a.from) and spot.is_at(b.from) }
+  }
+}
+
+pub spec fn are_all_clear(frame: Rect, exits: [Exit]) -> Bool {
+  every i, exit in exits {
+    every j, other in exits { i == j or are_clear(frame, exit, other) }
+  }
+}
+
+// The same, for an exit and one segment.
+pub spec fn Exit.avoids(self, frame: Rect, obstacle: Segment) -> Bool {
+  opaque
+  every spot: Spot {
+    if @covers(frame, spot) and spot.is_in_box(obstacle) {
+      spot.is_at(@from) and obstacle.from == @from
+    }
+  }
+}
+
+pub spec fn are_upright(segments: [Segment]) -> Bool {
+  every segment in segments {
+    segment.from.x == segment.to.x or segment.from.y == segment.to.y
+  }
+}
+
+// Whatever avoids all of the segments is clear of this exit.
+pub spec fn Exit.is_among(self, frame: Rect, segments: [Segment]) -> Bool {
+  segments.has(@run(frame)) and (@lane == @own_lane() or segments.has(@sidestep(frame)))
+}
+
+pub proof fn avoiding_segments_is_enough(
+  frame: Rect,
+  exit: Exit,
+  other: Exit,
+  segments: [Segment],
+) {
+  require other.is_among(frame, segments)
+  require every segment in segments { exit.avoids(frame, segment) }
+  claim are_clear(frame, exit, other) and are_clear(frame, other, exit)
+
+  prove exit.avoids(frame, other.run(frame))
+  prove other.lane == other.own_lane() or exit.avoids(frame, other.sidestep(frame))
+}
+
 // From the point to its lane. It has no length if the point uses its own.
 fn Exit.sidestep(self, frame: Rect) -> Segment {
   Segment { from: @from, to: sides.position_at(@slot.side, frame, @lane, @depth(frame)) }
@@ -43,12 +100,17 @@ fn Exit.run(self, frame: Rect) -> Segment {
 }
 
 pub fn Exit.add_segments(self, frame: Rect, edit segments: List<Segment>) {
+  claim @is_among(frame, segments) and every segment in old segments { segments.has(segment) }
+  claim if are_upright(old segments) { are_upright(segments) }
+
   if @lane != @own_lane() { segments.push(@sidestep(frame)) }
   segments.push(@run(frame))
 }
 
 // Whether this keeps its distance from a horizontal or vertical piece of another leader.
 pub fn Exit.is_clear_of(self, frame: Rect, obstacle: Segment, clearance: Int) -> Bool {
+  claim if result and clearance >= 1 and are_upright([obstacle]) { @avoids(frame, obstacle) }
+
   run = @run(frame)
   shares_start = obstacle.from == @from
   if shares_start and @lane == @own_lane() { return not run.crosses(obstacle) }
@@ -72,16 +134,25 @@ pub fn find(frame: Rect, positions: [Position], assigned: [Slot], spacing: Int) 
   proved require every slot in assigned { sides.spans(slot.side, frame, slot.center) }
   proved require assigned.all_distinct(slot => slot)
   claim if result is some(exits) { lead_out(frame, positions, assigned, exits) }
+  claim if result is some(exits) { are_all_clear(frame, exits) }
+  claim if result is some(exits) {
+    every side: Side { slots_follow_lanes(exits, side) }
+  }
 
   var direct = List.filled_by(positions.size, i => Exit.direct(positions[i], assigned[i]))
   separate_sides(frame, edit direct)
 
   // Generous sidesteps can box in a later point, which tight ones would have let out.
   var exits = try (choose_lanes(frame, direct, spacing) else choose_lanes(frame, direct, 1))
-  for side in Side.all {
-    invariant lead_out(frame, positions, assigned, exits)
+  for done, side in Side.all {
+    invariant lead_out(frame, positions, assigned, exits) and are_all_clear(frame, exits)
+    invariant every sorted: Side {
+      if Int(sorted) < done { slots_follow_lanes(exits, sorted) }
+    }
 
+    spec earlier = exits
     sort_slots(edit exits, side)
+    proof same_lanes_stay_clear(frame, earlier, exits)
   }
 
   exits
@@ -136,6 +207,12 @@ pub spec fn have_own_slots(exits: [Exit]) -> Bool {
 
 spec fn has_same_lane(a: Exit, b: Exit) -> Bool {
   a.from == b.from and a.slot.side == b.slot.side and a.lane == b.lane
+}
+
+proof fn same_lanes_stay_clear(frame: Rect, earlier: [Exit], exits: [Exit]) {
+  require are_all_clear(frame, earlier), exits.size == earlier.size
+  require every i, exit in exits { has_same_lane(exit, earlier[i]) }
+  claim are_all_clear(frame, exits)
 }
 
 pub spec fn take_slots_from(exits: [Exit], earlier: [Exit]) -> Bool {
@@ -203,14 +280,28 @@ fn separate_sides(frame: Rect, edit exits: [Exit]) {
 fn choose_lanes(frame: Rect, take exits: List<Exit>, spacing: Int) -> List<Exit>? {
   proved require every exit in exits { is_inside(frame, exit) }
   claim if result is some(chosen) { differ_in_lanes(frame, chosen, old exits) }
+  claim if result is some(chosen) { are_all_clear(frame, chosen) }
 
   order = indexes(exits).sorted_by(i => exits[i].depth(frame))
+  prove order.all_distinct(i => i) and every i in 0..exits.size { order.has(i) }
   for turn, i in order {
     invariant differ_in_lanes(frame, exits, old exits)
+    invariant every a in 0..turn {
+      every b in 0..turn { a == b or are_clear(frame, exits[order[a]], exits[order[b]]) }
+    }
 
     var obstacles = List<Segment>()
-    for j in order[..turn] { exits[j].add_segments(frame, edit obstacles) }
+    for at, j in order[..turn] {
+      invariant are_upright(obstacles)
+      invariant every k in 0..at { exits[order[k]].is_among(frame, obstacles) }
+
+      exits[j].add_segments(frame, edit obstacles)
+    }
+
     for j in order[turn + 1..] {
+      invariant are_upright(obstacles)
+      invariant every k in 0..turn { exits[order[k]].is_among(frame, obstacles) }
+
       // Taking a lane across another side's exit could shut it in, but one of this side's can step
       // around.
       is_same_side = exits[j].slot.side == exits[i].slot.side
@@ -218,6 +309,11 @@ fn choose_lanes(frame: Rect, take exits: List<Exit>, spacing: Int) -> List<Exit>
     }
 
     exits[i].lane = try roomiest_lane(frame, exits[i], obstacles, spacing)
+    prove every k in 0..turn {
+      are_clear(frame, exits[i], exits[order[k]]) and are_clear(frame, exits[order[k]], exits[i])
+    } by {
+      avoiding_segments_is_enough(frame, exits[i], exits[order[k]], obstacles)
+    }
   }
 
   exits
@@ -235,6 +331,10 @@ fn roomiest_lane(frame: Rect, direct: Exit, obstacles: [Segment], spacing: Int) 
     sides.spans(direct.slot.side, frame, lane)
   }
 
+  claim if result is some(lane) and are_upright(obstacles) {
+    every obstacle in obstacles { Exit { ..direct, lane }.avoids(frame, obstacle) }
+  }
+
   var clearance = spacing
   while clearance >= 1 {
     if nearest_lane(frame, direct, obstacles, clearance) is some(lane) { return lane }
@@ -247,6 +347,10 @@ fn roomiest_lane(frame: Rect, direct: Exit, obstacles: [Segment], spacing: Int) 
 fn nearest_lane(frame: Rect, direct: Exit, obstacles: [Segment], clearance: Int) -> Int? {
   claim if result is some(lane) and is_inside(frame, direct) {
     sides.spans(direct.slot.side, frame, lane)
+  }
+
+  claim if result is some(lane) and clearance >= 1 and are_upright(obstacles) {
+    every obstacle in obstacles { Exit { ..direct, lane }.avoids(frame, obstacle) }
   }
 
   own = direct.lane

@@ -2,7 +2,7 @@
 // y on the left and right, and x at the top and bottom. `depth` is the distance from the side into
 // the picture, and is negative outside it.
 import ./figure { Point, Side }
-import ./geometry { Position, Rect }
+import ./geometry { Position, Rect, Spot }
 
 pub fn start(side: Side, frame: Rect) -> Int {
   if side.is_vertical { frame.y } else { frame.x }
@@ -32,6 +32,25 @@ pub spec fn depth_of(side: Side, frame: Rect, position: Position) -> Int {
     :right => frame.x + frame.width - position.x
     :top => position.y - frame.y
     :bottom => frame.y + frame.height - position.y
+  }
+}
+
+// A spot's `along` and `depth`.
+pub spec fn seen_from(side: Side, frame: Rect, spot: Spot) -> (Int, Int) {
+  match side {
+    :left => (spot.y, spot.x - frame.x)
+    :right => (spot.y, frame.x + frame.width - spot.x)
+    :top => (spot.x, spot.y - frame.y)
+    :bottom => (spot.x, frame.y + frame.height - spot.y)
+  }
+}
+
+pub spec fn spot_at(side: Side, frame: Rect, along: Int, depth: Int) -> Spot {
+  match side {
+    :left => Spot { x: frame.x + depth, y: along }
+    :right => Spot { x: frame.x + frame.width - depth, y: along }
+    :top => Spot { x: along, y: frame.y + depth }
+    :bottom => Spot { x: along, y: frame.y + frame.height - depth }
   }
 }
 
