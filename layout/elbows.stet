@@ -2,37 +2,63 @@
 // is easier to follow than a zigzag through the gutter.
 import ./figure { Side }
 import ./geometry { Rect, Segment }
-import ./lanes { Exit, are_rerouted, is_inside }
+import ./lanes { Exit, are_clear, are_rerouted, are_untangled, is_inside }
 
 // Moves lanes into line with their slots, wherever that keeps `spacing` from the other leaders.
 pub fn simplify(frame: Rect, edit exits: List<Exit>, spacing: Int) {
   proved require every exit in exits { is_inside(frame, exit) }
   proved require lanes.have_own_slots(exits)
-  claim are_rerouted(frame, exits, old exits)
+  proved require are_untangled(frame, exits) and spacing >= 1
+  claim are_rerouted(frame, exits, old exits) and are_untangled(frame, exits)
 
   // Each change leaves fewer zigzags, and may make room for another.
   var is_settled = false
   while not is_settled {
-    invariant are_rerouted(frame, exits, old exits)
+    invariant are_rerouted(frame, exits, old exits) and are_untangled(frame, exits)
 
     is_settled = true
     for side in Side.all {
-      invariant are_rerouted(frame, exits, old exits)
+      invariant are_rerouted(frame, exits, old exits) and are_untangled(frame, exits)
 
       members = lanes.in_lane_order(exits, side)
       singles = members.map(i => List.filled(1, i))
       for group in bundles(exits, members) + singles {
-        invariant are_rerouted(frame, exits, old exits)
+        invariant are_rerouted(frame, exits, old exits) and are_untangled(frame, exits)
         invariant every i in members { exits[i].slot.side == side }
 
         if group.all(i => exits[i].lane == exits[i].slot.center) { continue }
         proposal = with_elbows(frame, exits, group)
         if is_in_order(proposal, side) and group.all(i => is_clear(frame, proposal, i, spacing)) {
+          prove every i in group { is_clear_of_others(frame, proposal, i) }
+          proof proposal_is_untangled(frame, exits, proposal, group, side)
           exits = proposal
           is_settled = false
         }
       }
     }
+  }
+}
+
+proof fn proposal_is_untangled(
+  frame: Rect,
+  exits: [Exit],
+  proposal: [Exit],
+  group: [Int],
+  side: Side,
+) {
+  require are_untangled(frame, exits), lanes.slots_follow_lanes(proposal, side)
+  require proposal.size == exits.size
+  require every i, exit in proposal { group.has(i) or exit == exits[i] }
+  require every i in group {
+    is_clear_of_others(frame, proposal, i) and proposal[i].slot.side == side
+  }
+
+  claim are_untangled(frame, proposal)
+}
+
+spec fn is_clear_of_others(frame: Rect, exits: [Exit], index: Int) -> Bool {
+  0 <= index < exits.size and every i, other in exits {
+    i == index or (are_clear(frame, exits[index], other) and are_clear(frame, other, exits[index]))
   }
 }
 
@@ -70,16 +96,19 @@ fn with_elbows(frame: Rect, take exits: List<Exit>, group: [Int]) -> List<Exit> 
 
   claim are_rerouted(frame, result, old exits)
   claim every i, exit in result { exit.slot.side == (old exits)[i].slot.side }
+  claim every i, exit in result { group.has(i) or exit == (old exits)[i] }
 
   by_depth = group.sorted_by(i => exits[i].depth(frame))
   for at, i in by_depth {
     invariant are_rerouted(frame, exits, old exits)
     invariant every k, exit in exits { exit.slot.side == (old exits)[k].slot.side }
+    invariant every k, exit in exits { group.has(k) or exit == (old exits)[k] }
 
     own = exits[i].own_lane()
     for j in by_depth[at + 1..] {
       invariant are_rerouted(frame, exits, old exits)
       invariant every k, exit in exits { exit.slot.side == (old exits)[k].slot.side }
+      invariant every k, exit in exits { group.has(k) or exit == (old exits)[k] }
 
       (mine, theirs) = (exits[i].slot, exits[j].slot)
       if min(own, mine.center) <= theirs.center <= max(own, mine.center) {
@@ -96,14 +125,31 @@ fn with_elbows(frame: Rect, take exits: List<Exit>, group: [Int]) -> List<Exit> 
 
 // Leaders would cross in the gutter if their lanes and their slots were in different orders.
 fn is_in_order(exits: [Exit], side: Side) -> Bool {
+  claim if result { lanes.slots_follow_lanes(exits, side) }
+
   lanes.in_lane_order(exits, side).map(i => exits[i].slot.center).is_sorted()
 }
 
 fn is_clear(frame: Rect, exits: [Exit], index: Int, spacing: Int) -> Bool {
+  proved require 0 <= index < exits.size and spacing >= 1
+  claim if result { is_clear_of_others(frame, exits, index) }
+
   var obstacles = List<Segment>()
   for other, exit in exits {
+    invariant lanes.are_upright(obstacles)
+    invariant every i in 0..other { i == index or exits[i].is_among(frame, obstacles) }
+
     if other != index { exit.add_segments(frame, edit obstacles) }
   }
 
-  obstacles.all(obstacle => exits[index].is_clear_of(frame, obstacle, spacing))
+  avoids_all = obstacles.all(obstacle => exits[index].is_clear_of(frame, obstacle, spacing))
+  prove every i, other in exits {
+    if avoids_all and i != index {
+      are_clear(frame, exits[index], other) and are_clear(frame, other, exits[index])
+    }
+  } by {
+    lanes.avoiding_segments_is_enough(frame, exits[index], other, obstacles)
+  }
+
+  avoids_all
 }

@@ -53,6 +53,11 @@ pub spec fn are_all_clear(frame: Rect, exits: [Exit]) -> Bool {
   }
 }
 
+// Exits like these can all be joined to their slots without crossing.
+pub spec fn are_untangled(frame: Rect, exits: [Exit]) -> Bool {
+  are_all_clear(frame, exits) and every side: Side { slots_follow_lanes(exits, side) }
+}
+
 // The same, for an exit and one segment.
 pub spec fn Exit.avoids(self, frame: Rect, obstacle: Segment) -> Bool {
   opaque
@@ -134,10 +139,7 @@ pub fn find(frame: Rect, positions: [Position], assigned: [Slot], spacing: Int) 
   proved require every slot in assigned { sides.spans(slot.side, frame, slot.center) }
   proved require assigned.all_distinct(slot => slot)
   claim if result is some(exits) { lead_out(frame, positions, assigned, exits) }
-  claim if result is some(exits) { are_all_clear(frame, exits) }
-  claim if result is some(exits) {
-    every side: Side { slots_follow_lanes(exits, side) }
-  }
+  claim if result is some(exits) { are_untangled(frame, exits) }
 
   var direct = List.filled_by(positions.size, i => Exit.direct(positions[i], assigned[i]))
   separate_sides(frame, edit direct)
