@@ -1,8 +1,10 @@
 // Right-angled leaders. Each leaves the picture by its lane, and if that isn't in line with its
 // slot, it moves across on a track in the gutter between the frame and the labels.
+part proofs/right_angled
+
 import ./elbows
 import ./figure { Figure, Point, Side, is_valid_point }
-import ./geometry { Position, Rect, is_within }
+import ./geometry { Position, Rect, Spot, is_between, is_within }
 import ./lanes { Exit }
 import ./results { Label }
 import ./rules
@@ -23,22 +25,27 @@ pub fn route(figure: Figure, points: [Point], assigned: [Slot]) -> List<Label>? 
   }
 
   claim if result is some(labels) { rules.fill_slots(labels, assigned) }
+  claim if result is some(labels) { rules.are_uncrossed(labels) }
 
   spacing = figure.options.leader_spacing
   var exits = try lanes.find(figure.frame, points.map(point => point.position()), assigned, spacing)
   elbows.simplify(figure.frame, edit exits, spacing)
   prove every exit in exits { assigned.has(exit.slot) }
 
+  proof untangled_exits_are_in_order(figure.frame, exits)
   passages = plan_gutters(exits, figure.options.gap, spacing)
-  List.filled_by(points.size, i => {
+  labels = List.filled_by(points.size, i => {
     results.label_at_end(points[i], exits[i].slot.side, path(figure.frame, exits[i], passages[i]))
   })
+
+  proof leaders_are_uncrossed(figure.frame, exits, passages, labels)
+  labels
 }
 
 // Returns a passage for each exit.
 fn plan_gutters(exits: [Exit], gap: Int, spacing: Int) -> List<Passage> {
-  proved require gap >= 1 and spacing >= 1
-  claim result.size == exits.size
+  proved require gap >= 1 and spacing >= 1 and are_in_order(exits)
+  claim all_nest(exits, result)
   claim every i, passage in result { passage.gutter >= gap and suits(passage, exits[i]) }
 
   claim every i, passage in result {
@@ -57,6 +64,12 @@ fn plan_gutters(exits: [Exit], gap: Int, spacing: Int) -> List<Passage> {
     invariant every i, passage in passages {
       every j in 0..i {
         if exits[i].slot.side == exits[j].slot.side { passage.gutter == passages[j].gutter }
+      }
+    }
+
+    invariant every i, a in exits {
+      every j, b in exits {
+        if Int(a.slot.side) < done { nest(a, passages[i].track, b, passages[j].track) }
       }
     }
 
@@ -80,8 +93,8 @@ fn plan_gutters(exits: [Exit], gap: Int, spacing: Int) -> List<Passage> {
 
 // Takes one side's exits in lane order, and spreads their tracks evenly over its gutter.
 fn plan_gutter(exits: [Exit], gap: Int, spacing: Int) -> List<Passage> {
-  proved require gap >= 1 and spacing >= 1
-  claim result.size == exits.size
+  proved require gap >= 1 and spacing >= 1 and are_sorted(exits)
+  claim all_nest(exits, result)
   claim every i, passage in result { passage.gutter >= gap and suits(passage, exits[i]) }
 
   claim every passage in result { passage.gutter == result[0].gutter }
@@ -95,6 +108,16 @@ fn plan_gutter(exits: [Exit], gap: Int, spacing: Int) -> List<Passage> {
   } by {
     tracks_stay_in_order(gutter, track_count + 1, 0, track)
     tracks_stay_in_order(gutter, track_count + 1, track, track_count + 1)
+  }
+
+  prove every inner in tracks {
+    every outer in tracks {
+      if inner < outer {
+        gutter * inner / (track_count + 1) < gutter * outer / (track_count + 1)
+      }
+    }
+  } by {
+    tracks_stay_in_order(gutter, track_count + 1, inner, outer)
   }
 
   tracks.map(track => Passage { track: gutter * track / (track_count + 1), gutter })
@@ -118,19 +141,37 @@ fn gutter_width(track_count: Int, gap: Int, spacing: Int) -> Int {
 // leader that moves past its neighbor's lane has to go around the outside of that neighbor's turn.
 // So does one that stops just short of it, or the two would look like one line.
 fn assign_tracks(exits: [Exit], spacing: Int) -> List<Int> {
+  proved require spacing >= 1 and are_sorted(exits)
   claim result.size == exits.size
   claim every i, track in result {
     track >= 1 or (track == 0 and exits[i].lane == exits[i].slot.center)
   }
 
+  claim every j in 0..exits.size {
+    every i in 0..j { nest(exits[i], result[i], exits[j], result[j]) }
+  }
+
   var tracks: List<Int> = exits.map(exit => if exit.lane == exit.slot.center { 0 } else { 1 })
   for i in 1..exits.size {
+    invariant every b in 0..min(i, exits.size) {
+      every a in 0..b {
+        if exits[b].slot.center <= exits[a].lane { tracks[b] > tracks[a] }
+      }
+    }
+
     if exits[i].slot.center < min(exits[i].lane, exits[i - 1].lane + spacing) {
       tracks[i] = tracks[i - 1] + 1
     }
   }
 
   for i in reverse 1..exits.size {
+    invariant every b in 0..exits.size {
+      every a in 0..b {
+        (exits[b].slot.center > exits[a].lane or tracks[b] > tracks[a])
+          and (a < i - 1 or exits[a].slot.center < exits[b].lane or tracks[a] > tracks[b])
+      }
+    }
+
     if exits[i - 1].slot.center > max(exits[i - 1].lane, exits[i].lane - spacing) {
       tracks[i - 1] = tracks[i] + 1
     }
@@ -141,7 +182,7 @@ fn assign_tracks(exits: [Exit], spacing: Int) -> List<Int> {
 
 fn path(frame: Rect, exit: Exit, passage: Passage) -> List<Position> {
   proved require lanes.is_inside(frame, exit) and suits(passage, exit)
-  claim rules.has_style(result, :right_angled) and result[0] == exit.from
+  claim is_drawn(frame, exit, passage, result)
   claim sides.along(exit.slot.side, result[result.size - 1]) == exit.slot.center
   claim sides.depth_of(exit.slot.side, frame, result[result.size - 1]) == -passage.gutter
 

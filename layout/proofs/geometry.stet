@@ -165,3 +165,56 @@ proof fn multiples_are_in_line(a_x: Int, a_y: Int, b_x: Int, b_y: Int, s: Int, t
 spec fn straddles(a: Segment, b: Segment) -> Bool {
   min(turn(a, b.from), turn(a, b.to)) <= 0 <= max(turn(a, b.from), turn(a, b.to))
 }
+
+// Right-angled paths can only meet at whole coordinates, so it's enough to look there.
+pub proof fn square_paths_meet_at_spots(a: [Position], b: [Position]) {
+  require every i in 1..a.size { is_square(a[i - 1], a[i]) }
+  require every j in 1..b.size { is_square(b[j - 1], b[j]) }
+  require every i in 1..a.size {
+    every j in 1..b.size {
+      every spot: Spot {
+        if spot.is_in_box(piece(a, i)) and spot.is_in_box(piece(b, j)) {
+          i == 1 and j == 1 and spot.is_at(a[0]) and spot.is_at(b[0])
+        }
+      }
+    }
+  }
+
+  claim stay_apart(a, b)
+
+  prove every i in 1..a.size {
+    every j in 1..b.size {
+      (i == 1 and j == 1 and not touch_past_start(piece(a, i), piece(b, j)))
+        or ((i > 1 or j > 1) and not touch(piece(a, i), piece(b, j)))
+    }
+  } by {
+    square_segments_meet_at_a_spot(piece(a, i), piece(b, j))
+  }
+}
+
+proof fn square_segments_meet_at_a_spot(a: Segment, b: Segment) {
+  require is_square(a.from, a.to), is_square(b.from, b.to)
+  claim if touch(a, b) {
+    any spot: Spot { spot.is_in_box(a) and spot.is_in_box(b) }
+  }
+
+  claim if touch_past_start(a, b) {
+    any spot: Spot {
+      spot.is_in_box(a) and spot.is_in_box(b) and not (spot.is_at(a.from) and spot.is_at(b.from))
+    }
+  }
+
+  meeting_is_decided(a, b)
+  corner = Spot {
+    x: max(min(a.from.x, a.to.x), min(b.from.x, b.to.x)),
+    y: max(min(a.from.y, a.to.y), min(b.from.y, b.to.y)),
+  }
+
+  prove if touch_past_start(a, b) { touch(a, b) }
+  prove if touch(a, b) { corner.is_in_box(a) and corner.is_in_box(b) }
+  if a.from == b.from and touch_past_start(a, b) {
+    shared_start_is_decided(a, b)
+    next = Spot { x: a.from.x + heading_of(a).0, y: a.from.y + heading_of(a).1 }
+    prove next.is_in_box(a) and next.is_in_box(b) and not next.is_at(a.from)
+  }
+}
