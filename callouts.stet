@@ -59,7 +59,6 @@ pub fn arrange(frame: Rect, points: [Point], options: Options = Options {}) -> L
   outcomes = selection.choose(checked)
   marked = markers.unlabeled(points, outcomes)
   callouts = markers.complete(checked, outcomes, marked)
-  rules.check_leaders(callouts)
 
   var bounds = frame
   for at, callout in callouts {

@@ -114,20 +114,6 @@ fn Segment.turn_to(self, position: Position) -> i128 {
   i128(@to.x - @from.x) * (position.y - @from.y) - i128(@to.y - @from.y) * (position.x - @from.x)
 }
 
-// Whether two paths have any point in common, other than a start that they share.
-pub fn paths_cross(a: [Position], b: [Position]) -> Bool {
-  for i in 1..a.size {
-    first = Segment { from: a[i - 1], to: a[i] }
-    for j in 1..b.size {
-      second = Segment { from: b[j - 1], to: b[j] }
-      is_crossing = if i == 1 and j == 1 { first.crosses(second) } else { first.meets(second) }
-      if is_crossing { return true }
-    }
-  }
-
-  false
-}
-
 // The point that's s/whole of the way along one segment, and t/whole of the way along another.
 pub spec data Meeting { s: Int, t: Int, whole: Int }
 

@@ -48,6 +48,10 @@ pub fn lay_out(figure: Figure, marked: [Int], above: Rect) -> List<KeyEntry> {
     })
 
     y += line_height + spacing
+
+    // Without these steps, the proof takes a long search.
+    prove is_before(entries[at].badge, x, y) and is_before(entries[at].rect, x, y)
+    prove every entry in entries { is_before(entry.badge, x, y) and is_before(entry.rect, x, y) }
     if entries.size % entries_per_column == 0 {
       x += column_pitch
       y = top

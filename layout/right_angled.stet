@@ -38,6 +38,9 @@ pub fn route(figure: Figure, points: [Point], assigned: [Slot]) -> List<Label>? 
     results.label_at_end(points[i], exits[i].slot.side, path(figure.frame, exits[i], passages[i]))
   })
 
+  prove every i, label in labels { is_labeled(figure, points[i], exits[i], passages[i], label) }
+
+  proof labels_are_routed(figure, points, exits, passages, labels)
   proof leaders_are_uncrossed(figure.frame, exits, passages, labels)
   labels
 }
@@ -182,15 +185,7 @@ fn assign_tracks(exits: [Exit], spacing: Int) -> List<Int> {
 
 fn path(frame: Rect, exit: Exit, passage: Passage) -> List<Position> {
   proved require lanes.is_inside(frame, exit) and suits(passage, exit)
-  claim is_drawn(frame, exit, passage, result)
-  claim sides.along(exit.slot.side, result[result.size - 1]) == exit.slot.center
-  claim sides.depth_of(exit.slot.side, frame, result[result.size - 1]) == -passage.gutter
-
-  claim every corner in result {
-    is_within(frame, corner)
-      or (sides.spans(exit.slot.side, frame, sides.along(exit.slot.side, corner))
-        and -passage.gutter <= sides.depth_of(exit.slot.side, frame, corner) < 0)
-  }
+  claim is_drawn(frame, exit, passage, result) and crosses_gutter(frame, exit, passage, result)
 
   Passage { track, gutter } = passage
   Slot { side, center } = exit.slot

@@ -1,7 +1,7 @@
 // The rules that a layout keeps, as `arrange` claims them.
 import ./figure { LeaderStyle, Options, Point }
 import ./geometry {
-  Position, Rect, are_apart, encloses, is_square, is_within, passes_by, paths_cross,
+  Position, Rect, are_apart, encloses, is_square, is_within, passes_by, stay_apart,
 }
 import ./results { Callout, KeyEntry, Label, Layout }
 import ./sides
@@ -29,29 +29,14 @@ pub spec fn are_spaced(spacing: Int, first: Label, second: Label) -> Bool {
   are_apart(a, b) and (first.side != second.side or between >= spacing)
 }
 
+// No two leaders cross or touch, except that points at the same spot share their start.
 pub spec fn leaders_are_apart(callouts: [Callout]) -> Bool {
   every i, callout in callouts {
     if callout is :label(label) {
       every j in 0..i {
-        if callouts[j] is :label(other) { not paths_cross(label.leader, other.leader) }
+        if callouts[j] is :label(other) { stay_apart(label.leader, other.leader) }
       }
     }
-  }
-}
-
-// The routing isn't proved, so its answer is checked. Only a bug can fail this.
-pub fn check_leaders(callouts: [Callout]) {
-  claim leaders_are_apart(callouts)
-
-  var earlier = List<Label>()
-  for i, callout in callouts {
-    invariant every j in 0..i {
-      if callouts[j] is :label(other) { earlier.has(other) }
-    }
-
-    :label(label) = callout else continue
-    if earlier.any(other => paths_cross(label.leader, other.leader)) { panic("two leaders cross") }
-    earlier.push(label)
   }
 }
 
@@ -148,7 +133,7 @@ pub spec fn are_routed(frame: Rect, points: [Point], options: Options, labels: [
 
 pub spec fn are_uncrossed(labels: [Label]) -> Bool {
   every i, label in labels {
-    every j, other in labels { i == j or geometry.stay_apart(label.leader, other.leader) }
+    every j, other in labels { i == j or stay_apart(label.leader, other.leader) }
   }
 }
 

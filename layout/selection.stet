@@ -1,6 +1,6 @@
 // Decides which points get labels.
 import ./figure { Figure, Point, is_valid_point }
-import ./geometry { passes_by }
+import ./geometry { passes_by, stay_apart }
 import ./matching
 import ./results { Label, MarkerReason }
 import ./right_angled
@@ -28,6 +28,7 @@ pub fn choose(figure: Figure) -> List<Outcome> {
     every j in 0..i {
       if result[i] is :label(label) and result[j] is :label(other) {
         rules.are_spaced(figure.options.label_spacing, label, other)
+          and stay_apart(label.leader, other.leader)
       }
     }
   }
@@ -71,7 +72,7 @@ pub fn choose(figure: Figure) -> List<Outcome> {
       labels,
     )
 
-    invariant are_all_spaced(figure, labels)
+    invariant are_all_spaced(figure, labels) and rules.are_uncrossed(labels)
     invariant admitted.all_distinct(index => index)
     invariant every rank in next..ranked.size { outcomes[ranked[rank]] is :marker(:no_slot) }
     invariant every outcome in outcomes { outcome is :marker(_) }
@@ -198,7 +199,9 @@ fn place(figure: Figure, points: [Point]) -> List<Label>? {
     rules.are_routed(figure.frame, points, figure.options, labels)
   }
 
-  claim if result is some(labels) { are_all_spaced(figure, labels) }
+  claim if result is some(labels) {
+    are_all_spaced(figure, labels) and rules.are_uncrossed(labels)
+  }
 
   size = slot_size_for(points)
   rows = slots.rows(figure, size)

@@ -27,7 +27,6 @@ test "any tangle comes apart" (seed: u32) {
     .flat_map(row => List.filled_by(row.count, index => row.slot(index)))
 
   labels = route(figure, points, rng.sample(every_slot, 12))
-  for i, label in labels {
-    expect not labels[..i].any(other => geometry.paths_cross(label.leader, other.leader))
-  }
+  lines = labels.map(label => Segment { from: label.leader[0], to: label.leader[1] })
+  for i, line in lines { expect not lines[..i].any(other => line.crosses(other)) }
 }

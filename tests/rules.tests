@@ -19,16 +19,39 @@ fn is_on(p: Position, a: Position, b: Position) -> Bool {
   cross(p, a, p, b) == 0 and i128(a.x - p.x) * (b.x - p.x) + i128(a.y - p.y) * (b.y - p.y) <= 0
 }
 
-fn expect_uncrossed(a: [Position], b: [Position]) {
+fn paths_cross(a: [Position], b: [Position]) -> Bool {
   for i in 1..a.size {
     for j in 1..b.size {
-      if i == 1 and j == 1 and a[0] == b[0] {
-        expect not is_on(a[1], b[0], b[1]) and not is_on(b[1], a[0], a[1])
+      is_crossing = if i == 1 and j == 1 and a[0] == b[0] {
+        is_on(a[1], b[0], b[1]) or is_on(b[1], a[0], a[1])
       } else {
-        expect not segments_touch(a[i - 1], a[i], b[j - 1], b[j])
+        segments_touch(a[i - 1], a[i], b[j - 1], b[j])
       }
+
+      if is_crossing { return true }
     }
   }
+
+  false
+}
+
+fn path(corners: [(Int, Int)]) -> List<Position> { corners.map(((x, y)) => Position { x, y }) }
+
+test "paths cross if they so much as touch" {
+  elbow = path([(0, 0), (0, 10), (10, 10)])
+  expect paths_cross(elbow, path([(5, 5), (5, 15)]))
+  expect paths_cross(elbow, path([(5, 10), (5, 15)]))
+  expect paths_cross(elbow, path([(20, 10), (8, 10)]))
+  expect not paths_cross(elbow, path([(20, 10), (11, 10)]))
+  expect not paths_cross(elbow, path([(1, 0), (1, 9), (10, 9)]))
+}
+
+test "paths may share their start, and nothing more" {
+  elbow = path([(0, 0), (0, 10), (10, 10)])
+  expect not paths_cross(elbow, path([(0, 0), (10, 0)]))
+  expect not paths_cross(elbow, path([(0, 0), (0, -10)]))
+  expect paths_cross(elbow, path([(0, 0), (0, 3)]))
+  expect paths_cross(elbow, path([(0, 0), (5, 0), (5, 10)]))
 }
 
 fn share_area(a: Rect, b: Rect) -> Bool {
@@ -161,7 +184,7 @@ fn expect_rules(frame: Rect, points: [Point], options: Options) -> Layout {
   }
 
   for i, label in labels {
-    for other in labels[..i] { expect_uncrossed(label.leader, other.leader) }
+    for other in labels[..i] { expect not paths_cross(label.leader, other.leader) }
     for corner in label.leader {
       expect labels.all(other => in_front(other, corner.x, corner.y) >= 0)
       expect layout.key.all(entry => corner.y < min(entry.rect.y, entry.badge.y))

@@ -218,3 +218,23 @@ proof fn square_segments_meet_at_a_spot(a: Segment, b: Segment) {
     prove next.is_in_box(a) and next.is_in_box(b) and not next.is_at(a.from)
   }
 }
+
+// The rule against crossing means no more than `stay_apart` does, so these are some of the ways of
+// touching an elbow that it has to rule out.
+pub proof fn touching_paths_are_not_apart() {
+  claim not stay_apart(elbow(), [xy(5, 5), xy(5, 15)])
+  claim not stay_apart(elbow(), [xy(20, 10), xy(10, 10)])
+  claim not stay_apart(elbow(), [xy(0, 0), xy(0, 3)])
+  claim not stay_apart(elbow(), [xy(0, 0), xy(5, 0), xy(5, 10)])
+  claim not stay_apart(elbow(), [xy(-5, 0), xy(0, 0)])
+
+  (down, across) = (piece(elbow(), 1), piece(elbow(), 2))
+  meeting_is_decided(across, Segment { from: xy(5, 5), to: xy(5, 15) })
+  meeting_is_decided(across, Segment { from: xy(20, 10), to: xy(10, 10) })
+  shared_start_is_decided(down, Segment { from: xy(0, 0), to: xy(0, 3) })
+  meeting_is_decided(across, Segment { from: xy(5, 0), to: xy(5, 10) })
+  prove meet_at(down, Segment { from: xy(-5, 0), to: xy(0, 0) }, Meeting { s: 0, t: 1, whole: 1 })
+}
+
+spec fn elbow() -> [Position] { [xy(0, 0), xy(0, 10), xy(10, 10)] }
+spec fn xy(x: i8, y: i8) -> Position { Position { x, y } }

@@ -154,3 +154,84 @@ proof fn paths_stay_apart(
 
   geometry.square_paths_meet_at_spots(a_path, b_path)
 }
+
+// The path ends at its slot on the far side of the gutter, and goes no farther out.
+spec fn crosses_gutter(frame: Rect, exit: Exit, passage: Passage, path: [Position]) -> Bool {
+  side = exit.slot.side
+  path.size >= 2
+    and sides.along(side, path[path.size - 1]) == exit.slot.center
+    and sides.depth_of(side, frame, path[path.size - 1]) == -passage.gutter
+    and every corner in path {
+      is_within(frame, corner)
+        or (sides.spans(side, frame, sides.along(side, corner))
+          and -passage.gutter <= sides.depth_of(side, frame, corner) < 0)
+    }
+}
+
+spec fn is_labeled(
+  figure: Figure,
+  point: Point,
+  exit: Exit,
+  passage: Passage,
+  label: Label,
+) -> Bool {
+  label.side == exit.slot.side
+    and is_valid_point(figure.frame, point)
+    and rules.matches_point(figure.frame, point, figure.options, label)
+    and crosses_gutter(figure.frame, exit, passage, label.leader)
+    and passage.gutter >= 1
+}
+
+// The labels of one side are all beyond its gutter, so no leader reaches into them.
+proof fn labels_are_routed(
+  figure: Figure,
+  points: [Point],
+  exits: [Exit],
+  passages: [Passage],
+  labels: [Label],
+) {
+  require exits.size == points.size, passages.size == points.size, labels.size == points.size
+  require every i, label in labels { is_labeled(figure, points[i], exits[i], passages[i], label) }
+  require every i, passage in passages {
+    every j in 0..i {
+      if exits[i].slot.side == exits[j].slot.side { passage.gutter == passages[j].gutter }
+    }
+  }
+
+  claim rules.are_routed(figure.frame, points, figure.options, labels)
+
+  prove every i, label in labels {
+    every j, other in labels { geometry.passes_by(label.leader, other.rect) }
+  } by {
+    leader_keeps_out(
+      figure,
+      points[j],
+      exits[j],
+      passages[j],
+      other,
+      exits[i],
+      passages[i],
+      label.leader,
+    )
+  }
+}
+
+proof fn leader_keeps_out(
+  figure: Figure,
+  point: Point,
+  exit: Exit,
+  passage: Passage,
+  label: Label,
+  other: Exit,
+  other_passage: Passage,
+  path: [Position],
+) {
+  require is_labeled(figure, point, exit, passage, label)
+  require crosses_gutter(figure.frame, other, other_passage, path)
+  require exit.slot.side != other.slot.side or passage.gutter == other_passage.gutter
+  claim geometry.passes_by(path, label.rect)
+
+  prove every corner in path {
+    sides.depth_of(label.side, figure.frame, corner) >= -passage.gutter
+  }
+}
