@@ -54,6 +54,7 @@ pub fn arrange(frame: Rect, points: [Point], options: Options = Options {}) -> L
   claim if succeeds { rules.key_is_clear(frame, result.callouts, result.key) }
   claim if succeeds { rules.bounds_hold_everything(frame, result) }
   claim succeeds == figure.is_valid(frame, points, options)
+  claim terminates
 
   checked = Figure(frame, points, options)
   outcomes = selection.choose(checked)

@@ -14,23 +14,28 @@ pub fn simplify(frame: Rect, edit exits: List<Exit>, spacing: Int) {
   // Each change leaves fewer zigzags, and may make room for another.
   var is_settled = false
   while not is_settled {
+    decreases zigzag_count(exits) + (if is_settled { 0 } else { 1 })
     invariant are_rerouted(frame, exits, old exits) and are_untangled(frame, exits)
 
     is_settled = true
+    spec before = zigzag_count(exits)
     for side in Side.all {
       invariant are_rerouted(frame, exits, old exits) and are_untangled(frame, exits)
+      invariant zigzag_count(exits) + (if is_settled { 0 } else { 1 }) <= before
 
       members = lanes.in_lane_order(exits, side)
       singles = members.map(i => List.filled(1, i))
       for group in bundles(exits, members) + singles {
         invariant are_rerouted(frame, exits, old exits) and are_untangled(frame, exits)
         invariant every i in members { exits[i].slot.side == side }
+        invariant zigzag_count(exits) + (if is_settled { 0 } else { 1 }) <= before
 
         if group.all(i => exits[i].lane == exits[i].slot.center) { continue }
         proposal = with_elbows(frame, exits, group)
         if is_in_order(proposal, side) and group.all(i => is_clear(frame, proposal, i, spacing)) {
           prove every i in group { is_clear_of_others(frame, proposal, i) }
           proof proposal_is_untangled(frame, exits, proposal, group, side)
+          prove zigzag_count(proposal) < zigzag_count(exits)
           exits = proposal
           is_settled = false
         }
@@ -38,6 +43,8 @@ pub fn simplify(frame: Rect, edit exits: List<Exit>, spacing: Int) {
     }
   }
 }
+
+spec fn zigzag_count(exits: [Exit]) -> Int { exits.count(exit => exit.lane != exit.slot.center) }
 
 proof fn proposal_is_untangled(
   frame: Rect,
@@ -69,8 +76,20 @@ fn bundles(exits: [Exit], members: [Int]) -> List<List<Int>> {
     every i in group { members.has(i) }
   }
 
+  claim if members.all_distinct(i => i) {
+    every group in result { group.all_distinct(i => i) }
+  }
+
   var found = List<List<Int>>()
   for at, i in members {
+    invariant every group in found {
+      every k in group { members[..at].has(k) }
+    }
+
+    invariant if members.all_distinct(k => k) {
+      every group in found { group.all_distinct(k => k) }
+    }
+
     if at > 0 and are_interlocked(exits[members[at - 1]], exits[i]) {
       found[found.size - 1].push(i)
     } else {
@@ -94,18 +113,22 @@ fn with_elbows(frame: Rect, take exits: List<Exit>, group: [Int]) -> List<Exit> 
     0 <= i < exits.size and exits[i].slot.side == exits[group[0]].slot.side
   }
 
+  proved require group.all_distinct(i => i)
+  claim every i in group { result[i].lane == result[i].slot.center }
   claim are_rerouted(frame, result, old exits)
   claim every i, exit in result { exit.slot.side == (old exits)[i].slot.side }
   claim every i, exit in result { group.has(i) or exit == (old exits)[i] }
 
   by_depth = group.sorted_by(i => exits[i].depth(frame))
   for at, i in by_depth {
+    invariant every k in by_depth[..at] { exits[k].lane == exits[k].slot.center }
     invariant are_rerouted(frame, exits, old exits)
     invariant every k, exit in exits { exit.slot.side == (old exits)[k].slot.side }
     invariant every k, exit in exits { group.has(k) or exit == (old exits)[k] }
 
     own = exits[i].own_lane()
     for j in by_depth[at + 1..] {
+      invariant every k in by_depth[..at] { exits[k].lane == exits[k].slot.center }
       invariant are_rerouted(frame, exits, old exits)
       invariant every k, exit in exits { exit.slot.side == (old exits)[k].slot.side }
       invariant every k, exit in exits { group.has(k) or exit == (old exits)[k] }

@@ -252,22 +252,27 @@ fn indexes(exits: [Exit]) -> List<Int> { List.filled_by(exits.size, i => Int(i))
 // points' total depth from their sides, so this always ends.
 fn separate_sides(frame: Rect, edit exits: [Exit]) {
   proved require every exit in exits { is_inside(frame, exit) }
-  proved require have_own_slots(exits)
+  proved require have_own_slots(exits) and are_direct(exits)
   claim are_rerouted(frame, exits, old exits)
 
   var is_settled = false
   while not is_settled {
-    invariant are_rerouted(frame, exits, old exits)
+    decreases total_depth(frame, exits) + (if is_settled { 0 } else { 1 })
+    invariant are_rerouted(frame, exits, old exits) and are_direct(exits)
 
     is_settled = true
+    spec before = total_depth(frame, exits)
     for i in 0..exits.size {
-      invariant are_rerouted(frame, exits, old exits)
+      invariant are_rerouted(frame, exits, old exits) and are_direct(exits)
+      invariant total_depth(frame, exits) + (if is_settled { 0 } else { 1 }) <= before
 
       for j in 0..i {
-        invariant are_rerouted(frame, exits, old exits)
+        invariant are_rerouted(frame, exits, old exits) and are_direct(exits)
+        invariant total_depth(frame, exits) + (if is_settled { 0 } else { 1 }) <= before
 
         (a, b) = (exits[i], exits[j])
         if a.slot.side != b.slot.side and a.run(frame).crosses(b.run(frame)) {
+          proof exchange_lowers_depth(frame, a, b)
           exits[i] = Exit.direct(a.from, b.slot)
           exits[j] = Exit.direct(b.from, a.slot)
           is_settled = false
@@ -275,6 +280,24 @@ fn separate_sides(frame: Rect, edit exits: [Exit]) {
       }
     }
   }
+}
+
+spec fn are_direct(exits: [Exit]) -> Bool {
+  every exit in exits { exit.lane == exit.own_lane() }
+}
+
+proof fn exchange_lowers_depth(frame: Rect, a: Exit, b: Exit) {
+  require is_inside(frame, a), is_inside(frame, b), a.slot.side != b.slot.side
+  require a.lane == a.own_lane(), b.lane == b.own_lane()
+  require geometry.touch_past_start(a.run(frame), b.run(frame))
+  claim sides.depth_of(b.slot.side, frame, a.from) + sides.depth_of(a.slot.side, frame, b.from)
+    < sides.depth_of(a.slot.side, frame, a.from) + sides.depth_of(b.slot.side, frame, b.from)
+
+  geometry.square_segments_meet_at_a_spot(a.run(frame), b.run(frame))
+}
+
+spec fn total_depth(frame: Rect, exits: [Exit]) -> Int {
+  exits.sum(exit => sides.depth_of(exit.slot.side, frame, exit.from))
 }
 
 // The shallowest points choose first, since their leaders can't be in the way of a deeper point's

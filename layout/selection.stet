@@ -63,6 +63,7 @@ pub fn choose(figure: Figure) -> List<Outcome> {
   // fault.
   var next = 0, batch_limit = ranked.size
   while next < ranked.size {
+    decreases (ranked.size - next, batch_limit)
     invariant every index in admitted { ranked[..next].has(index) }
     invariant every index in admitted { 0 <= index < ranked.size }
     invariant rules.are_routed(

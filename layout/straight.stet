@@ -1,6 +1,8 @@
 // Straight leaders.
+part proofs/straight
+
 import ./figure { Figure, Point, is_valid_point }
-import ./geometry { Segment, touch_past_start }
+import ./geometry { Meeting, Position, Segment, meet_at, touch_past_start }
 import ./results { Label }
 import ./rules
 import ./sides
@@ -41,29 +43,36 @@ pub fn route(figure: Figure, points: [Point], take assigned: List<Slot>) -> List
 // Exchanges the slots of leaders that cross until none do.
 //
 // A shortest matching has no crossings, but one that was found with rounded lengths may. By the
-// triangle inequality each exchange shortens the true total, so this always ends.
+// triangle inequality each exchange shortens the true total, so this always ends. The proof counts
+// down a whole number in its place.
 fn untangle(figure: Figure, points: [Point], edit assigned: [Slot]) {
   require assigned.size == points.size
   proved require every point in points { is_valid_point(figure.frame, point) }
   proved require every slot in assigned { slots.is_allowed(figure, slot) }
+  proved require assigned.all_distinct(slot => slot)
   claim is_permutation(assigned, old assigned)
   claim every i in 0..points.size { avoids_first(figure, points, assigned, i, i) }
 
   var is_settled = false
   while not is_settled {
+    decreases total_measure(figure, points, assigned) + (if is_settled { 0 } else { 1 })
     invariant is_permutation(assigned, old assigned)
     invariant if is_settled {
       every i in 0..points.size { avoids_first(figure, points, assigned, i, i) }
     }
 
     is_settled = true
+    spec before = total_measure(figure, points, assigned)
     for i in 0..points.size {
+      invariant total_measure(figure, points, assigned) + (if is_settled { 0 } else { 1 }) <= before
       invariant is_permutation(assigned, old assigned)
       invariant if is_settled {
         every k in 0..i { avoids_first(figure, points, assigned, k, k) }
       }
 
       for j in 0..i {
+        invariant total_measure(figure, points, assigned) + (if is_settled { 0 } else { 1 })
+          <= before
         invariant is_permutation(assigned, old assigned)
         invariant if is_settled {
           every k in 0..i { avoids_first(figure, points, assigned, k, k) }
@@ -72,6 +81,7 @@ fn untangle(figure: Figure, points: [Point], edit assigned: [Slot]) {
         invariant if is_settled { avoids_first(figure, points, assigned, i, j) }
 
         if leader(figure, points[i], assigned[i]).crosses(leader(figure, points[j], assigned[j])) {
+          proof exchange_lowers_total(figure, points, assigned, i, j)
           assigned.swap(i, j)
           is_settled = false
         }

@@ -192,7 +192,7 @@ pub proof fn square_paths_meet_at_spots(a: [Position], b: [Position]) {
   }
 }
 
-proof fn square_segments_meet_at_a_spot(a: Segment, b: Segment) {
+pub proof fn square_segments_meet_at_a_spot(a: Segment, b: Segment) {
   require is_square(a.from, a.to), is_square(b.from, b.to)
   claim if touch(a, b) {
     any spot: Spot { spot.is_in_box(a) and spot.is_in_box(b) }
