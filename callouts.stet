@@ -50,6 +50,7 @@ pub fn arrange(frame: Rect, points: [Point], options: Options = Options {}) -> L
   }
 
   claim if succeeds and options.leaders is :straight { rules.none_is_crowded(result.callouts) }
+  claim if succeeds { rules.crowding_has_a_cause(points, result.callouts) }
   claim if succeeds { rules.key_matches_markers(result.callouts, result.key) }
   claim if succeeds { rules.key_is_clear(frame, result.callouts, result.key) }
   claim if succeeds { rules.bounds_hold_everything(frame, result) }

@@ -58,6 +58,15 @@ pub fn Rect.union(self, other: Rect) -> Rect {
   Rect { x, y, width: max(@right(), other.right()) - x, height: max(@bottom(), other.bottom()) - y }
 }
 
+pub spec fn are_aligned(a: Position, b: Position) -> Bool { a.x == b.x or a.y == b.y }
+
+// No two of the positions share an x or a y.
+pub spec fn are_scattered(positions: [Position]) -> Bool {
+  every i, position in positions {
+    every j in 0..i { not are_aligned(position, positions[j]) }
+  }
+}
+
 pub data Segment { from: Position, to: Position }
 
 // The line between the positions is horizontal or vertical, and has some length.
@@ -89,6 +98,15 @@ pub fn Segment.meets(self, other: Segment) -> Bool {
 pub fn Segment.crosses(self, other: Segment) -> Bool {
   claim if @from != other.from { result == touch(self, other) }
   claim if @from != @to and other.from != other.to { result == touch_past_start(self, other) }
+  claim if @from != other.from and is_square(@from, @to) and is_square(other.from, other.to) {
+    result == boxes_meet(self, other)
+  }
+
+  prove if is_square(@from, @to) and is_square(other.from, other.to) {
+    touch(self, other) == boxes_meet(self, other)
+  } by {
+    square_segments_touch_if_boxes_meet(self, other)
+  }
 
   if @from != other.from { return @meets(other) }
   prove if @from != @to and other.from != other.to {
@@ -160,6 +178,8 @@ pub spec fn piece(path: [Position], to: Int) -> Segment {
 
 // Like a Position, but with no limit on its numbers.
 pub spec data Spot { x: Int, y: Int }
+
+pub spec fn spot_of(position: Position) -> Spot { Spot { x: position.x, y: position.y } }
 
 pub spec fn Spot.is_at(self, position: Position) -> Bool { @x == position.x and @y == position.y }
 

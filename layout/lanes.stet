@@ -4,7 +4,7 @@
 // through its point. But points in a row can't all use the same lane, so the deeper ones first step
 // sideways to a free one.
 import ./figure { Side }
-import ./geometry { Position, Rect, Segment, Spot, is_between, is_within }
+import ./geometry { Position, Rect, Segment, Spot, are_scattered, is_between, is_within, spot_of }
 import ./sides
 import ./slots { Slot }
 
@@ -107,6 +107,9 @@ fn Exit.run(self, frame: Rect) -> Segment {
 pub fn Exit.add_segments(self, frame: Rect, edit segments: List<Segment>) {
   claim @is_among(frame, segments) and every segment in old segments { segments.has(segment) }
   claim if are_upright(old segments) { are_upright(segments) }
+  claim if @lane == @own_lane() {
+    every segment in segments { (old segments).has(segment) or segment == @run(frame) }
+  }
 
   if @lane != @own_lane() { segments.push(@sidestep(frame)) }
   segments.push(@run(frame))
@@ -115,6 +118,9 @@ pub fn Exit.add_segments(self, frame: Rect, edit segments: List<Segment>) {
 // Whether this keeps its distance from a horizontal or vertical piece of another leader.
 pub fn Exit.is_clear_of(self, frame: Rect, obstacle: Segment, clearance: Int) -> Bool {
   claim if result and clearance >= 1 and are_upright([obstacle]) { @avoids(frame, obstacle) }
+  claim if clearance == 1 and @goes_past(frame, spot_of(obstacle.from), spot_of(obstacle.to)) {
+    result
+  }
 
   run = @run(frame)
   shares_start = obstacle.from == @from
@@ -129,6 +135,20 @@ pub fn Exit.is_clear_of(self, frame: Rect, obstacle: Segment, clearance: Int) ->
   start_distance > 0 and sidestep.box_distance(obstacle) >= min(clearance, start_distance)
 }
 
+// The exit uses its own lane, and that doesn't touch the box with these two corners.
+pub spec fn Exit.goes_past(self, frame: Rect, a: Spot, b: Spot) -> Bool {
+  (x, y) = (@from.x, @from.y)
+  mouth = @mouth(frame)
+  @lane == @own_lane()
+    and (max(x, mouth.x) < min(a.x, b.x)
+      or min(x, mouth.x) > max(a.x, b.x)
+      or max(y, mouth.y) < min(a.y, b.y)
+      or min(y, mouth.y) > max(a.y, b.y))
+}
+
+// Where the lane has just left the frame.
+spec fn Exit.mouth(self, frame: Rect) -> Spot { sides.spot_at(@slot.side, frame, @lane, -1) }
+
 fn dot(position: Position) -> Segment { Segment { from: position, to: position } }
 
 // Returns an exit for each position, or none if one of them is boxed in. Between them they use the
@@ -140,9 +160,11 @@ pub fn find(frame: Rect, positions: [Position], assigned: [Slot], spacing: Int) 
   proved require assigned.all_distinct(slot => slot)
   claim if result is some(exits) { lead_out(frame, positions, assigned, exits) }
   claim if result is some(exits) { are_untangled(frame, exits) }
+  claim if are_scattered(positions) { result is not none }
 
   var direct = List.filled_by(positions.size, i => Exit.direct(positions[i], assigned[i]))
   separate_sides(frame, edit direct)
+  prove if are_scattered(positions) { all_go_straight(frame, direct) }
 
   // Generous sidesteps can box in a later point, which tight ones would have let out.
   var exits = try (choose_lanes(frame, direct, spacing) else choose_lanes(frame, direct, 1))
@@ -253,22 +275,34 @@ fn indexes(exits: [Exit]) -> List<Int> { List.filled_by(exits.size, i => Int(i))
 fn separate_sides(frame: Rect, edit exits: [Exit]) {
   proved require every exit in exits { is_inside(frame, exit) }
   proved require have_own_slots(exits) and are_direct(exits)
-  claim are_rerouted(frame, exits, old exits)
+  claim are_rerouted(frame, exits, old exits) and are_direct(exits)
+  claim every i in 0..exits.size { is_parted_from_first(frame, exits, i, i) }
 
   var is_settled = false
   while not is_settled {
     decreases total_depth(frame, exits) + (if is_settled { 0 } else { 1 })
     invariant are_rerouted(frame, exits, old exits) and are_direct(exits)
+    invariant if is_settled {
+      every i in 0..exits.size { is_parted_from_first(frame, exits, i, i) }
+    }
 
     is_settled = true
     spec before = total_depth(frame, exits)
     for i in 0..exits.size {
       invariant are_rerouted(frame, exits, old exits) and are_direct(exits)
       invariant total_depth(frame, exits) + (if is_settled { 0 } else { 1 }) <= before
+      invariant if is_settled {
+        every k in 0..i { is_parted_from_first(frame, exits, k, k) }
+      }
 
       for j in 0..i {
         invariant are_rerouted(frame, exits, old exits) and are_direct(exits)
         invariant total_depth(frame, exits) + (if is_settled { 0 } else { 1 }) <= before
+        invariant if is_settled {
+          every k in 0..i { is_parted_from_first(frame, exits, k, k) }
+        }
+
+        invariant if is_settled { is_parted_from_first(frame, exits, i, j) }
 
         (a, b) = (exits[i], exits[j])
         if a.slot.side != b.slot.side and a.run(frame).crosses(b.run(frame)) {
@@ -279,6 +313,27 @@ fn separate_sides(frame: Rect, edit exits: [Exit]) {
         }
       }
     }
+  }
+}
+
+// Exit i touches none of the first `count`, unless the two are in line.
+spec fn is_parted_from_first(frame: Rect, exits: [Exit], i: Int, count: Int) -> Bool {
+  require 0 <= count <= i < exits.size
+
+  every j in 0..count { are_parted(frame, exits[i], exits[j]) }
+}
+
+spec fn are_parted(frame: Rect, a: Exit, b: Exit) -> Bool {
+  geometry.are_aligned(a.from, b.from) or (a.passes(frame, b) and b.passes(frame, a))
+}
+
+spec fn Exit.passes(self, frame: Rect, other: Exit) -> Bool {
+  @goes_past(frame, spot_of(other.from), other.mouth(frame))
+}
+
+spec fn all_go_straight(frame: Rect, exits: [Exit]) -> Bool {
+  are_direct(exits) and every i, a in exits {
+    every j, b in exits { i == j or a.passes(frame, b) }
   }
 }
 
@@ -306,17 +361,24 @@ fn choose_lanes(frame: Rect, take exits: List<Exit>, spacing: Int) -> List<Exit>
   proved require every exit in exits { is_inside(frame, exit) }
   claim if result is some(chosen) { differ_in_lanes(frame, chosen, old exits) }
   claim if result is some(chosen) { are_all_clear(frame, chosen) }
+  claim if spacing == 1 and all_go_straight(frame, old exits) { result is not none }
 
+  spec is_easy = spacing == 1 and all_go_straight(frame, exits)
   order = indexes(exits).sorted_by(i => exits[i].depth(frame))
   prove order.all_distinct(i => i) and every i in 0..exits.size { order.has(i) }
   for turn, i in order {
     invariant differ_in_lanes(frame, exits, old exits)
+    invariant if is_easy {
+      every k, exit in exits { exit == (old exits)[k] }
+    }
+
     invariant every a in 0..turn {
       every b in 0..turn { a == b or are_clear(frame, exits[order[a]], exits[order[b]]) }
     }
 
     var obstacles = List<Segment>()
     for at, j in order[..turn] {
+      invariant if is_easy { exits[i].passes_all(frame, obstacles) }
       invariant are_upright(obstacles)
       invariant every k in 0..at { exits[order[k]].is_among(frame, obstacles) }
 
@@ -324,6 +386,7 @@ fn choose_lanes(frame: Rect, take exits: List<Exit>, spacing: Int) -> List<Exit>
     }
 
     for j in order[turn + 1..] {
+      invariant if is_easy { exits[i].passes_all(frame, obstacles) }
       invariant are_upright(obstacles)
       invariant every k in 0..turn { exits[order[k]].is_among(frame, obstacles) }
 
@@ -344,6 +407,12 @@ fn choose_lanes(frame: Rect, take exits: List<Exit>, spacing: Int) -> List<Exit>
   exits
 }
 
+spec fn Exit.passes_all(self, frame: Rect, obstacles: [Segment]) -> Bool {
+  every obstacle in obstacles {
+    @goes_past(frame, spot_of(obstacle.from), spot_of(obstacle.to))
+  }
+}
+
 spec fn differ_in_lanes(frame: Rect, exits: [Exit], earlier: [Exit]) -> Bool {
   exits.size == earlier.size and every i, exit in exits {
     exit.from == earlier[i].from and exit.slot == earlier[i].slot and is_inside(frame, exit)
@@ -360,8 +429,12 @@ fn roomiest_lane(frame: Rect, direct: Exit, obstacles: [Segment], spacing: Int) 
     every obstacle in obstacles { Exit { ..direct, lane }.avoids(frame, obstacle) }
   }
 
+  claim if spacing == 1 and direct.passes_all(frame, obstacles) { result == direct.lane }
+
   var clearance = spacing
   while clearance >= 1 {
+    invariant if spacing == 1 and direct.passes_all(frame, obstacles) { clearance == 1 }
+
     if nearest_lane(frame, direct, obstacles, clearance) is some(lane) { return lane }
     clearance /= 2
   }
@@ -377,6 +450,8 @@ fn nearest_lane(frame: Rect, direct: Exit, obstacles: [Segment], clearance: Int)
   claim if result is some(lane) and clearance >= 1 and are_upright(obstacles) {
     every obstacle in obstacles { Exit { ..direct, lane }.avoids(frame, obstacle) }
   }
+
+  claim if clearance == 1 and direct.passes_all(frame, obstacles) { result == direct.lane }
 
   own = direct.lane
   if obstacles.all(obstacle => direct.is_clear_of(frame, obstacle, clearance)) { return own }

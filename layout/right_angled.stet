@@ -26,6 +26,7 @@ pub fn route(figure: Figure, points: [Point], assigned: [Slot]) -> List<Label>? 
 
   claim if result is some(labels) { rules.fill_slots(labels, assigned) }
   claim if result is some(labels) { rules.are_uncrossed(labels) }
+  claim if geometry.are_scattered(points.map(point => point.position())) { result is not none }
 
   spacing = figure.options.leader_spacing
   var exits = try lanes.find(figure.frame, points.map(point => point.position()), assigned, spacing)

@@ -206,6 +206,31 @@ pub spec fn none_is_crowded(callouts: [Callout]) -> Bool {
   }
 }
 
+// A point is only crowded if two points share an x or a y. One of those has a label, and so does
+// the other, unless it's the crowded point itself. Neither is less important than that.
+pub spec fn crowding_has_a_cause(points: [Point], callouts: [Callout]) -> Bool {
+  callouts.size == points.size and every i, callout in callouts {
+    if callout is :marker(marker) and marker.reason is :crowded {
+      any a in 0..points.size {
+        any b in 0..points.size {
+          are_aligned_rivals(points, i, a, b)
+            and (a == i or callouts[a] is :label(_))
+            and callouts[b] is :label(_)
+        }
+      }
+    }
+  }
+}
+
+// Points a and b share an x or a y, and are at least as important as point i.
+pub spec fn are_aligned_rivals(points: [Point], i: Int, a: Int, b: Int) -> Bool {
+  0 <= min(i, min(a, b))
+    and max(i, max(a, b)) < points.size
+    and a != b
+    and (points[a].x == points[b].x or points[a].y == points[b].y)
+    and min(points[a].importance, points[b].importance) >= points[i].importance
+}
+
 // The key is numbered from 1 with no gaps, and its entries and the markers name each other.
 pub spec fn key_matches_markers(callouts: [Callout], key: [KeyEntry]) -> Bool {
   (every at, entry in key {

@@ -55,6 +55,18 @@ pub fn choose(figure: Figure) -> List<Outcome> {
     every outcome in result { outcome is not :marker(:crowded) }
   }
 
+  claim every i, outcome in result {
+    if outcome is :marker(:crowded) {
+      any a in 0..result.size {
+        any b in 0..result.size {
+          rules.are_aligned_rivals(figure.points, i, a, b)
+            and (a == i or result[a] is :label(_))
+            and result[b] is :label(_)
+        }
+      }
+    }
+  }
+
   ranked = ranking(figure)
   var outcomes = List<Outcome>.filled(ranked.size, :marker(:no_slot))
   var admitted = List<Int>(), labels = List<Label>()
@@ -75,13 +87,19 @@ pub fn choose(figure: Figure) -> List<Outcome> {
 
     invariant are_all_spaced(figure, labels) and rules.are_uncrossed(labels)
     invariant admitted.all_distinct(index => index)
+    invariant batch_limit >= min(ranked.size, 1)
     invariant every rank in next..ranked.size { outcomes[ranked[rank]] is :marker(:no_slot) }
     invariant every outcome in outcomes { outcome is :marker(_) }
     invariant every rank in 0..next {
       admitted.has(ranked[rank]) or outcomes[ranked[rank]] is :marker(:crowded)
     }
 
+    invariant every i, outcome in outcomes {
+      if outcome is :marker(:crowded) { has_aligned_rivals(figure, admitted, i) }
+    }
+
     batch_size = min(count_that_fit(figure, admitted, ranked[next..]), batch_limit)
+    prove if batch_size == 0 { is_full_for(figure, admitted, ranked[next]) }
     if batch_size == 0 { break }
 
     trial = admitted + ranked[next..next + batch_size]
@@ -93,6 +111,7 @@ pub fn choose(figure: Figure) -> List<Outcome> {
     } else if batch_size > 1 {
       batch_limit = batch_size / 2
     } else {
+      proof unscattered_points_align(figure, admitted, ranked[next], trial)
       outcomes[ranked[next]] = :marker(:crowded)
       next += 1
     }
@@ -132,6 +151,26 @@ spec fn finds_no_slot(figure: Figure, outcomes: [Outcome], index: Int) -> Bool {
         <= outcomes.count(outcome => outcome is :label(_))
     }
   }
+}
+
+spec fn has_aligned_rivals(figure: Figure, admitted: [Int], index: Int) -> Bool {
+  opaque
+  any b in admitted {
+    rules.are_aligned_rivals(figure.points, index, index, b)
+      or any a in admitted { rules.are_aligned_rivals(figure.points, index, a, b) }
+  }
+}
+
+proof fn unscattered_points_align(figure: Figure, admitted: [Int], index: Int, trial: [Int]) {
+  require trial == admitted + [index], trial.all_distinct(i => i), 0 <= index < figure.points.size
+  require every i in admitted {
+    0 <= i < figure.points.size and figure.points[i].importance >= figure.points[index].importance
+  }
+
+  require not geometry.are_scattered(
+    trial.map(i => figure.points[i]).map(point => point.position())
+  )
+  claim has_aligned_rivals(figure, admitted, index)
 }
 
 spec fn is_full_for(figure: Figure, admitted: [Int], index: Int) -> Bool {
@@ -196,6 +235,7 @@ fn count_that_fit(figure: Figure, admitted: [Int], waiting: [Int]) -> Size {
 fn place(figure: Figure, points: [Point]) -> List<Label>? {
   proved require every point in points { is_valid_point(figure.frame, point) }
   claim if figure.options.leaders is :straight { result is not none }
+  claim if geometry.are_scattered(points.map(point => point.position())) { result is not none }
   claim if result is some(labels) {
     rules.are_routed(figure.frame, points, figure.options, labels)
   }

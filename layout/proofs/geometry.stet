@@ -192,6 +192,31 @@ pub proof fn square_paths_meet_at_spots(a: [Position], b: [Position]) {
   }
 }
 
+proof fn square_segments_touch_if_boxes_meet(a: Segment, b: Segment) {
+  require is_square(a.from, a.to), is_square(b.from, b.to)
+  claim touch(a, b) == boxes_meet(a, b)
+
+  if boxes_meet(a, b) {
+    square_segment_is_straddled(a, b)
+    square_segment_is_straddled(b, a)
+  }
+
+  meeting_is_decided(a, b)
+}
+
+proof fn square_segment_is_straddled(a: Segment, b: Segment) {
+  require is_square(a.from, a.to), boxes_meet(a, b)
+  claim straddles(a, b)
+
+  if a.from.x == a.to.x {
+    prove turn(a, b.from) == (a.from.y - a.to.y) * (b.from.x - a.from.x)
+    prove turn(a, b.to) == (a.from.y - a.to.y) * (b.to.x - a.from.x)
+  } else {
+    prove turn(a, b.from) == (a.to.x - a.from.x) * (b.from.y - a.from.y)
+    prove turn(a, b.to) == (a.to.x - a.from.x) * (b.to.y - a.from.y)
+  }
+}
+
 pub proof fn square_segments_meet_at_a_spot(a: Segment, b: Segment) {
   require is_square(a.from, a.to), is_square(b.from, b.to)
   claim if touch(a, b) {
