@@ -8,9 +8,9 @@ import ./slots { Row, Slot }
 
 // Returns a different slot for each position.
 pub fn assign(figure: Figure, positions: [Position], rows: [Row]) -> List<Slot> {
-  require positions.size <= rows.sum(row => row.count)
-  claim result.size == positions.size
+  proved require positions.size <= rows.sum(row => row.count)
   proved require rows.all_distinct(row => row.side) and every row in rows { row.pitch >= 1 }
+  claim result.size == positions.size
   claim every slot in result { slots.is_in(rows, slot) }
   claim result.all_distinct(slot => slot)
 

@@ -16,6 +16,16 @@ test "a side with a billion slots isn't listed" {
   expect chosen.map(slot => slot.center).sorted() == [499, 500, 501]
 }
 
+// With the second size, the scaled length is the very largest that a cost can be.
+test "a leader from corner to corner fits the costs" {
+  (width, height, gap) = each((max_units, max_units, max_units), (100, 100, 55), (1, 1, 1))
+  options = Options { sides: [:left], leaders: each(LeaderStyle.all), gap, label_spacing: 0 }
+  figure = Figure(Rect { x: 0, y: 0, width, height }, [], options)
+  row = Row { side: :left, first_center: 0, pitch: height, count: 2 }
+  chosen = assign(figure, [Position { x: width, y: height }, Position { x: width, y: 0 }], [row])
+  expect chosen.map(slot => slot.center) == [height, 0]
+}
+
 // The frame is 40 by 30, at the origin, with a gap of 5.
 fn model_length(style: LeaderStyle, position: Position, slot: Slot) -> F64 {
   (x, y) = match slot.side {

@@ -181,6 +181,16 @@ spec fn is_full_for(figure: Figure, admitted: [Int], index: Int) -> Bool {
   }
 }
 
+spec fn have_room(figure: Figure, admitted: [Int], batch: [Int]) -> Bool {
+  any size: SlotSize { has_room_in(figure, size, admitted, batch) }
+}
+
+spec fn has_room_in(figure: Figure, size: SlotSize, admitted: [Int], batch: [Int]) -> Bool {
+  holds_all(figure, size, admitted)
+    and holds_all(figure, size, batch)
+    and admitted.size + batch.size <= capacity(figure.frame, figure.options, size)
+}
+
 spec fn holds_all(figure: Figure, size: SlotSize, indexes: [Int]) -> Bool {
   every index in indexes {
     0 <= index < figure.points.size and holds(size, figure.points[index])
@@ -207,10 +217,15 @@ fn ranking(figure: Figure) -> List<Int> {
 // Returns how many of the waiting points, from the front, there are slots for beside the admitted.
 fn count_that_fit(figure: Figure, admitted: [Int], waiting: [Int]) -> Size {
   claim result <= waiting.size
+  claim if result > 0 { have_room(figure, admitted, waiting[..result]) }
   claim if result == 0 and waiting.size > 0 { is_full_for(figure, admitted, waiting[0]) }
 
   var size = slot_size_for(admitted.map(index => figure.points[index]))
   for count, index in waiting {
+    invariant holds_all(figure, size, admitted) and holds_all(figure, size, waiting[..count])
+    invariant count == 0 or admitted.size + count <= capacity(figure.frame, figure.options, size)
+
+    spec so_far = size
     size = size.grown_for(figure.points[index])
     if slots.count(figure, size) <= admitted.size + count {
       prove every other: SlotSize {
@@ -223,17 +238,23 @@ fn count_that_fit(figure: Figure, admitted: [Int], waiting: [Int]) -> Size {
         slots.larger_slots_are_no_more(figure, size, other)
       }
 
+      prove if count > 0 { has_room_in(figure, so_far, admitted, waiting[..count]) }
       return count
     }
   }
 
+  prove if waiting.size > 0 { has_room_in(figure, size, admitted, waiting[..waiting.size]) }
   waiting.size
 }
 
-// Returns a label for each of the points, or none if their leaders can't all be routed. There have
-// to be enough slots.
+// Returns a label for each of the points, or none if their leaders can't all be routed.
 fn place(figure: Figure, points: [Point]) -> List<Label>? {
   proved require every point in points { is_valid_point(figure.frame, point) }
+  proved require any size: SlotSize {
+    points.size <= capacity(figure.frame, figure.options, size)
+      and every point in points { holds(size, point) }
+  }
+
   claim if figure.options.leaders is :straight { result is not none }
   claim if geometry.are_scattered(points.map(point => point.position())) { result is not none }
   claim if result is some(labels) {
@@ -245,6 +266,14 @@ fn place(figure: Figure, points: [Point]) -> List<Label>? {
   }
 
   size = slot_size_for(points)
+  prove every other: SlotSize {
+    if points.size > 0 and every point in points { holds(other, point) } {
+      capacity(figure.frame, figure.options, other) <= capacity(figure.frame, figure.options, size)
+    }
+  } by {
+    slots.larger_slots_are_no_more(figure, size, other)
+  }
+
   rows = slots.rows(figure, size)
   assigned = matching.assign(figure, points.map(point => point.position()), rows)
   spec matched = assigned
