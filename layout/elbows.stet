@@ -1,5 +1,7 @@
 // Tidies right-angled leaders. One whose lane is in line with its slot has at most one bend, which
 // is easier to follow than a zigzag through the gutter.
+part proofs/elbows
+
 import ./figure { Side }
 import ./geometry { Rect, Segment }
 import ./lanes { Exit, are_clear, are_rerouted, are_untangled, is_inside }
@@ -41,31 +43,6 @@ pub fn simplify(frame: Rect, edit exits: List<Exit>, spacing: Int) {
         }
       }
     }
-  }
-}
-
-spec fn zigzag_count(exits: [Exit]) -> Int { exits.count(exit => exit.lane != exit.slot.center) }
-
-proof fn proposal_is_untangled(
-  frame: Rect,
-  exits: [Exit],
-  proposal: [Exit],
-  group: [Int],
-  side: Side,
-) {
-  require are_untangled(frame, exits), lanes.slots_follow_lanes(proposal, side)
-  require proposal.size == exits.size
-  require every i, exit in proposal { group.has(i) or exit == exits[i] }
-  require every i in group {
-    is_clear_of_others(frame, proposal, i) and proposal[i].slot.side == side
-  }
-
-  claim are_untangled(frame, proposal)
-}
-
-spec fn is_clear_of_others(frame: Rect, exits: [Exit], index: Int) -> Bool {
-  0 <= index < exits.size and every i, other in exits {
-    i == index or (are_clear(frame, exits[index], other) and are_clear(frame, other, exits[index]))
   }
 }
 

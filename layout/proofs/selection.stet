@@ -1,0 +1,71 @@
+// What the proofs about choosing need: that each batch has room, and that each marker has a reason.
+part of selection
+
+spec fn has_aligned_rivals(figure: Figure, admitted: [Int], index: Int) -> Bool {
+  opaque
+  any b in admitted {
+    rules.are_aligned_rivals(figure.points, index, index, b)
+      or any a in admitted { rules.are_aligned_rivals(figure.points, index, a, b) }
+  }
+}
+
+proof fn unscattered_points_align(figure: Figure, admitted: [Int], index: Int, trial: [Int]) {
+  require trial == admitted + [index], trial.all_distinct(i => i), 0 <= index < figure.points.size
+  require every i in admitted {
+    0 <= i < figure.points.size and figure.points[i].importance >= figure.points[index].importance
+  }
+
+  require not geometry.are_scattered(
+    trial.map(i => figure.points[i]).map(point => point.position())
+  )
+  claim has_aligned_rivals(figure, admitted, index)
+}
+
+spec fn is_full_for(figure: Figure, admitted: [Int], index: Int) -> Bool {
+  every size: SlotSize {
+    if holds_all(figure, size, admitted) and holds_all(figure, size, [index]) {
+      capacity(figure.frame, figure.options, size) <= admitted.size
+    }
+  }
+}
+
+spec fn have_room(figure: Figure, admitted: [Int], batch: [Int]) -> Bool {
+  any size: SlotSize { has_room_in(figure, size, admitted, batch) }
+}
+
+spec fn has_room_in(figure: Figure, size: SlotSize, admitted: [Int], batch: [Int]) -> Bool {
+  holds_all(figure, size, admitted)
+    and holds_all(figure, size, batch)
+    and admitted.size + batch.size <= capacity(figure.frame, figure.options, size)
+}
+
+spec fn holds_all(figure: Figure, size: SlotSize, indexes: [Int]) -> Bool {
+  every index in indexes {
+    0 <= index < figure.points.size and holds(size, figure.points[index])
+  }
+}
+
+proof fn labels_in_slots_are_spaced(
+  figure: Figure,
+  points: [Point],
+  size: SlotSize,
+  assigned: [Slot],
+  labels: [Label],
+) {
+  require rules.are_routed(figure.frame, points, figure.options, labels)
+  require rules.fill_slots(labels, assigned)
+  require every point in points { is_valid_point(figure.frame, point) and holds(size, point) }
+  require every a in assigned {
+    every b in assigned { a == b or slots.keep_apart(figure, size, a, b) }
+  }
+
+  claim are_all_spaced(figure, labels)
+}
+
+spec fn are_all_spaced(figure: Figure, labels: [Label]) -> Bool {
+  every i, label in labels {
+    every j, other in labels {
+      i == j or rules.are_spaced(figure.options.label_spacing, label, other)
+    }
+  }
+}
