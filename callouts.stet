@@ -72,11 +72,8 @@ pub fn arrange(frame: Rect, points: [Point], options: Options = Options {}) -> L
 
   entries = key.lay_out(checked, marked, bounds)
   spec above_key = bounds
-  for at, entry in entries {
+  for entry in entries {
     invariant encloses(bounds, above_key)
-    invariant every done in entries[..at] {
-      encloses(bounds, done.badge) and encloses(bounds, done.rect)
-    }
 
     bounds = bounds.union(entry.badge).union(entry.rect)
   }

@@ -59,14 +59,6 @@ fn bundles(exits: [Exit], members: [Int]) -> List<List<Int>> {
 
   var found = List<List<Int>>()
   for at, i in members {
-    invariant every group in found {
-      every k in group { members[..at].has(k) }
-    }
-
-    invariant if members.all_distinct(k => k) {
-      every group in found { group.all_distinct(k => k) }
-    }
-
     if at > 0 and are_interlocked(exits[members[at - 1]], exits[i]) {
       found[found.size - 1].push(i)
     } else {
@@ -98,16 +90,10 @@ fn with_elbows(frame: Rect, take exits: List<Exit>, group: [Int]) -> List<Exit> 
 
   by_depth = group.sorted_by(i => exits[i].depth(frame))
   for at, i in by_depth {
-    invariant every k in by_depth[..at] { exits[k].lane == exits[k].slot.center }
-    invariant are_rerouted(frame, exits, old exits)
-    invariant every k, exit in exits { exit.slot.side == (old exits)[k].slot.side }
-    invariant every k, exit in exits { group.has(k) or exit == (old exits)[k] }
-
     own = exits[i].own_lane()
     for j in by_depth[at + 1..] {
       invariant every k in by_depth[..at] { exits[k].lane == exits[k].slot.center }
       invariant are_rerouted(frame, exits, old exits)
-      invariant every k, exit in exits { exit.slot.side == (old exits)[k].slot.side }
       invariant every k, exit in exits { group.has(k) or exit == (old exits)[k] }
 
       (mine, theirs) = (exits[i].slot, exits[j].slot)

@@ -28,9 +28,7 @@ pub fn lay_out(figure: Figure, marked: [Int], above: Rect) -> List<KeyEntry> {
     invariant entries.size == at and y >= top and rules.entries_are_apart(entries)
     invariant every i, entry in entries { entry.number == i + 1 and entry.point == marked[i] }
     invariant every entry in entries { min(entry.badge.y, entry.rect.y) >= top }
-    invariant every entry in entries {
-      is_before(entry.badge, x, y) and is_before(entry.rect, x, y)
-    }
+    invariant are_all_before(entries, x, y, column_pitch)
 
     width = figure.points[index].label_width
     height = figure.points[index].label_height
@@ -49,9 +47,6 @@ pub fn lay_out(figure: Figure, marked: [Int], above: Rect) -> List<KeyEntry> {
 
     y += line_height + spacing
 
-    // Without these steps, the proof takes a long search.
-    prove is_before(entries[at].badge, x, y) and is_before(entries[at].rect, x, y)
-    prove every entry in entries { is_before(entry.badge, x, y) and is_before(entry.rect, x, y) }
     if entries.size % entries_per_column == 0 {
       x += column_pitch
       y = top
@@ -59,6 +54,16 @@ pub fn lay_out(figure: Figure, marked: [Int], above: Rect) -> List<KeyEntry> {
   }
 
   entries
+}
+
+// Nothing is in the way of an entry at x and y, nor of the next column.
+spec fn are_all_before(entries: [KeyEntry], x: Int, y: Int, column_pitch: Int) -> Bool {
+  every entry in entries {
+    is_before(entry.badge, x, y)
+      and is_before(entry.rect, x, y)
+      and max(entry.badge.x + entry.badge.width, entry.rect.x + entry.rect.width)
+        <= x + column_pitch
+  }
 }
 
 // The rectangle is in an earlier column, or higher up.

@@ -152,6 +152,8 @@ pub fn find(frame: Rect, positions: [Position], assigned: [Slot], spacing: Int) 
 
   var direct = List.filled_by(positions.size, i => Exit.direct(positions[i], assigned[i]))
   separate_sides(frame, edit direct)
+
+  // Then only points that are in line can be in each other's way.
   prove if are_scattered(positions) { all_go_straight(frame, direct) }
 
   // Generous sidesteps can box in a later point, which tight ones would have let out.
@@ -182,11 +184,7 @@ fn sort_slots(edit exits: [Exit], side: Side) {
 
   members = in_lane_order(exits, side)
   centers = members.map(i => exits[i].slot.center).sorted()
-  prove every center in centers {
-    any exit in exits { exit.slot.side == side and exit.slot.center == center }
-  }
 
-  prove members.map(i => exits[i].slot.center).all_distinct(center => center)
   prove centers.all_distinct(center => center)
   for at, i in members {
     invariant every j, exit in exits {
@@ -194,7 +192,6 @@ fn sort_slots(edit exits: [Exit], side: Side) {
     }
 
     invariant every k in 0..at { exits[members[k]].slot.center == centers[k] }
-    invariant every j, exit in exits { has_same_lane(exit, (old exits)[j]) }
     invariant take_slots_from(exits, old exits)
 
     exits[i].slot.center = centers[at]
@@ -260,15 +257,10 @@ fn separate_sides(frame: Rect, edit exits: [Exit]) {
   while not is_settled {
     decreases total_depth(frame, exits) + (if is_settled { 0 } else { 1 })
     invariant are_rerouted(frame, exits, old exits) and are_direct(exits)
-    invariant if is_settled {
-      every i in 0..exits.size { is_parted_from_first(frame, exits, i, i) }
-    }
 
     is_settled = true
     spec before = total_depth(frame, exits)
     for i in 0..exits.size {
-      invariant are_rerouted(frame, exits, old exits) and are_direct(exits)
-      invariant total_depth(frame, exits) + (if is_settled { 0 } else { 1 }) <= before
       invariant if is_settled {
         every k in 0..i { is_parted_from_first(frame, exits, k, k) }
       }
@@ -306,7 +298,6 @@ fn choose_lanes(frame: Rect, take exits: List<Exit>, spacing: Int) -> List<Exit>
   order = indexes(exits).sorted_by(i => exits[i].depth(frame))
   prove order.all_distinct(i => i) and every i in 0..exits.size { order.has(i) }
   for turn, i in order {
-    invariant differ_in_lanes(frame, exits, old exits)
     invariant if is_easy {
       every k, exit in exits { exit == (old exits)[k] }
     }
@@ -318,7 +309,6 @@ fn choose_lanes(frame: Rect, take exits: List<Exit>, spacing: Int) -> List<Exit>
     var obstacles = List<Segment>()
     for at, j in order[..turn] {
       invariant if is_easy { exits[i].passes_all(frame, obstacles) }
-      invariant are_upright(obstacles)
       invariant every k in 0..at { exits[order[k]].is_among(frame, obstacles) }
 
       exits[j].add_segments(frame, edit obstacles)

@@ -46,9 +46,6 @@ fn checked_columns(columns: [u32?], column_count: Size) -> List<Size> {
 
   var checked = List<Size>(), is_taken = List.filled(column_count, false)
   for given in columns {
-    invariant checked.all_distinct(column => column)
-    invariant every column in checked { column < column_count and is_taken[column] }
-
     column = given else panic("there's a slot for every position")
     if column >= column_count or is_taken[column] { panic("each position has a slot of its own") }
     is_taken[column] = true

@@ -31,7 +31,6 @@ pub fn route(figure: Figure, points: [Point], assigned: [Slot]) -> List<Label>? 
   spacing = figure.options.leader_spacing
   var exits = try lanes.find(figure.frame, points.map(point => point.position()), assigned, spacing)
   elbows.simplify(figure.frame, edit exits, spacing)
-  prove every exit in exits { assigned.has(exit.slot) }
 
   proof untangled_exits_are_in_order(figure.frame, exits)
   passages = plan_gutters(exits, figure.options.gap, spacing)
@@ -39,8 +38,8 @@ pub fn route(figure: Figure, points: [Point], assigned: [Slot]) -> List<Label>? 
     results.label_at_end(points[i], exits[i].slot.side, path(figure.frame, exits[i], passages[i]))
   })
 
+  // Each label is right by itself, and the lemmas then compare them.
   prove every i, label in labels { is_labeled(figure, points[i], exits[i], passages[i], label) }
-
   proof labels_are_routed(figure, points, exits, passages, labels)
   proof leaders_are_uncrossed(figure.frame, exits, passages, labels)
   labels
@@ -60,7 +59,6 @@ fn plan_gutters(exits: [Exit], gap: Int, spacing: Int) -> List<Passage> {
 
   var passages = List.filled(exits.size, Passage { track: 0, gutter: gap })
   for done, side in Side.all {
-    invariant passages.size == exits.size
     invariant every i, passage in passages {
       if Int(exits[i].slot.side) < done { passage.gutter >= gap and suits(passage, exits[i]) }
     }
@@ -81,7 +79,6 @@ fn plan_gutters(exits: [Exit], gap: Int, spacing: Int) -> List<Passage> {
     planned = plan_gutter(members.map(i => exits[i]), gap, spacing)
     spec earlier = passages
     for at, i in members {
-      invariant passages.size == exits.size
       invariant every j, passage in passages {
         if exits[j].slot.side != side { passage == earlier[j] }
       }
@@ -106,13 +103,6 @@ fn plan_gutter(exits: [Exit], gap: Int, spacing: Int) -> List<Passage> {
   tracks = assign_tracks(exits, spacing)
   track_count = tracks.max() else return []
   gutter = gutter_width(track_count, gap, spacing)
-  prove gutter >= track_count + 1
-  prove every track in tracks {
-    if track >= 1 { 0 < gutter * track / (track_count + 1) < gutter }
-  } by {
-    tracks_stay_in_order(gutter, track_count + 1, 0, track)
-    tracks_stay_in_order(gutter, track_count + 1, track, track_count + 1)
-  }
 
   prove every inner in tracks {
     every outer in tracks {
@@ -120,16 +110,9 @@ fn plan_gutter(exits: [Exit], gap: Int, spacing: Int) -> List<Passage> {
         gutter * inner / (track_count + 1) < gutter * outer / (track_count + 1)
       }
     }
-  } by {
-    tracks_stay_in_order(gutter, track_count + 1, inner, outer)
   }
 
   tracks.map(track => Passage { track: gutter * track / (track_count + 1), gutter })
-}
-
-proof fn tracks_stay_in_order(gutter: Int, parts: Int, inner: Int, outer: Int) {
-  require 1 <= parts <= gutter, 0 <= inner < outer
-  claim gutter * inner / parts < gutter * outer / parts
 }
 
 // A leader that has to move across does so between the frame and the labels.

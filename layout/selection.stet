@@ -79,7 +79,6 @@ pub fn choose(figure: Figure) -> List<Outcome> {
   while next < ranked.size {
     decreases (ranked.size - next, batch_limit)
     invariant every index in admitted { ranked[..next].has(index) }
-    invariant every index in admitted { 0 <= index < ranked.size }
     invariant rules.are_routed(
       figure.frame,
       admitted.map(index => figure.points[index]),
@@ -101,6 +100,8 @@ pub fn choose(figure: Figure) -> List<Outcome> {
     }
 
     batch_size = min(count_that_fit(figure, admitted, ranked[next..]), batch_limit)
+
+    // Stopping early means that the next point has no slot.
     prove if batch_size == 0 { is_full_for(figure, admitted, ranked[next]) }
     if batch_size == 0 { break }
 
@@ -181,9 +182,7 @@ fn count_that_fit(figure: Figure, admitted: [Int], waiting: [Int]) -> Size {
   var size = slot_size_for(admitted.map(index => figure.points[index]))
   for count, index in waiting {
     invariant holds_all(figure, size, admitted) and holds_all(figure, size, waiting[..count])
-    invariant count == 0 or admitted.size + count <= capacity(figure.frame, figure.options, size)
 
-    spec so_far = size
     size = size.grown_for(figure.points[index])
     if slots.count(figure, size) <= admitted.size + count {
       prove every other: SlotSize {
@@ -196,12 +195,10 @@ fn count_that_fit(figure: Figure, admitted: [Int], waiting: [Int]) -> Size {
         slots.larger_slots_are_no_more(figure, size, other)
       }
 
-      prove if count > 0 { has_room_in(figure, so_far, admitted, waiting[..count]) }
       return count
     }
   }
 
-  prove if waiting.size > 0 { has_room_in(figure, size, admitted, waiting[..waiting.size]) }
   waiting.size
 }
 

@@ -44,6 +44,7 @@ pub proof fn larger_slots_are_no_more(figure: Figure, small: SlotSize, large: Sl
   claim capacity(figure.frame, figure.options, large)
     <= capacity(figure.frame, figure.options, small)
 
+  // That holds across the frame, and down it.
   longer_slots_are_no_more(
     figure.frame.width, small.width, large.width, figure.options.label_spacing,
   )

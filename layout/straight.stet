@@ -56,23 +56,14 @@ fn untangle(figure: Figure, points: [Point], edit assigned: [Slot]) {
   var is_settled = false
   while not is_settled {
     decreases total_measure(figure, points, assigned) + (if is_settled { 0 } else { 1 })
-    invariant is_permutation(assigned, old assigned)
-    invariant if is_settled {
-      every i in 0..points.size { avoids_first(figure, points, assigned, i, i) }
-    }
 
     is_settled = true
-    spec before = total_measure(figure, points, assigned)
     for i in 0..points.size {
-      invariant total_measure(figure, points, assigned) + (if is_settled { 0 } else { 1 }) <= before
-      invariant is_permutation(assigned, old assigned)
       invariant if is_settled {
         every k in 0..i { avoids_first(figure, points, assigned, k, k) }
       }
 
       for j in 0..i {
-        invariant total_measure(figure, points, assigned) + (if is_settled { 0 } else { 1 })
-          <= before
         invariant is_permutation(assigned, old assigned)
         invariant if is_settled {
           every k in 0..i { avoids_first(figure, points, assigned, k, k) }

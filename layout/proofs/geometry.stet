@@ -6,8 +6,6 @@ proof fn shared_point_is_found(a: Segment, b: Segment, at: Meeting) {
   require meet_at(a, b, at)
   claim boxes_meet(a, b) and straddles(a, b) and straddles(b, a)
 
-  ranges_meet(a.from.x, a.to.x, b.from.x, b.to.x, at.s, at.t, at.whole)
-  ranges_meet(a.from.y, a.to.y, b.from.y, b.to.y, at.s, at.t, at.whole)
   reaches_line(a, b, at.s, at.t, at.whole)
   reaches_line(b, a, at.t, at.s, at.whole)
 }
@@ -43,16 +41,14 @@ proof fn found_point_is_shared(a: Segment, b: Segment) {
 
   (s, t) = (turn(b, a.from), -turn(a, b.from))
   whole = turn(a, b.to) - turn(a, b.from)
-  prove whole == turn(b, a.from) - turn(b, a.to)
-  prove blend(a.from.x, a.to.x, s, whole) == blend(b.from.x, b.to.x, t, whole)
-  prove blend(a.from.y, a.to.y, s, whole) == blend(b.from.y, b.to.y, t, whole)
   if whole > 0 {
     prove meet_at(a, b, Meeting { s, t, whole })
   } else if whole < 0 {
     prove meet_at(a, b, Meeting { s: -s, t: -t, whole: -whole })
   } else {
+    // They're on one line, so an end of one of them is on the other.
     ends_are_shared(a, b)
-    ends_are_shared(b, a)
+    ends_are_shared(b, a)  // The end may be a's.
     touch_is_mutual(b, a)
     if a.from == b.from { prove meet_at(a, b, Meeting { s: 0, t: 0, whole: 1 }) }
   }
@@ -156,9 +152,6 @@ proof fn multiples_are_in_line(a_x: Int, a_y: Int, b_x: Int, b_y: Int, s: Int, t
   require s >= 0, t >= 0, s > 0 or t > 0, a_x != 0 or a_y != 0, b_x != 0 or b_y != 0
   require s * a_x == t * b_x, s * a_y == t * b_y
   claim a_x * b_y == a_y * b_x and a_x.sign() == b_x.sign() and a_y.sign() == b_y.sign()
-
-  prove s > 0 and t > 0
-  prove t * (a_x * b_y - a_y * b_x) == 0
 }
 
 // b has an end on each side of a's line, or one that's on it.
@@ -207,14 +200,6 @@ proof fn square_segments_touch_if_boxes_meet(a: Segment, b: Segment) {
 proof fn square_segment_is_straddled(a: Segment, b: Segment) {
   require is_square(a.from, a.to), boxes_meet(a, b)
   claim straddles(a, b)
-
-  if a.from.x == a.to.x {
-    prove turn(a, b.from) == (a.from.y - a.to.y) * (b.from.x - a.from.x)
-    prove turn(a, b.to) == (a.from.y - a.to.y) * (b.to.x - a.from.x)
-  } else {
-    prove turn(a, b.from) == (a.to.x - a.from.x) * (b.from.y - a.from.y)
-    prove turn(a, b.to) == (a.to.x - a.from.x) * (b.to.y - a.from.y)
-  }
 }
 
 pub proof fn square_segments_meet_at_a_spot(a: Segment, b: Segment) {
@@ -255,9 +240,7 @@ pub proof fn touching_paths_are_not_apart() {
 
   (down, across) = (piece(elbow(), 1), piece(elbow(), 2))
   meeting_is_decided(across, Segment { from: xy(5, 5), to: xy(5, 15) })
-  meeting_is_decided(across, Segment { from: xy(20, 10), to: xy(10, 10) })
   shared_start_is_decided(down, Segment { from: xy(0, 0), to: xy(0, 3) })
-  meeting_is_decided(across, Segment { from: xy(5, 0), to: xy(5, 10) })
   prove meet_at(down, Segment { from: xy(-5, 0), to: xy(0, 0) }, Meeting { s: 0, t: 1, whole: 1 })
 }
 

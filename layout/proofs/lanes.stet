@@ -11,9 +11,6 @@ pub proof fn avoiding_segments_is_enough(
   require other.is_among(frame, segments)
   require every segment in segments { exit.avoids(frame, segment) }
   claim are_clear(frame, exit, other) and are_clear(frame, other, exit)
-
-  prove exit.avoids(frame, other.run(frame))
-  prove other.lane == other.own_lane() or exit.avoids(frame, other.sidestep(frame))
 }
 
 spec fn has_same_lane(a: Exit, b: Exit) -> Bool {

@@ -81,25 +81,6 @@ proof fn clear_exits_have_own_lanes(frame: Rect, a: Exit, b: Exit) {
 
   mouth = sides.spot_at(a.slot.side, frame, a.lane, -1)
   prove a.covers(frame, mouth) and not mouth.is_at(a.from)
-  prove if a.slot.side == b.slot.side and a.lane == b.lane { b.covers(frame, mouth) }
-}
-
-proof fn leaders_share_only_starts(
-  frame: Rect,
-  a: Exit,
-  a_passage: Passage,
-  b: Exit,
-  b_passage: Passage,
-  spot: Spot,
-) {
-  require lanes.is_inside(frame, a), lanes.is_inside(frame, b), lanes.are_clear(frame, a, b)
-  require suits(a_passage, a), suits(b_passage, b)
-  require a.slot.side != b.slot.side or is_before(a, b) or is_before(b, a)
-  require nest(a, a_passage.track, b, b_passage.track), nest(b, b_passage.track, a, a_passage.track)
-  require is_on_leader(frame, a, a_passage, spot), is_on_leader(frame, b, b_passage, spot)
-  claim spot.is_at(a.from) and spot.is_at(b.from)
-
-  prove a.covers(frame, spot) and b.covers(frame, spot)
 }
 
 proof fn leaders_are_uncrossed(frame: Rect, exits: [Exit], passages: [Passage], labels: [Label]) {
@@ -148,8 +129,6 @@ proof fn paths_stay_apart(
     if is_on_leader(frame, a, a_passage, spot) and is_on_leader(frame, b, b_passage, spot) {
       spot.is_at(a.from) and spot.is_at(b.from)
     }
-  } by {
-    leaders_share_only_starts(frame, a, a_passage, b, b_passage, spot)
   }
 
   geometry.square_paths_meet_at_spots(a_path, b_path)
@@ -199,39 +178,4 @@ proof fn labels_are_routed(
   }
 
   claim rules.are_routed(figure.frame, points, figure.options, labels)
-
-  prove every i, label in labels {
-    every j, other in labels { geometry.passes_by(label.leader, other.rect) }
-  } by {
-    leader_keeps_out(
-      figure,
-      points[j],
-      exits[j],
-      passages[j],
-      other,
-      exits[i],
-      passages[i],
-      label.leader,
-    )
-  }
-}
-
-proof fn leader_keeps_out(
-  figure: Figure,
-  point: Point,
-  exit: Exit,
-  passage: Passage,
-  label: Label,
-  other: Exit,
-  other_passage: Passage,
-  path: [Position],
-) {
-  require is_labeled(figure, point, exit, passage, label)
-  require crosses_gutter(figure.frame, other, other_passage, path)
-  require exit.slot.side != other.slot.side or passage.gutter == other_passage.gutter
-  claim geometry.passes_by(path, label.rect)
-
-  prove every corner in path {
-    sides.depth_of(label.side, figure.frame, corner) >= -passage.gutter
-  }
 }

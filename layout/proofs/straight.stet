@@ -86,6 +86,8 @@ proof fn exchange_lowers_total(figure: Figure, points: [Point], assigned: [Slot]
 
   exchange_lowers_measure(figure, points[i], assigned[i], points[j], assigned[j])
   total_follows_slot(figure, points, assigned, i, assigned[j])
+
+  // An exchange is two changes of slot.
   total_follows_slot(figure, points, assigned.with_item_at(i, assigned[j]), j, assigned[i])
 }
 
@@ -106,8 +108,6 @@ proof fn exchange_lowers_measure(figure: Figure, p: Point, p_slot: Slot, q: Poin
 
   (a, b) = (leader(figure, p, p_slot), leader(figure, q, q_slot))
   (x, y) = parting_direction(a, b)
-  prove a.to != b.to
-  prove -reach(figure) <= x <= reach(figure) and -reach(figure) <= y <= reach(figure)
   prove every at: Meeting {
     if meet_at(a, b, at) and (at.s > 0 or at.t > 0) {
       all_shadows(joined(a, b), reach(figure)) + all_shadows(joined(b, a), reach(figure))
@@ -146,6 +146,7 @@ proof fn slanting_lines_are_opposed(a: Segment, b: Segment) {
   require turn_between(a, b) != 0
   claim head_apart(a, b)
 
+  // The direction is at right angles to their sum, so what one gains the other loses.
   (x, y) = parting_direction(a, b)
   prove advance(a, x, y) == turn_between(a, b) and advance(b, x, y) == -turn_between(a, b)
 }
@@ -166,7 +167,6 @@ proof fn leaders_in_line_are_opposed(
   claim head_apart(leader(figure, p, p_slot), leader(figure, q, q_slot))
 
   (a, b) = (leader(figure, p, p_slot), leader(figure, q, q_slot))
-  prove a.from != a.to and b.from != b.to and a.to != b.to
   ends_are_in_line(a, b, at)
   parallel_headings(a.to.x - a.from.x, a.to.y - a.from.y, b.to.x - b.from.x, b.to.y - b.from.y)
   parallel_headings(a.to.x - a.from.x, a.to.y - a.from.y, b.to.x - a.to.x, b.to.y - a.to.y)
@@ -175,8 +175,6 @@ proof fn leaders_in_line_are_opposed(
 proof fn ends_are_in_line(a: Segment, b: Segment, at: Meeting) {
   require meet_at(a, b, at), turn_between(a, b) == 0
   claim turn_between(a, Segment { from: a.to, to: b.to }) == 0
-
-  prove at.whole * turn_between(a, Segment { from: a.to, to: b.to }) == 0
 }
 
 proof fn parallel_headings(a_x: Int, a_y: Int, b_x: Int, b_y: Int) {
@@ -198,6 +196,7 @@ proof fn exchange_shortens_shadows(
   claim all_shadows(joined(a, b), reach) + all_shadows(joined(b, a), reach)
     < all_shadows(a, reach) + all_shadows(b, reach)
 
+  // No direction loses by the exchange, and (x, y) gains.
   prove every u in -reach..=reach {
     every v in -reach..=reach { saving(a, b, u, v) >= 0 }
   } by {
@@ -247,7 +246,6 @@ proof fn exchange_shortens_shadow(a: Segment, b: Segment, at: Meeting, x: Int, y
   (a_from, a_to, b_from, b_to) =
     (project(a.from, x, y), project(a.to, x, y), project(b.from, x, y), project(b.to, x, y))
   prove at.s < at.whole or at.t < at.whole
-  prove geometry.blend(a_from, a_to, at.s, at.whole) == geometry.blend(b_from, b_to, at.t, at.whole)
   geometry.ranges_meet(a_from, a_to, b_from, b_to, at.s, at.t, at.whole)
   if a_from < a_to and b_to < b_from {
     opposed_ranges_differ(a_from, a_to, b_from, b_to, at.s, at.t, at.whole)
