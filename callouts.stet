@@ -52,6 +52,14 @@ pub fn arrange(frame: Rect, points: [Point], options: Options = Options {}) -> L
   claim if succeeds and options.leaders is :straight { rules.none_is_crowded(result.callouts) }
   claim if succeeds { rules.crowding_has_a_cause(points, result.callouts) }
   claim if succeeds { rules.key_matches_markers(result.callouts, result.key) }
+  claim if succeeds {
+    rules.markers_match_points(points, options.marker_size, result.callouts)
+  }
+
+  claim if succeeds {
+    rules.key_matches_points(points, options.marker_size, result.key)
+  }
+
   claim if succeeds { rules.key_is_clear(frame, result.callouts, result.key) }
   claim if succeeds { rules.bounds_hold_everything(frame, result) }
   claim succeeds == figure.is_valid(frame, points, options)

@@ -11,6 +11,7 @@ pub fn lay_out(figure: Figure, marked: [Int], above: Rect) -> List<KeyEntry> {
   claim every at, entry in result { entry.number == at + 1 and entry.point == marked[at] }
   claim every entry in result { min(entry.badge.y, entry.rect.y) >= bottom_of(above) }
   claim rules.entries_are_apart(result)
+  claim rules.key_matches_points(figure.points, figure.options.marker_size, result)
 
   badge_size = figure.options.marker_size
   spacing = figure.options.label_spacing

@@ -2,6 +2,7 @@
 import ./figure { Figure, Point }
 import ./geometry { Rect }
 import ./results { Callout, Marker }
+import ./rules
 import ./selection { Outcome }
 
 // Returns the indexes of the points that have no label. They're in reading order, which helps a
@@ -27,6 +28,7 @@ pub fn complete(figure: Figure, outcomes: [Outcome], marked: [Int]) -> List<Call
   claim result.size == outcomes.size
   claim result.count(callout => callout is :label(_))
     == outcomes.count(outcome => outcome is :label(_))
+  claim rules.markers_match_points(figure.points, figure.options.marker_size, result)
   claim every at, index in marked { result[index] is :marker(marker) and marker.number == at + 1 }
   claim every i in 0..result.size {
     match result[i] {

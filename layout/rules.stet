@@ -246,6 +246,29 @@ pub spec fn key_matches_markers(callouts: [Callout], key: [KeyEntry]) -> Bool {
     }
 }
 
+pub spec fn markers_match_points(points: [Point], size: Int, callouts: [Callout]) -> Bool {
+  callouts.size == points.size and every i, callout in callouts {
+    if callout is :marker(marker) {
+      rect = marker.rect
+      rect.width == size
+        and rect.height == size
+        and rect.x + rect.width / 2 == points[i].x
+        and rect.y + rect.height / 2 == points[i].y
+    }
+  }
+}
+
+// Each entry has a badge as large as a marker, and room for just its point's label.
+pub spec fn key_matches_points(points: [Point], badge_size: Int, key: [KeyEntry]) -> Bool {
+  every entry in key {
+    0 <= entry.point < points.size
+      and entry.rect.width == points[entry.point].label_width
+      and entry.rect.height == points[entry.point].label_height
+      and entry.badge.width == badge_size
+      and entry.badge.height == badge_size
+  }
+}
+
 // No part of the key covers another part, the picture, a label or a marker.
 pub spec fn key_is_clear(frame: Rect, callouts: [Callout], key: [KeyEntry]) -> Bool {
   entries_are_apart(key) and every entry in key {
