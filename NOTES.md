@@ -8,8 +8,8 @@
   without overlapping. Uncrossed leaders come first: a point whose leader can't be routed along with
   those of the points ranked above it becomes a marker, with the reason `crowded`, and a less
   important point elsewhere may still get a label. That can happen to a point that's in the open, if
-  its nearest slot is one that a clump needs. Trying its other slots would cure that, but would route
-  each crowded point several more times.
+  its nearest slot is one that a clump needs. Trying its other slots would cure that, but would
+  route each crowded point several more times.
 - **Must markers be kept clear?** A marker is centered on its point, since nothing else says which
   point it means. So it may lie over a leader or another marker, or reach a label if `gap` is less
   than half of `marker_size`.
@@ -21,6 +21,7 @@
 4. No point goes without a slot while a less important point has one, unless it's `crowded`.
 5. A leader runs from its own point to its own label, and through no label.
 6. A label has the size that I gave, and is on a side that I allowed.
+7. A point only goes without a slot once the slots have run out.
 
 ## Other rules
 - Of equally important points, those whose labels would leave fewer slots become markers first, and

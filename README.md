@@ -78,23 +78,45 @@ routing again, so a dense clump with right-angled leaders is slower: about a sec
 and 15 seconds for 1,000.
 
 ## How sure you can be
-**Proved,** for every call that returns:
-- Every point gets exactly one label or one marker. The markers are numbered from 1, and each has
-  one entry in the key, which names its point.
-- No point is a `:no_slot` marker while a less important point has a label. With straight leaders,
-  that's the only kind of marker.
-- No part of the key covers another part, the picture, a label or a marker.
+**Proved,** for both styles of leader. The claims are on `arrange`, and layout/rules.stet defines
+their terms. Every call ends, with all its exchanges of slots, and in every call that returns:
 - Input is refused only if a point is outside the frame or a number is out of range.
+- Every point gets exactly one label or one marker. The markers are centered on their points and
+  numbered from 1, and each has one entry in the key, which names its point and fits its label.
+- No label overlaps another or the picture, and those on one side are `label_spacing` apart.
+- No two leaders cross or touch, except that points at the same spot share their start. That's
+  stated as having no point in common, so it doesn't depend on the code's own test for a crossing.
+- A label has the size you gave, and is at least `gap` beyond a side you allowed. Its leader has the
+  style you chose, runs from its own point to the middle of the label's near edge, and passes
+  through no label, nor the key.
+- No point is a `:no_slot` marker while a less important point has a label. Nor is it one unless the
+  slots ran out for it, or for a point that's at least as important: with slots large enough for
+  that label and those that are shown, the allowed sides have none to spare.
+- With straight leaders, no point is `:crowded`. With right-angled ones, a point is only `:crowded`
+  if two points share an x or a y, out of itself and the labeled ones that are at least as
+  important.
+- No part of the key covers another part, the picture, a label or a marker.
+- `bounds` holds the frame, the labels, the leaders, the markers and the key.
+
+The proofs assume the claims of `std` and `graph`, which come with Stet. They don't say how long a
+call takes, or that it can't panic.
 
 **Checked on every call,** which would panic rather than return a bad layout:
-- No label overlaps another or the picture.
-- No two leaders cross or touch, except that points at the same spot share their start. The check's
-  test for whether two segments meet is proved to miss nothing. Applying it to whole leaders, and to
-  a shared start, is only tested.
+- The `graph` library's matching gives each point a slot of its own. The library doesn't claim that,
+  and the proofs rely on it.
+- No number overflows, and no index is out of range.
 
 **Only tested:**
-- That `arrange` always ends and never panics, and that points do get labels while slots remain.
-- That a leader joins its own point to its own label and passes through no label, that labels have
-  the sizes and sides you asked for, and that `bounds` holds everything.
-- That the matching has the least total length, compared with trying every matching of four points.
-  Right-angled leaders may then get longer, to go around each other.
+- That valid input passes those checks. The tests have random figures at five scales, and figures
+  with every number at its limit.
+- That leaders are short, compared with a separate search for the best matching, on figures of up to
+  40 points. Straight leaders have the least total length. So do right-angled ones, if the points
+  are `leader_spacing` apart in both x and y, and they're within a tenth of it for scattered points,
+  a menu, a keypad or a toolbar. That leaves out any growth of `gap`, which can add nearly half as
+  much again when many leaders go to one side. In a tight clump their length isn't tested.
+- That few points are `:crowded` where some do line up. The proof allows any number, once two more
+  important points share an x or a y. In the tests every control of a menu, a keypad, a toolbar or a
+  grid gets a label, and a tight clump gets no fewer than it does today.
+- That right-angled leaders keep `leader_spacing`, and have one bend where there's room.
+- Which of equally important points become markers, the order of the markers' numbers, and the
+  key's columns.
