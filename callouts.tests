@@ -44,6 +44,17 @@ test "of equally important points, large labels and then later points give way" 
     == "left 1 2 3"
 }
 
+test "a label of another shape doesn't push out its equals" {
+  // This has 48 slots for the long labels, 50 for the tall one, and only 36 that hold either.
+  banner = Rect { x: 0, y: 0, width: 1200, height: 300 }
+  long = List.filled_by(44, i => {
+    Point { x: 20 + 26 * i, y: 20 + 6 * i, label_width: 100, label_height: 16 }
+  })
+
+  tall = Point { x: 600, y: 50, label_width: 60, label_height: 34 }
+  expect arrange(banner, long + [tall]).key.map(entry => entry.point) == [44]
+}
+
 test "with no sides, every point gets a marker" {
   layout = arrange(frame, [point_at(50, 20)], Options { sides: [] })
   expect layout.callouts[0] is :marker(marker)
