@@ -143,6 +143,29 @@ fn expect_markers_are_needed(frame: Rect, points: [Point], options: Options, lay
   }
 }
 
+// The most points that could have labels, with none taken ahead of a more important one. This tries
+// slots of every label's width with every label's height.
+fn most_labels(frame: Rect, points: [Point], options: Options) -> Int {
+  var most = 0
+  for wide in points {
+    for tall in points {
+      slot = Point { ..wide, label_height: tall.label_height }
+      cutoff = points.filter(point => not fits(point, slot)).map(point => point.importance).max()
+      eligible = points.count(point => {
+        fits(point, slot) and point.importance >= (cutoff else Int.min_value())
+      })
+
+      most = max(most, min(eligible, slots_for(frame, [slot], options)))
+    }
+  }
+
+  most
+}
+
+fn fits(point: Point, slot: Point) -> Bool {
+  point.label_width <= max(slot.label_width, 1) and point.label_height <= max(slot.label_height, 1)
+}
+
 fn expect_rules(frame: Rect, points: [Point], options: Options) -> Layout {
   layout = callouts.arrange(frame, points, options)
   expect layout.callouts.size == points.size
@@ -177,6 +200,10 @@ fn expect_rules(frame: Rect, points: [Point], options: Options) -> Layout {
   }
 
   expect labels.size + layout.key.size == points.size
+  if not layout.callouts.any(callout => callout is :marker(Marker { reason: :crowded, .. })) {
+    expect labels.size == most_labels(frame, points, options)
+  }
+
   for i, box in boxes {
     expect not boxes[..i].any(other => share_area(box, other))
     expect holds(layout.bounds, box.x, box.y)
