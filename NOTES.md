@@ -24,8 +24,10 @@
 7. A point only goes without a slot once the slots have run out.
 
 ## Other rules
-- Of equally important points, those whose labels would leave fewer slots become markers first, and
-  then those that are later in the list.
+- Of equally important points, as many as possible get slots. Those whose labels alone would leave
+  fewer slots become markers first, and then those that are later in the list. But if another slot
+  size would label more of them, the labels that don't fit it become markers before the rest. Of
+  such sizes, the lowest is used, and then the narrowest.
 - Once a point's label would leave too few slots, it and all the points ranked below it become
   markers, even if a smaller label among them would fit.
 - Slots are spread evenly along each side, and a leader ends at the middle of its label's near edge.

@@ -9,6 +9,7 @@ import ./right_angled
 import ./rules
 import ./slots { Slot, SlotSize, capacity, holds }
 import ./straight
+import ./ties
 
 pub type Outcome = label(Label) | marker(MarkerReason)
 
@@ -157,7 +158,8 @@ spec fn finds_no_slot(figure: Figure, outcomes: [Outcome], index: Int) -> Bool {
 }
 
 // Returns the points' indexes, most important first. Of equals, those whose labels leave room for
-// more slots go first, so that one large label doesn't push out many small ones.
+// more slots go first, so that one large label doesn't push out many small ones. But if some other
+// slot size would label more of them, those that fit it go first.
 fn ranking(figure: Figure) -> List<Int> {
   claim result.size == figure.points.size
   claim every index in result { 0 <= index < result.size }
@@ -170,7 +172,23 @@ fn ranking(figure: Figure) -> List<Int> {
   var ranked = List.filled_by(points.size, index => Int(index))
   ranked.sort_by_int(index => -room[index])
   ranked.sort_by_int(index => -1 - points[index].importance)  // Plain negation could overflow.
+  if better_slot_size(figure, ranked) is some(size) {
+    ranked.sort_by_int(index => if size.grown_for(points[index]) == size { 0 } else { 1 })
+    ranked.sort_by_int(index => -1 - points[index].importance)
+  }
+
   ranked
+}
+
+// Returns a slot size that would label more points than this order does, by choosing differently
+// among the equals where the slots run out.
+fn better_slot_size(figure: Figure, ranked: [Int]) -> SlotSize? {
+  label_count = count_that_fit(figure, [], ranked)
+  cutoff = figure.points[try ranked.get(label_count)].importance
+  above = figure.points.filter(point => point.importance > cutoff)
+  tied = figure.points.filter(point => point.importance == cutoff)
+  best = ties.best_choice(figure, above.size, slot_size_for(above), tied)
+  if best.label_count > label_count { best.size } else { none }
 }
 
 // Returns how many of the waiting points, from the front, there are slots for beside the admitted.

@@ -121,17 +121,29 @@ fn expect_crowded(frame: Rect, points: [Point], options: Options) {
   expect min(columns.size, rows.size) < points.size
 
   // It wasn't for lack of trying, or because of a less important point.
-  expect not callouts.arrange(frame, points, options).key.is_empty()
+  in_turn = List.filled_by(points.size, i => Point { ..points[i], importance: -i })
+  expect not callouts.arrange(frame, in_turn, options).key.is_empty()
+}
+
+// The order in which the points get their turns, as NOTES.md describes it.
+fn ranking(frame: Rect, points: [Point], options: Options) -> List<Int> {
+  by_room = List
+    .filled_by(points.size, i => Int(i))
+    .sorted_by(i => (-points[i].importance, -slots_for(frame, [points[i]], options)))
+
+  slot = slot_sizes(points).min_by(size => {
+    (-labels_in(frame, points, options, size), size.label_height, size.label_width)
+  }) else return by_room
+
+  most = labels_in(frame, points, options, slot)
+  if slots_for(frame, by_room[..most].map(i => points[i]), options) >= most { return by_room }
+  by_room.sorted_by(i => (-points[i].importance, not fits(points[i], slot)))
 }
 
 // Goes through the points in turn, and expects a good reason for each marker.
 fn expect_markers_are_needed(frame: Rect, points: [Point], options: Options, layout: Layout) {
-  ranked = List
-    .filled_by(points.size, i => Int(i))
-    .sorted_by(i => (-points[i].importance, -slots_for(frame, [points[i]], options)))
-
   var labeled = List<Point>(), is_full = false
-  for index in ranked {
+  for index in ranking(frame, points, options) {
     trial = labeled + [points[index]]
     if slots_for(frame, trial, options) < trial.size { is_full = true }
     expect is_full == (layout.callouts[index] is :marker(Marker { reason: :no_slot, .. }))
@@ -143,23 +155,23 @@ fn expect_markers_are_needed(frame: Rect, points: [Point], options: Options, lay
   }
 }
 
-// The most points that could have labels, with none taken ahead of a more important one. This tries
-// slots of every label's width with every label's height.
+// The most points that could have labels, with none taken ahead of a more important one.
 fn most_labels(frame: Rect, points: [Point], options: Options) -> Int {
-  var most = 0
-  for wide in points {
-    for tall in points {
-      slot = Point { ..wide, label_height: tall.label_height }
-      cutoff = points.filter(point => not fits(point, slot)).map(point => point.importance).max()
-      eligible = points.count(point => {
-        fits(point, slot) and point.importance >= (cutoff else Int.min_value())
-      })
+  slot_sizes(points).map(slot => labels_in(frame, points, options, slot)).max() else 0
+}
 
-      most = max(most, min(eligible, slots_for(frame, [slot], options)))
-    }
-  }
+// Every label's width with every label's height.
+fn slot_sizes(points: [Point]) -> List<Point> {
+  points.flat_map(wide => points.map(tall => Point { ..wide, label_height: tall.label_height }))
+}
 
-  most
+fn labels_in(frame: Rect, points: [Point], options: Options, slot: Point) -> Int {
+  cutoff = points.filter(point => not fits(point, slot)).map(point => point.importance).max()
+  eligible = points.count(point => {
+    fits(point, slot) and point.importance >= (cutoff else Int.min_value())
+  })
+
+  min(eligible, slots_for(frame, [slot], options))
 }
 
 fn fits(point: Point, slot: Point) -> Bool {
