@@ -93,13 +93,12 @@ test "a point with no way out becomes a marker, and its slot goes to the next in
     == "left left left left 1 2"
 }
 
-test "a point in the open is crowded too, if giving it a slot would box in others" {
+test "a point in the open gets a label, even if its nearest slot is one that a clump needs" {
   tall_frame = Rect { ..frame, height: 100 }
   options = Options { sides: [:left, :right], leaders: :right_angled }
   stacked = List.filled(4, point_at(20, 10, 1))
   expect arrange(tall_frame, stacked, options).key.is_empty()
 
-  // It would take the slot on the right, and only three leaders can leave one spot for the left.
-  layout = arrange(tall_frame, stacked + [point_at(95, 5)], options)
-  expect layout.key.size == 1 and layout.callouts[4] is :marker(Marker { reason: :crowded, .. })
+  // Only three leaders can leave one spot for the left, so the fourth needs a slot on the right.
+  expect arrange(tall_frame, stacked + [point_at(95, 5)], options).key.is_empty()
 }
