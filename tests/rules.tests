@@ -113,6 +113,13 @@ fn slots_for(frame: Rect, points: [Point], options: Options) -> Int {
   columns * down + rows * across
 }
 
+// The top and bottom may have given way to the other sides.
+fn slots_on_side(frame: Rect, points: [Point], options: Options, side: Side) -> Int {
+  others = options.sides.filter(other => other != side and not side.is_vertical)
+  slots_for(frame, points, Options { ..options, sides: others + [side] })
+    - slots_for(frame, points, Options { ..options, sides: others })
+}
+
 // The last of these points was crowded out by the others, which were ranked above it.
 fn expect_crowded(frame: Rect, points: [Point], options: Options) {
   expect options.leaders is :right_angled and points.size > 2
@@ -123,6 +130,51 @@ fn expect_crowded(frame: Rect, points: [Point], options: Options) {
   // It wasn't for lack of trying, or because of a less important point.
   in_turn = List.filled_by(points.size, i => Point { ..points[i], importance: -i })
   expect not callouts.arrange(frame, in_turn, options).key.is_empty()
+
+  // Nor could a leader simply have been added to theirs.
+  labels = labels_of(callouts.arrange(frame, in_turn[..points.size - 1], options))
+  slots_on = Side.all.map(side => slots_on_side(frame, points, options, side))
+  used_on = Side.all.map(side => labels.count(label => label.side == side))
+  if Side.all.any(side => used_on[Int(side)] > slots_on[Int(side)]) { return }
+  for side in options.sides {
+    way = way_out(frame, points[points.size - 1], side)
+    expect used_on[Int(side)] == slots_on[Int(side)]
+      or labels.any(label => distance_between(label.leader, way) < options.leader_spacing)
+  }
+}
+
+fn labels_of(layout: Layout) -> List<Label> {
+  layout.callouts.filter_map(callout => if callout is :label(label) { label } else { none })
+}
+
+// The straight line from a point to one side of the frame.
+fn way_out(frame: Rect, point: Point, side: Side) -> List<Position> {
+  end = match side {
+    :left => (frame.x, point.y)
+    :right => (frame.x + frame.width, point.y)
+    :top => (point.x, frame.y)
+    :bottom => (point.x, frame.y + frame.height)
+  }
+
+  path([(point.x, point.y), end])
+}
+
+// How near two right-angled paths come, in x or in y, whichever is greater.
+fn distance_between(a: [Position], b: [Position]) -> Int {
+  var least = Int.max_value()
+  for i in 1..a.size {
+    for j in 1..b.size {
+      across = range_distance(a[i - 1].x, a[i].x, b[j - 1].x, b[j].x)
+      down = range_distance(a[i - 1].y, a[i].y, b[j - 1].y, b[j].y)
+      least = min(least, max(across, down))
+    }
+  }
+
+  least
+}
+
+fn range_distance(a: Int, b: Int, c: Int, d: Int) -> Int {
+  max(min(a, b) - max(c, d), min(c, d) - max(a, b))
 }
 
 // The order in which the points get their turns, as NOTES.md describes it.
@@ -336,13 +388,28 @@ test "controls on any cells of a grid all get labels" (seed: u32, set: SideSet) 
   expect_all_labeled(rng.sample(cells, 20), set)
 }
 
+fn clump_at(edit rng: random.Rng, x: Int, y: Int, count: Size, spread: Int) -> List<Point> {
+  List.filled_by(count, _ => control_at(x + rng.below(spread), y + rng.below(spread)))
+}
+
+test "the rules hold for a clump among scattered points" (seed: u32, set: SideSet) {
+  var rng = random.new(seed)
+  for (count, spread) in [(4, 1), (12, 6)] {
+    (x, y) = (rng.below(790), rng.below(590))
+    clump = clump_at(edit rng, x, y, count, spread)
+    others = List.filled_by(20, _ => control_at(rng.below(801), rng.below(601)))
+    options = Options { sides: sides_in(set), leaders: :right_angled }
+    _ = expect_rules(screen, clump + others, options)
+  }
+}
+
 // Nothing says how many leaders can get out of a clump, so this only keeps a change from finding
 // fewer than are found today. Raise a number if the routing gets better.
 test "no fewer points of a tight clump get labels than before" {
   (spread, least) = each((4, 168), (10, 292), (25, 360))
   var rng = random.new(1), labeled = 0
   for set in 1..=15 {
-    points = List.filled_by(24, _ => control_at(300 + rng.below(spread), 300 + rng.below(spread)))
+    points = clump_at(edit rng, 300, 300, 24, spread)
     options = Options { sides: sides_in(set), leaders: :right_angled }
     labeled += points.size - expect_rules(screen, points, options).key.size
   }
