@@ -7,9 +7,9 @@
 - **What if there's a slot, but no way to reach it?** Five right-angled leaders can't leave one spot
   without overlapping. Uncrossed leaders come first: a point whose leader can't be routed along with
   those of the points ranked above it becomes a marker, with the reason `crowded`, and a less
-  important point elsewhere may still get a label. That can happen to a point that's in the open, if
-  its nearest slot is one that a clump needs. Trying its other slots would cure that, but would
-  route each crowded point several more times.
+  important point elsewhere may still get a label. A point in the open can be crowded too, if a
+  clump's leaders wall it off from the spare slots, or if its label would make the slots so large
+  that a clump lost some that it needs.
 - **Must markers be kept clear?** A marker is centered on its point, since nothing else says which
   point it means. So it may lie over a leader or another marker, or reach a label if `gap` is less
   than half of `marker_size`.
@@ -35,6 +35,9 @@
   overhang in both directions, and the left or right is allowed, the top and bottom have none.
 - With no sides allowed, every point gets a marker.
 - A point may be on the frame's edge, or at the same spot as another. A label's size may be 0.
-- If no two points share an x or a y, none is `crowded`.
+- If no two points share an x or a y, none is `crowded`. Nor is a point that, when its turn comes,
+  has a straight way to a side with a spare slot, `leader_spacing` clear of the leaders so far. That's
+  so long as their labels still fit on their sides.
+- Rather than leave a point `crowded`, leaders may be longer than the shortest.
 - Markers are numbered from top to bottom, and then from left to right.
 - The key starts `gap` below the rest, and runs down as many columns as fit the figure's width.

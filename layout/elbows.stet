@@ -3,8 +3,8 @@
 part proofs/elbows
 
 import ./figure { Side }
-import ./geometry { Rect, Segment }
-import ./lanes { Exit, are_clear, are_rerouted, are_untangled, is_inside }
+import ./geometry { Rect }
+import ./lanes { Exit, are_rerouted, are_untangled, is_clear, is_clear_of_others, is_inside }
 
 // Moves lanes into line with their slots, wherever that keeps `spacing` from the other leaders.
 pub fn simplify(frame: Rect, edit exits: List<Exit>, spacing: Int) {
@@ -114,28 +114,4 @@ fn is_in_order(exits: [Exit], side: Side) -> Bool {
   claim if result { lanes.slots_follow_lanes(exits, side) }
 
   lanes.in_lane_order(exits, side).map(i => exits[i].slot.center).is_sorted()
-}
-
-fn is_clear(frame: Rect, exits: [Exit], index: Int, spacing: Int) -> Bool {
-  proved require 0 <= index < exits.size and spacing >= 1
-  claim if result { is_clear_of_others(frame, exits, index) }
-
-  var obstacles = List<Segment>()
-  for other, exit in exits {
-    invariant lanes.are_upright(obstacles)
-    invariant every i in 0..other { i == index or exits[i].is_among(frame, obstacles) }
-
-    if other != index { exit.add_segments(frame, edit obstacles) }
-  }
-
-  avoids_all = obstacles.all(obstacle => exits[index].is_clear_of(frame, obstacle, spacing))
-  prove every i, other in exits {
-    if avoids_all and i != index {
-      are_clear(frame, exits[index], other) and are_clear(frame, other, exits[index])
-    }
-  } by {
-    lanes.avoiding_segments_is_enough(frame, exits[index], other, obstacles)
-  }
-
-  avoids_all
 }

@@ -3,6 +3,11 @@ part proofs/geometry
 
 pub data Position { x: Int, y: Int }
 
+// The distance in x or in y, whichever is greater.
+pub fn Position.distance_to(self, other: Position) -> Int {
+  max((@x - other.x).abs(), (@y - other.y).abs())
+}
+
 // x and y are the top left corner.
 pub data Rect { x: Int, y: Int, width: Int, height: Int }
 

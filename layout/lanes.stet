@@ -13,6 +13,9 @@ import ./slots { Slot }
 // `lane` is a coordinate along the slot's side.
 pub data Exit { from: Position, slot: Slot, lane: Int }
 
+// How a leader left the picture in an earlier layout.
+pub data Way { side: Side, lane: Int }
+
 pub fn Exit.direct(from: Position, slot: Slot) -> Exit {
   Exit { from, slot, lane: sides.along(slot.side, from) }
 }
@@ -52,6 +55,12 @@ pub spec fn are_clear(frame: Rect, a: Exit, b: Exit) -> Bool {
 pub spec fn are_all_clear(frame: Rect, exits: [Exit]) -> Bool {
   every i, exit in exits {
     every j, other in exits { i == j or are_clear(frame, exit, other) }
+  }
+}
+
+pub spec fn is_clear_of_others(frame: Rect, exits: [Exit], index: Int) -> Bool {
+  0 <= index < exits.size and every i, other in exits {
+    i == index or (are_clear(frame, exits[index], other) and are_clear(frame, other, exits[index]))
   }
 }
 
@@ -139,9 +148,41 @@ spec fn Exit.mouth(self, frame: Rect) -> Spot { sides.spot_at(@slot.side, frame,
 
 fn dot(position: Position) -> Segment { Segment { from: position, to: position } }
 
+// Whether one exit keeps `spacing` from all the others.
+pub fn is_clear(frame: Rect, exits: [Exit], index: Int, spacing: Int) -> Bool {
+  proved require 0 <= index < exits.size and spacing >= 1
+  claim if result { is_clear_of_others(frame, exits, index) }
+
+  var obstacles = List<Segment>()
+  for other, exit in exits {
+    invariant are_upright(obstacles)
+    invariant every i in 0..other { i == index or exits[i].is_among(frame, obstacles) }
+
+    if other != index { exit.add_segments(frame, edit obstacles) }
+  }
+
+  avoids_all = obstacles.all(obstacle => exits[index].is_clear_of(frame, obstacle, spacing))
+  prove every i, other in exits {
+    if avoids_all and i != index {
+      are_clear(frame, exits[index], other) and are_clear(frame, other, exits[index])
+    }
+  } by {
+    avoiding_segments_is_enough(frame, exits[index], other, obstacles)
+  }
+
+  avoids_all
+}
+
 // Returns an exit for each position, or none if one of them is boxed in. Between them they use the
-// assigned slots, and on each side the lanes are in the same order as the slots.
-pub fn find(frame: Rect, positions: [Position], assigned: [Slot], spacing: Int) -> List<Exit>? {
+// assigned slots, and on each side the lanes are in the same order as the slots. `ways` may
+// give the first positions' earlier ways out, to fall back on.
+pub fn find(
+  frame: Rect,
+  positions: [Position],
+  assigned: [Slot],
+  spacing: Int,
+  ways: [Way] = [],
+) -> List<Exit>? {
   require assigned.size == positions.size, spacing >= 1
   proved require every position in positions { is_within(frame, position) }
   proved require every slot in assigned { sides.spans(slot.side, frame, slot.center) }
@@ -157,7 +198,10 @@ pub fn find(frame: Rect, positions: [Position], assigned: [Slot], spacing: Int) 
   prove if are_scattered(positions) { all_go_straight(frame, direct) }
 
   // Generous sidesteps can box in a later point, which tight ones would have let out.
-  var exits = try (choose_lanes(frame, direct, spacing) else choose_lanes(frame, direct, 1))
+  var exits = try (choose_lanes(frame, direct, spacing)
+    else choose_lanes(frame, direct, 1)
+    else keep_lanes(frame, positions, assigned, ways))
+
   for done, side in Side.all {
     invariant lead_out(frame, positions, assigned, exits) and are_all_clear(frame, exits)
     invariant every sorted: Side {
@@ -167,6 +211,33 @@ pub fn find(frame: Rect, positions: [Position], assigned: [Slot], spacing: Int) 
     spec earlier = exits
     sort_slots(edit exits, side)
     proof same_lanes_stay_clear(frame, earlier, exits)
+  }
+
+  exits
+}
+
+// Returns exits that keep to the earlier ways, with any others going straight out, if all are
+// clear.
+fn keep_lanes(frame: Rect, positions: [Position], assigned: [Slot], ways: [Way]) -> List<Exit>? {
+  proved require assigned.size == positions.size and assigned.all_distinct(slot => slot)
+  proved require every position in positions { is_within(frame, position) }
+  proved require every slot in assigned { sides.spans(slot.side, frame, slot.center) }
+  claim if result is some(exits) { lead_out(frame, positions, assigned, exits) }
+  claim if result is some(exits) { are_all_clear(frame, exits) }
+
+  exits = List.filled_by(positions.size, i => {
+    direct = Exit.direct(positions[i], assigned[i])
+    if ways.get(i) is some(way) and way.side == direct.slot.side {
+      Exit { ..direct, lane: way.lane }
+    } else {
+      direct
+    }
+  })
+
+  for i in reverse 0..exits.size {
+    if not (frame.contains(exits[i].sidestep(frame).to) and is_clear(frame, exits, i, 1)) {
+      return none
+    }
   }
 
   exits

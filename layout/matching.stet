@@ -1,13 +1,19 @@
 // Gives each point a slot, so that the leaders' total length is least. One matching covers all the
 // sides, so it also divides the points among them.
 import graph
-import ./figure { Figure }
+import ./figure { Figure, Side }
 import ./geometry { Position }
 import ./sides
 import ./slots { Row, Slot }
 
-// Returns a different slot for each position.
-pub fn assign(figure: Figure, positions: [Position], rows: [Row]) -> List<Slot> {
+// Returns a different slot for each position. `wanted` may give sides for the first of them, and
+// those keep to their sides as far as the slots allow.
+pub fn assign(
+  figure: Figure,
+  positions: [Position],
+  rows: [Row],
+  wanted: [Side] = [],
+) -> List<Slot> {
   proved require positions.size <= rows.sum(row => row.count)
   proved require rows.all_distinct(row => row.side) and every row in rows { row.pitch >= 1 }
   claim result.size == positions.size
@@ -28,8 +34,14 @@ pub fn assign(figure: Figure, positions: [Position], rows: [Row]) -> List<Slot> 
 
   var costs = List<u32>()
   costs.reserve(positions.size * candidates.size)
-  for position in positions {
+  for at, position in positions {
     for slot in candidates {
+      // No leader costs more than this, so leaving a side that has room never pays.
+      if wanted.get(at) is some(side) and side != slot.side {
+        costs.push(u32.max_value())
+        continue
+      }
+
       cost = (leader_length(figure, position, slot) * scale).round()
       costs.push(u32(cost.to_int() else panic("a leader's length is finite")))
     }

@@ -9,6 +9,15 @@ test "points go to their nearest sides" {
   expect chosen.map(slot => slot.side) == [:bottom, :left, :top, :right]
 }
 
+test "points keep to the sides that they want, until those are full" {
+  figure = Figure(Rect { x: 0, y: 0, width: 100, height: 100 }, [], Options {})
+  rows = slots.rows(figure, SlotSize { width: 40, height: 40 })  // Each side has two.
+  positions = [(5, 30), (5, 70), (5, 50)].map(((x, y)) => Position { x, y })
+  expect assign(figure, positions, rows, [:right, :top]).map(slot => slot.side)
+    == [:right, :top, :left]
+  expect assign(figure, positions, rows, [Side.right; 3]).count(slot => slot.side is :right) == 2
+}
+
 test "a side with a billion slots isn't listed" {
   frame = Rect { x: 0, y: 0, width: max_units, height: max_units }
   figure = Figure(frame, [], Options { label_spacing: 0, leaders: :right_angled })

@@ -5,7 +5,7 @@ part proofs/right_angled
 import ./elbows
 import ./figure { Figure, Point, Side, is_valid_point }
 import ./geometry { Position, Rect, Spot, is_between, is_within }
-import ./lanes { Exit }
+import ./lanes { Exit, Way }
 import ./results { Label }
 import ./rules
 import ./sides
@@ -15,7 +15,8 @@ import ./slots { Slot }
 data Passage { track: Int, gutter: Int }
 
 // Returns a label for each point, or none if one of them has no way out. Points may exchange slots.
-pub fn route(figure: Figure, points: [Point], assigned: [Slot]) -> List<Label>? {
+// `ways` may give the first points' earlier ways out, to fall back on.
+pub fn route(figure: Figure, points: [Point], assigned: [Slot], ways: [Way] = []) -> List<Label>? {
   proved require figure.options.leaders is :right_angled
   proved require every point in points { is_valid_point(figure.frame, point) }
   proved require every slot in assigned { slots.is_allowed(figure, slot) }
@@ -29,7 +30,8 @@ pub fn route(figure: Figure, points: [Point], assigned: [Slot]) -> List<Label>? 
   claim if geometry.are_scattered(points.map(point => point.position())) { result is not none }
 
   spacing = figure.options.leader_spacing
-  var exits = try lanes.find(figure.frame, points.map(point => point.position()), assigned, spacing)
+  positions = points.map(point => point.position())
+  var exits = try lanes.find(figure.frame, positions, assigned, spacing, ways)
   elbows.simplify(figure.frame, edit exits, spacing)
 
   proof untangled_exits_are_in_order(figure.frame, exits)
@@ -43,6 +45,11 @@ pub fn route(figure: Figure, points: [Point], assigned: [Slot]) -> List<Label>? 
   proof labels_are_routed(figure, points, exits, passages, labels)
   proof leaders_are_uncrossed(figure.frame, exits, passages, labels)
   labels
+}
+
+// A leader's second corner is in line with its lane, whether or not it starts with a sidestep.
+pub fn way_of(label: Label) -> Way {
+  Way { side: label.side, lane: sides.along(label.side, label.leader[1]) }
 }
 
 // Returns a passage for each exit.

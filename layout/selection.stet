@@ -1,12 +1,14 @@
 // Decides which points get labels.
 part proofs/selection
 
-import ./figure { Figure, Point, is_valid_point }
+import ./figure { Figure, Point, Side, is_valid_point }
 import ./geometry { passes_by, stay_apart }
+import ./lanes { Way }
 import ./matching
 import ./results { Label, MarkerReason }
 import ./right_angled
 import ./rules
+import ./sides
 import ./slots { Slot, SlotSize, capacity, holds }
 import ./straight
 import ./ties
@@ -107,7 +109,7 @@ pub fn choose(figure: Figure) -> List<Outcome> {
     if batch_size == 0 { break }
 
     trial = admitted + ranked[next..next + batch_size]
-    if place(figure, trial.map(index => figure.points[index])) is some(placed) {
+    if admit(figure, trial.map(index => figure.points[index]), labels) is some(placed) {
       admitted = trial
       labels = placed
       next += batch_size
@@ -220,8 +222,53 @@ fn count_that_fit(figure: Figure, admitted: [Int], waiting: [Int]) -> Size {
   waiting.size
 }
 
-// Returns a label for each of the points, or none if their leaders can't all be routed.
-fn place(figure: Figure, points: [Point]) -> List<Label>? {
+// Returns a label for each of the points, or none if no way was found to route them all. The first
+// of them have already been given the `earlier` labels.
+fn admit(figure: Figure, points: [Point], earlier: [Label]) -> List<Label>? {
+  proved require every point in points { is_valid_point(figure.frame, point) }
+  proved require any size: SlotSize {
+    points.size <= capacity(figure.frame, figure.options, size)
+      and every point in points { holds(size, point) }
+  }
+
+  claim if figure.options.leaders is :straight { result is not none }
+  claim if geometry.are_scattered(points.map(point => point.position())) { result is not none }
+  claim if result is some(labels) {
+    rules.are_routed(figure.frame, points, figure.options, labels)
+  }
+
+  claim if result is some(labels) {
+    are_all_spaced(figure, labels) and rules.are_uncrossed(labels)
+  }
+
+  if place(figure, points, []) is some(labels) { return labels }
+  if points.size != earlier.size + 1 { return none }
+
+  // Making room for one more may have sent a point of some clump to a side that it can't reach. So
+  // this time the others keep their sides.
+  kept = earlier.map(right_angled.way_of)
+  if place(figure, points, kept) is some(labels) { return labels }
+
+  // A point in the open tries every side. From a clump, that would be slow, and a leader to a far
+  // side would wall in other points.
+  spot = points[earlier.size].position()
+  is_in_clump = points[..earlier.size].any(other => {
+    other.position().distance_to(spot) < figure.options.leader_spacing
+  })
+
+  if is_in_clump { return none }
+  for side in Side.all.sorted_by(side => sides.depth(side, figure.frame, spot)) {
+    if not figure.options.sides.has(side) { continue }
+    way = Way { side, lane: sides.along(side, spot) }
+    if place(figure, points, copy kept + [way]) is some(labels) { return labels }
+  }
+
+  none
+}
+
+// Returns a label for each of the points, or none if their leaders can't all be routed. `ways` may
+// say how the first of them should leave the picture.
+fn place(figure: Figure, points: [Point], ways: [Way]) -> List<Label>? {
   proved require every point in points { is_valid_point(figure.frame, point) }
   proved require any size: SlotSize {
     points.size <= capacity(figure.frame, figure.options, size)
@@ -248,11 +295,12 @@ fn place(figure: Figure, points: [Point]) -> List<Label>? {
   }
 
   rows = slots.rows(figure, size)
-  assigned = matching.assign(figure, points.map(point => point.position()), rows)
+  wanted = ways.map(way => way.side)
+  assigned = matching.assign(figure, points.map(point => point.position()), rows, wanted)
   spec matched = assigned
   labels = match figure.options.leaders {
     :straight => straight.route(figure, points, assigned)
-    :right_angled => try right_angled.route(figure, points, assigned)
+    :right_angled => try right_angled.route(figure, points, assigned, ways)
   }
 
   proof labels_in_slots_are_spaced(figure, points, size, matched, labels)

@@ -131,10 +131,14 @@ fn expect_crowded(frame: Rect, points: [Point], options: Options) {
   in_turn = List.filled_by(points.size, i => Point { ..points[i], importance: -i })
   expect not callouts.arrange(frame, in_turn, options).key.is_empty()
 
-  // Nor could a leader simply have been added to theirs.
+  // Nor could a leader simply have been added to theirs. Very rarely the others only all got out as
+  // part of a larger batch, and then arranging them alone doesn't show what their leaders were.
   labels = labels_of(callouts.arrange(frame, in_turn[..points.size - 1], options))
+  if labels.size < points.size - 1 { return }
   slots_on = Side.all.map(side => slots_on_side(frame, points, options, side))
   used_on = Side.all.map(side => labels.count(label => label.side == side))
+
+  // The last label may have made the slots larger, and so too few for the others' sides.
   if Side.all.any(side => used_on[Int(side)] > slots_on[Int(side)]) { return }
   for side in options.sides {
     way = way_out(frame, points[points.size - 1], side)
@@ -403,10 +407,27 @@ test "the rules hold for a clump among scattered points" (seed: u32, set: SideSe
   }
 }
 
+// Choosing all the lanes afresh boxes one of these in, but the last can join the others as they
+// are.
+test "a point with a clear way out gets a label in a frame that's nearly full" {
+  xs = [4, 6, 4, 6, 4, 1, 5, 5, 1, 2, 5, 5, 4, 2, 1, 6]
+  ys = [6, 0, 8, 0, 2, 0, 5, 7, 8, 5, 7, 3, 8, 9, 2, 6]
+  points = List.filled_by(16, i => Point { x: xs[i], y: ys[i], label_width: 1, label_height: 1 })
+  layout = expect_rules(Rect { x: 1, y: 0, width: 5, height: 9 }, points, Options {
+    sides: [:left, :top, :bottom],
+    leaders: :right_angled,
+    gap: 6,
+    label_spacing: 0,
+    leader_spacing: 1,
+  })
+
+  expect layout.key.is_empty()
+}
+
 // Nothing says how many leaders can get out of a clump, so this only keeps a change from finding
 // fewer than are found today. Raise a number if the routing gets better.
 test "no fewer points of a tight clump get labels than before" {
-  (spread, least) = each((4, 168), (10, 292), (25, 360))
+  (spread, least) = each((4, 169), (10, 298), (25, 360))
   var rng = random.new(1), labeled = 0
   for set in 1..=15 {
     points = clump_at(edit rng, 300, 300, 24, spread)

@@ -19,9 +19,3 @@ proof fn proposal_is_untangled(
 
   claim are_untangled(frame, proposal)
 }
-
-spec fn is_clear_of_others(frame: Rect, exits: [Exit], index: Int) -> Bool {
-  0 <= index < exits.size and every i, other in exits {
-    i == index or (are_clear(frame, exits[index], other) and are_clear(frame, other, exits[index]))
-  }
-}
