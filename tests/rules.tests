@@ -437,3 +437,19 @@ test "no fewer points of a tight clump get labels than before" {
 
   expect labeled >= least
 }
+
+// Expects the leaders of the first `count` points to keep the default `leader_spacing`.
+fn expect_spaced(points: [Point], count: Size, set: SideSet) {
+  layout = expect_rules(screen, points, Options { sides: sides_in(set), leaders: :right_angled })
+  labels = labels_of(layout).first_items(count)
+  expect layout.key.all(entry => entry.point >= count)
+  for i, label in labels {
+    for other in labels[..i] { expect distance_between(label.leader, other.leader) >= 6 }
+  }
+}
+
+test "a toolbar's leaders keep their distance, though there's a clump far below" {
+  toolbar = List.filled_by(6, i => control_at(100 + 40 * i, 40))
+  clump = [(303, 453), (307, 450), (301, 454), (307, 457), (307, 454)]
+  expect_spaced(toolbar + clump.map(((x, y)) => control_at(x, y)), toolbar.size, 1)
+}
