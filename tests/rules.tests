@@ -453,3 +453,22 @@ test "a toolbar's leaders keep their distance, though there's a clump far below"
   clump = [(303, 453), (307, 450), (301, 454), (307, 457), (307, 454)]
   expect_spaced(toolbar + clump.map(((x, y)) => control_at(x, y)), toolbar.size, 1)
 }
+
+test "the leaders of a menu, a keypad or a toolbar keep their distance, whatever is far below" (
+  seed: u32,
+  set: SideSet,
+) {
+  var rng = random.new(seed)
+  for columns in [1, 3, 6] {
+    controls = List.filled_by(6, i => control_at(100 + i % columns * 30, 40 + i / columns * 30))
+    (x, count, spread) = (rng.below(780), rng.below(12), 1 + rng.below(16))
+    expect_spaced(controls + clump_at(edit rng, x, 500, count, spread), controls.size, set)
+  }
+}
+
+test "leaders keep their distance if the points do, in both x and y" (seed: u32, set: SideSet) {
+  var rng = random.new(seed)
+  columns = rng.sample(List.filled_by(30, i => 300 + 6 * i), 20)
+  rows = rng.sample(List.filled_by(30, i => 200 + 6 * i), 20)
+  expect_spaced(List.filled_by(20, i => control_at(columns[i], rows[i])), 20, set)
+}
