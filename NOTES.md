@@ -38,6 +38,8 @@
 - If no two points share an x or a y, none is `crowded`. Nor is a point that, when its turn comes,
   has a straight way to a side with a spare slot, `leader_spacing` clear of the leaders so far. That's
   so long as their labels still fit on their sides.
-- Rather than leave a point `crowded`, leaders may be longer than the shortest.
+- Rather than leave a point `crowded`, leaders may be longer than the shortest, or closer than
+  `leader_spacing`. The points nearest to it give up their spacing first, and others only if that
+  isn't enough.
 - Markers are numbered from top to bottom, and then from left to right.
 - The key starts `gap` below the rest, and runs down as many columns as fit the figure's width.

@@ -197,11 +197,8 @@ pub fn find(
   // Then only points that are in line can be in each other's way.
   prove if are_scattered(positions) { all_go_straight(frame, direct) }
 
-  // Generous sidesteps can box in a later point, which tight ones would have let out.
-  var exits = try (choose_lanes(frame, direct, spacing)
-    else choose_lanes(frame, direct, 1)
-    else keep_lanes(frame, positions, assigned, ways))
-
+  var exits =
+    try (space_lanes(frame, direct, spacing) else keep_lanes(frame, positions, assigned, ways))
   for done, side in Side.all {
     invariant lead_out(frame, positions, assigned, exits) and are_all_clear(frame, exits)
     invariant every sorted: Side {
@@ -357,15 +354,62 @@ fn separate_sides(frame: Rect, edit exits: [Exit]) {
   }
 }
 
+// Generous sidesteps can box in a later point, which tight ones would have let out. So the points
+// around it give up their spacing, and the rest of the figure keeps it.
+fn space_lanes(frame: Rect, direct: [Exit], spacing: Int) -> List<Exit>? {
+  proved require every exit in direct { is_inside(frame, exit) }
+  claim if result is some(chosen) { differ_in_lanes(frame, chosen, direct) }
+  claim if result is some(chosen) { are_all_clear(frame, chosen) }
+  claim if all_go_straight(frame, direct) { result is not none }
+
+  var spacings = List.filled(direct.size, spacing)
+  var attempt = choose_lanes(frame, direct, spacings)
+  if attempt is :boxed_in(_)
+      and choose_lanes(frame, direct, List.filled(direct.size, 1)) is :boxed_in(_) {
+    return none
+  }
+
+  loop {
+    decreases spacings.count(each => each > 1)
+
+    match attempt {
+      :chosen(exits) => return exits
+      :boxed_in(spot) => tighten_around(spot, direct, edit spacings)
+    }
+
+    attempt = choose_lanes(frame, direct, spacings)
+  }
+}
+
+// Takes the spacing from the points near a spot. It reaches farther once those have none left.
+fn tighten_around(spot: Position, exits: [Exit], edit spacings: List<Int>) {
+  proved require spacings.size == exits.size
+  claim spacings.size == exits.size
+  claim spacings.count(each => each > 1) < (old spacings).count(each => each > 1)
+
+  distances = exits.map(exit => exit.from.distance_to(spot))
+  nearest = indexes(exits).filter(i => spacings[i] > 1).min_by(i => distances[i])
+    else panic("no point is boxed in when they're all tight")
+
+  reach = 2 * distances[nearest] + spacings[nearest]
+  for i, distance in distances {
+    if distance <= reach { spacings[i] = 1 }
+  }
+}
+
+type Attempt = chosen(List<Exit>) | boxed_in(Position)
+
 // The shallowest points choose first, since their leaders can't be in the way of a deeper point's
 // sidestep toward the same side.
-fn choose_lanes(frame: Rect, take exits: List<Exit>, spacing: Int) -> List<Exit>? {
-  proved require every exit in exits { is_inside(frame, exit) }
-  claim if result is some(chosen) { differ_in_lanes(frame, chosen, old exits) }
-  claim if result is some(chosen) { are_all_clear(frame, chosen) }
-  claim if spacing == 1 and all_go_straight(frame, old exits) { result is not none }
+fn choose_lanes(frame: Rect, take exits: List<Exit>, spacings: [Int]) -> Attempt {
+  proved require spacings.size == exits.size and every exit in exits { is_inside(frame, exit) }
+  claim if result is :chosen(chosen) { differ_in_lanes(frame, chosen, old exits) }
+  claim if result is :chosen(chosen) { are_all_clear(frame, chosen) }
+  claim if spacings.all(spacing => spacing == 1) and all_go_straight(frame, old exits) {
+    result is :chosen(_)
+  }
 
-  spec is_easy = spacing == 1 and all_go_straight(frame, exits)
+  spec is_easy = spacings.all(spacing => spacing == 1) and all_go_straight(frame, exits)
   order = indexes(exits).sorted_by(i => exits[i].depth(frame))
   prove order.all_distinct(i => i) and every i in 0..exits.size { order.has(i) }
   for turn, i in order {
@@ -396,7 +440,9 @@ fn choose_lanes(frame: Rect, take exits: List<Exit>, spacing: Int) -> List<Exit>
       obstacles.push(if is_same_side { dot(exits[j].from) } else { exits[j].run(frame) })
     }
 
-    exits[i].lane = try roomiest_lane(frame, exits[i], obstacles, spacing)
+    exits[i].lane =
+      roomiest_lane(frame, exits[i], obstacles, spacings[i]) else return :boxed_in(exits[i].from)
+
     prove every k in 0..turn {
       are_clear(frame, exits[i], exits[order[k]]) and are_clear(frame, exits[order[k]], exits[i])
     } by {
@@ -404,7 +450,7 @@ fn choose_lanes(frame: Rect, take exits: List<Exit>, spacing: Int) -> List<Exit>
     }
   }
 
-  exits
+  :chosen(exits)
 }
 
 // Halves the clearance until there's a lane that has it.
