@@ -3,16 +3,23 @@
 ## Open questions
 - **Should slots differ in size?** Exchanging slots only works if every label fits every slot, so
   all slots are as large as the largest label that's shown. One tall label therefore means fewer
-  slots on the left and right, and one wide label means fewer at the top and bottom.
+  slots on the left and right, and one wide label means fewer at the top and bottom. With only
+  those two sides, one important label of over half the frame's width leaves two slots in all.
 - **What if there's a slot, but no way to reach it?** Five right-angled leaders can't leave one spot
   without overlapping. Uncrossed leaders come first: a point whose leader can't be routed along with
   those of the points ranked above it becomes a marker, with the reason `crowded`, and a less
   important point elsewhere may still get a label. A point in the open can be crowded too, if a
   clump's leaders wall it off from the spare slots, or if its label would make the slots so large
   that a clump lost some that it needs.
+- **Should the search in a large clump be cut short?** Every point gets its turn while a slot is
+  spare, so right-angled leaders can take minutes for a clump of many thousands. Giving up after
+  some number of crowded points would be quick, but would lose labels that could have been placed.
 - **Must markers be kept clear?** A marker is centered on its point, since nothing else says which
-  point it means. So it may lie over a leader or another marker, or reach a label if `gap` is less
-  than half of `marker_size`.
+  point it means. So it may lie over a leader, hide another marker at the same spot, or reach a
+  label if `gap` is less than half of `marker_size`. Moving it would take a leader of its own.
+- **Should `gap` have an upper limit?** It grows to keep right-angled leaders `leader_spacing`
+  apart, so 27 points in a short column can push their labels out from 24 to over 150. A limit would
+  mean closer leaders or more markers.
 
 ## Rules that must always hold
 1. No label covers another label or the picture. That goes for the key too.
@@ -36,8 +43,8 @@
 - With no sides allowed, every point gets a marker.
 - A point may be on the frame's edge, or at the same spot as another. A label's size may be 0.
 - If no two points share an x or a y, none is `crowded`. Nor is a point that, when its turn comes,
-  has a straight way to a side with a spare slot, `leader_spacing` clear of the leaders so far. That's
-  so long as their labels still fit on their sides.
+  has a straight way to a side with a spare slot, `leader_spacing` clear of the leaders so far,
+  provided that their labels still fit on their sides.
 - Rather than leave a point `crowded`, leaders may be longer than the shortest, or closer than
   `leader_spacing`. The points nearest to it give up their spacing first, and others only if that
   isn't enough.

@@ -66,16 +66,19 @@ Every slot is as large as the largest label that's shown, so labels of similar s
 ## What you get
 - `callouts` has a label or a marker for each point, in the order that you gave them. A marker's
   `reason` is `:no_slot`, or `:crowded` if no right-angled leaders were found for its point and the
-  more important ones together. That takes a tight clump, but the point itself may be outside it.
-  Draw the markers after the leaders, which may pass behind them.
+  more important ones together. That takes a tight clump, whose leaders may also wall off a point
+  outside it. Less important points may then still have labels.
+- Markers aren't kept clear. Draw them after the leaders, which may pass behind them. Those of
+  nearby points overlap, and one can reach a label if `gap` is less than half of `marker_size`.
 - `key` has an entry for each marker, under the figure, with a `badge` for the number and a `rect`
   for the label.
 - `bounds` holds all of it, and so says how large a canvas you need.
 
 With scattered points, 100 labels take about a millisecond, 1,000 a tenth of a second, and 10,000
-over a minute and 450 MB. A million markers add a quarter of a second. Each `:crowded` point means
-routing again, so a dense clump with right-angled leaders is slower: about a second for 300 points,
-and 15 seconds for 1,000.
+over a minute and 450 MB. A million `:no_slot` markers add a quarter of a second. Each `:crowded`
+point means routing again, so a dense clump with right-angled leaders is much slower: about 2
+seconds for 300 points, and 30 to 90 for 1,000. Even with only 200 slots, a clump of 10,000 can take
+25 seconds. Straight leaders don't have that cost.
 
 ## How sure you can be
 **Proved,** for both styles of leader. The claims are on `arrange`, and layout/rules.stet defines
@@ -104,7 +107,7 @@ call takes, or that it can't panic.
 **Checked on every call,** which would panic rather than return a bad layout:
 - The `graph` library's matching gives each point a slot of its own. The library doesn't claim that,
   and the proofs rely on it.
-- No number overflows, and no index is out of range.
+- No number overflows, no index is out of range, and a lane that was found once is found again.
 
 **Only tested:**
 - That valid input passes those checks. The tests have random figures at five scales, and figures
@@ -113,10 +116,17 @@ call takes, or that it can't panic.
   40 points. Straight leaders have the least total length. So do right-angled ones, if the points
   are `leader_spacing` apart in both x and y, and they're within a tenth of it for scattered points,
   a menu, a keypad or a toolbar. That leaves out any growth of `gap`, which can add nearly half as
-  much again when many leaders go to one side. In a tight clump their length isn't tested.
+  much again when many leaders go to one side. In a figure with a tight clump their length isn't
+  tested.
 - That few points are `:crowded` where some do line up. The proof allows any number, once two more
   important points share an x or a y. In the tests every control of a menu, a keypad, a toolbar or a
-  grid gets a label, and a tight clump gets no fewer than it does today.
-- That right-angled leaders keep `leader_spacing`, and have one bend where there's room.
+  grid gets a label, and a tight clump gets no fewer than it does today. A point also gets one if
+  it has a clear way to a spare slot when its turn comes.
+- That as many equally important points get labels as any slot size allows, if none is `:crowded`.
+  The proof would let one large label push out all of its equals.
+- That right-angled leaders keep `leader_spacing`, for points that are that far apart in both x and
+  y, and for a small menu, keypad or toolbar with a clump elsewhere. Where a leader has to squeeze
+  past others, they can be as little as 1 apart.
+- That right-angled leaders have one bend where there's room, on a few examples.
 - Which of equally important points become markers, the order of the markers' numbers, and the
   key's columns.
