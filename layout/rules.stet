@@ -258,6 +258,16 @@ pub spec fn markers_match_points(points: [Point], size: Int, callouts: [Callout]
   }
 }
 
+pub spec fn markers_cover_no_label(callouts: [Callout]) -> Bool {
+  every callout in callouts {
+    every other in callouts {
+      if callout is :marker(marker) and other is :label(label) {
+        are_apart(marker.rect, label.rect)
+      }
+    }
+  }
+}
+
 // Each entry has a badge as large as a marker, and room for just its point's label.
 pub spec fn key_matches_points(points: [Point], badge_size: Int, key: [KeyEntry]) -> Bool {
   every entry in key {

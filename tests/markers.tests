@@ -1,5 +1,6 @@
 // Where markers go, and the room that's made for them.
-import callouts { Layout, Options, Point, Rect }
+import callouts { Layout, LeaderStyle, Marker, Options, Point, Rect, Side }
+import random
 
 // This has one slot on the right.
 const strip = Rect { x: 0, y: 0, width: 200, height: 30 }
@@ -26,4 +27,58 @@ test "a narrow gap grows, so that a marker on the frame's edge doesn't cover a l
 test "a figure with no markers keeps its narrow gap" {
   layout = callouts.arrange(strip, [point_at(100, 15)], Options { sides: [:right], gap: 4 })
   expect places(layout) == ["label at 204,5"]
+}
+
+test "a narrow gap grows for a crowded point's marker too, to half of its size rounded up" {
+  options = Options { sides: [:right], leaders: :right_angled, gap: 1, marker_size: 99 }
+  layout =
+    callouts.arrange(Rect { ..strip, height: 200 }, List.filled(5, point_at(200, 100)), options)
+  expect layout.callouts[0] is :label(label) and label.rect.x == 250
+  expect layout.callouts[4] is :marker(Marker { reason: :crowded, .. })
+}
+
+data Sample { frame: Rect, points: List<Point>, options: Options }
+
+// The figure is small enough that markers often reach each other, labels and labeled points.
+fn small_figure(edit rng: random.Rng) -> Sample {
+  frame = Rect {
+    x: rng.between(-20, 20),
+    y: rng.between(-20, 20),
+    width: 1 + rng.below(24),
+    height: 1 + rng.below(24),
+  }
+
+  label_limit = 1 + rng.below(12)
+  points = List.filled_by(rng.below(30), _ => Point {
+    x: frame.x + rng.below(frame.width + 1),
+    y: frame.y + rng.below(frame.height + 1),
+    label_width: rng.below(label_limit),
+    label_height: rng.below(label_limit),
+    importance: rng.below(3),
+  })
+
+  options = Options {
+    sides: Side.all.filter(_ => rng.chance(0.5)),
+    leaders: if rng.chance(0.5) { :straight } else { :right_angled },
+    gap: 1 + rng.below(6),
+    label_spacing: rng.below(8),
+    leader_spacing: 1,
+    marker_size: 1 + rng.below(9),
+  }
+
+  Sample { frame, points, options }
+}
+
+test "the gap is at least half of a marker in just the figures that have one" (seed: u32) {
+  var rng = random.new(seed)
+  for _ in 0..10 {
+    Sample { frame, points, options } = small_figure(edit rng)
+    layout = callouts.arrange(frame, points, options)
+    if layout.key.is_empty() {
+      expect layout == callouts.arrange(frame, points, Options { ..options, marker_size: 1 })
+    } else {
+      gap = max(options.gap, (options.marker_size + 1) / 2)
+      expect layout == callouts.arrange(frame, points, Options { ..options, gap })
+    }
+  }
 }

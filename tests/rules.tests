@@ -252,6 +252,7 @@ fn expect_rules(frame: Rect, points: [Point], options: Options) -> Layout {
         expect entry.number == marker.number and entry.point == index
         expect entry.rect.width == points[index].label_width
         expect entry.rect.height == points[index].label_height
+        expect not labels_of(layout).any(label => share_area(marker.rect, label.rect))
         boxes.extend([entry.badge, entry.rect])
         if marker.reason is :crowded {
           expect options.leaders is :right_angled
