@@ -63,13 +63,16 @@ positions, work in tenths of a pixel, say, and scale the options too. `arrange` 
 
 Every slot is as large as the largest label that's shown, so labels of similar sizes fit best.
 
+A figure that would have any marker is laid out, key included, as if `gap` were at least half of
+`marker_size`, rounded up. A figure that would have none keeps your `gap`.
+
 ## What you get
 - `callouts` has a label or a marker for each point, in the order that you gave them. A marker's
   `reason` is `:no_slot`, or `:crowded` if no right-angled leaders were found for its point and the
   more important ones together. That takes a tight clump, whose leaders may also wall off a point
   outside it. Less important points may then still have labels.
 - Markers aren't kept clear. Draw them after the leaders, which may pass behind them. Those of
-  nearby points overlap, and one can reach a label if `gap` is less than half of `marker_size`.
+  nearby points overlap.
 - `key` has an entry for each marker, under the figure, with a `badge` for the number and a `rect`
   for the label.
 - `bounds` holds all of it, and so says how large a canvas you need.
@@ -86,6 +89,7 @@ their terms. Every call ends, with all its exchanges of slots, and in every call
 - Input is refused only if a point is outside the frame or a number is out of range.
 - Every point gets exactly one label or one marker. The markers are centered on their points and
   numbered from 1, and each has one entry in the key, which names its point and fits its label.
+- No marker covers any part of a label.
 - No label overlaps another or the picture, and those on one side are `label_spacing` apart.
 - No two leaders cross or touch, except that points at the same spot share their start. That's
   stated as having no point in common, so it doesn't depend on the code's own test for a crossing.

@@ -66,10 +66,19 @@ pub fn arrange(frame: Rect, points: [Point], options: Options = Options {}) -> L
   claim succeeds == figure.is_valid(frame, points, options)
   claim terminates
 
-  checked = Figure(frame, points, options)
-  outcomes = selection.choose(checked)
+  // Only a figure with markers makes room for them. A lack of slots shows that beforehand, which
+  // saves choosing twice, but it takes routing to find a crowded point.
+  var checked = Figure(frame, points, options)
+  if selection.lacks_slots(checked) { checked.make_room_for_markers() }
+  var outcomes = selection.choose(checked)
+  if not checked.has_room_for_markers() and outcomes.any(outcome => outcome is :marker(_)) {
+    checked.make_room_for_markers()
+    outcomes = selection.choose(checked)
+  }
+
   marked = markers.unlabeled(points, outcomes)
   callouts = markers.complete(checked, outcomes, marked)
+  proof selection.slots_run_out_at_any_gap(checked, outcomes, options, callouts)
 
   var bounds = frame
   for at, callout in callouts {

@@ -23,7 +23,8 @@ pub data Options {
   // The sides that may have labels. Order and repeats make no difference.
   sides: List<Side> = [:left, :right, :top, :bottom],
   leaders: LeaderStyle = :straight,
-  // The distance from the frame to the labels.
+  // The distance from the frame to the labels. A figure with markers uses at least half of
+  // `marker_size`.
   gap: Int = 24,
   // The least distance between neighboring labels on a side, and between the key's entries.
   label_spacing: Int = 6,
@@ -99,6 +100,15 @@ pub fn Figure.new(frame: Rect, points: [Point], options: Options) -> Figure fail
   }
 
   Figure { frame, points, options }
+}
+
+// Whether the labels are out of reach of a marker that's centered on the frame's edge.
+pub fn Figure.has_room_for_markers(self) -> Bool { 2 * @options.gap >= @options.marker_size }
+
+pub fn Figure.make_room_for_markers(edit self) {
+  claim @has_room_for_markers()
+
+  @options.gap = max(@options.gap, @options.marker_size.ceil_div(2))
 }
 
 fn is_in_range(number: Int, least: Int) -> Bool { least <= number <= max_units }

@@ -1,11 +1,11 @@
 // Decides which points get labels.
 part proofs/selection
 
-import ./figure { Figure, Point, Side, is_valid_point }
+import ./figure { Figure, Options, Point, Side, is_valid_point }
 import ./geometry { passes_by, stay_apart }
 import ./lanes { Way }
 import ./matching
-import ./results { Label, MarkerReason }
+import ./results { Callout, Label, MarkerReason }
 import ./right_angled
 import ./rules
 import ./sides
@@ -46,16 +46,7 @@ pub fn choose(figure: Figure) -> List<Outcome> {
     }
   }
 
-  claim every i in 0..result.size {
-    if result[i] is :marker(:no_slot) {
-      any first in 0..result.size {
-        result[first] is :marker(:no_slot)
-          and figure.points[first].importance >= figure.points[i].importance
-          and finds_no_slot(figure, result, first)
-      }
-    }
-  }
-
+  claim slots_ran_out(figure, result)
   claim if figure.options.leaders is :straight {
     every outcome in result { outcome is not :marker(:crowded) }
   }
@@ -143,6 +134,24 @@ pub fn choose(figure: Figure) -> List<Outcome> {
   }
 
   outcomes
+}
+
+// Whether there are too few slots to label every point.
+pub fn lacks_slots(figure: Figure) -> Bool {
+  slots.count(figure, slot_size_for(figure.points)) < figure.points.size
+}
+
+// A point only goes without a slot if one that's at least as important found none left.
+spec fn slots_ran_out(figure: Figure, outcomes: [Outcome]) -> Bool {
+  outcomes.size == figure.points.size and every i in 0..outcomes.size {
+    if outcomes[i] is :marker(:no_slot) {
+      any first in 0..outcomes.size {
+        outcomes[first] is :marker(:no_slot)
+          and figure.points[first].importance >= figure.points[i].importance
+          and finds_no_slot(figure, outcomes, first)
+      }
+    }
+  }
 }
 
 // However slots are sized to hold this point's label and those that are shown, none is spare.

@@ -69,3 +69,24 @@ spec fn are_all_spaced(figure: Figure, labels: [Label]) -> Bool {
     }
   }
 }
+
+// The figure may have a wider gap than the one that was given, but it has the same slots.
+pub proof fn slots_run_out_at_any_gap(
+  figure: Figure,
+  outcomes: [Outcome],
+  given: Options,
+  callouts: [Callout],
+) {
+  require slots_ran_out(figure, outcomes), callouts.size == outcomes.size
+  require figure.options.sides == given.sides, figure.options.label_spacing == given.label_spacing
+  require callouts.count(callout => callout is :label(_))
+    == outcomes.count(outcome => outcome is :label(_))
+  require every i in 0..callouts.size {
+    match callouts[i] {
+      :label(_) => outcomes[i] is :label(_)
+      :marker(marker) => outcomes[i] is :marker(reason) and reason == marker.reason
+    }
+  }
+
+  claim rules.slots_have_run_out(figure.frame, figure.points, given, callouts)
+}
