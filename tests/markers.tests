@@ -37,6 +37,38 @@ test "a narrow gap grows for a crowded point's marker too, to half of its size r
   expect layout.callouts[4] is :marker(Marker { reason: :crowded, .. })
 }
 
+fn with_no_sides(points: [Point]) -> Layout {
+  callouts.arrange(Rect { x: 0, y: 0, width: 200, height: 100 }, points, Options { sides: [] })
+}
+
+test "a marker that would hide an earlier one moves to the nearest clear place" {
+  layout = with_no_sides([point_at(100, 50), point_at(105, 52)])
+  expect places(layout) == ["1 at 92,42", "2 at 108,44"]
+}
+
+test "the more important marker stays, and the numbers still follow the points" {
+  layout = with_no_sides([point_at(100, 50), point_at(105, 52, 1)])
+  expect places(layout) == ["1 at 81,42", "2 at 97,44"]
+}
+
+test "the markers that stay are settled before any moves" {
+  layout = with_no_sides([point_at(100, 50, 2), point_at(108, 50, 1), point_at(116, 50)])
+  expect places(layout) == ["1 at 92,42", "2 at 100,26", "3 at 108,42"]
+}
+
+test "a marker leaves the frame rather than move onto a label, and the bounds hold it" {
+  points = [point_at(100, 15, 1), point_at(195, 15), point_at(200, 15)]
+  layout = callouts.arrange(strip, points, Options { sides: [:right], gap: 8 })
+  expect places(layout) == ["label at 208,5", "1 at 187,7", "2 at 192,-9"]
+  expect layout.bounds.y == -9
+}
+
+test "a marker doesn't move onto a labeled point, but may have one on its edge" {
+  points = [point_at(120, 15, 1), point_at(100, 15), point_at(105, 15)]
+  layout = callouts.arrange(strip, points, Options { sides: [:right] })
+  expect places(layout) == ["label at 224,5", "1 at 92,7", "2 at 108,-1"]
+}
+
 data Sample { frame: Rect, points: List<Point>, options: Options }
 
 // The figure is small enough that markers often reach each other, labels and labeled points.
