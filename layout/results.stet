@@ -30,8 +30,10 @@ pub fn Callout.rect(self) -> Rect {
 // `rect`.
 pub data KeyEntry { number: Int, point: Int, badge: Rect, rect: Rect }
 
-// `rect` is a square that's centered on the point.
-pub data Marker { number: Int, rect: Rect, reason: MarkerReason }
+// `rect` is a square that's centered on the point, or moved by up to its own size in x and in y to
+// keep clear of other markers. A `buried` marker had nowhere to go, so it's centered, and overlaps
+// another.
+pub data Marker { number: Int, rect: Rect, reason: MarkerReason, buried: Bool = false }
 
 // `no_slot` means that the slots ran out before the point's turn. `crowded` means that there was a
 // slot, but no right-angled leader was found that stays clear of those of the points ranked above

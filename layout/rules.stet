@@ -268,6 +268,17 @@ pub spec fn markers_cover_no_label(callouts: [Callout]) -> Bool {
   }
 }
 
+// No two markers overlap, unless one of them says that it's buried.
+pub spec fn markers_are_apart(callouts: [Callout]) -> Bool {
+  every i, callout in callouts {
+    every j in 0..i {
+      if callout is :marker(marker) and callouts[j] is :marker(other) {
+        marker.buried or other.buried or are_apart(marker.rect, other.rect)
+      }
+    }
+  }
+}
+
 // Each entry has a badge as large as a marker, and room for just its point's label.
 pub spec fn key_matches_points(points: [Point], badge_size: Int, key: [KeyEntry]) -> Bool {
   every entry in key {

@@ -13,7 +13,10 @@ fn point_at(x: Int, y: Int, importance: Int = 0) -> Point {
 fn places(layout: Layout) -> List<Text> {
   layout.callouts.map(callout => match callout {
     :label(label) => "label at {label.rect.x},{label.rect.y}"
-    :marker(marker) => "{marker.number} at {marker.rect.x},{marker.rect.y}"
+    :marker(marker) => {
+      state = if marker.buried { "buried at" } else { "at" }
+      "{marker.number} {state} {marker.rect.x},{marker.rect.y}"
+    }
   })
 }
 
@@ -54,6 +57,21 @@ test "the more important marker stays, and the numbers still follow the points" 
 test "the markers that stay are settled before any moves" {
   layout = with_no_sides([point_at(100, 50, 2), point_at(108, 50, 1), point_at(116, 50)])
   expect places(layout) == ["1 at 92,42", "2 at 100,26", "3 at 108,42"]
+}
+
+test "nine markers fit around one spot, and a tenth is buried" {
+  expect places(with_no_sides(List.filled(10, point_at(100, 50)))) == [
+    "1 at 92,42",
+    "2 at 92,26",
+    "3 at 76,42",
+    "4 at 108,42",
+    "5 at 92,58",
+    "6 at 76,26",
+    "7 at 108,26",
+    "8 at 76,58",
+    "9 at 108,58",
+    "10 buried at 92,42",
+  ]
 }
 
 test "a marker leaves the frame rather than move onto a label, and the bounds hold it" {
@@ -112,5 +130,71 @@ test "the gap is at least half of a marker in just the figures that have one" (s
       gap = max(options.gap, (options.marker_size + 1) / 2)
       expect layout == callouts.arrange(frame, points, Options { ..options, gap })
     }
+  }
+}
+
+fn centered_on(point: Point, size: Int) -> Rect {
+  Rect { x: point.x - size / 2, y: point.y - size / 2, width: size, height: size }
+}
+
+fn overlap(a: Rect, b: Rect) -> Bool {
+  -b.width < b.x - a.x < a.width and -b.height < b.y - a.y < a.height
+}
+
+fn hides_label_or_its_point(rect: Rect, points: [Point], layout: Layout) -> Bool {
+  for index, point in points {
+    :label(label) = layout.callouts[index] else continue
+    is_inside = 0 < point.x - rect.x < rect.width and 0 < point.y - rect.y < rect.height
+    if is_inside or overlap(rect, label.rect) { return true }
+  }
+
+  false
+}
+
+// Every place that a marker may move to, best first.
+fn places_around(home: Rect) -> List<Rect> {
+  var moves = List<(Int, Int)>()
+  for down in -home.height..=home.height {
+    for across in -home.width..=home.width { moves.push((across, down)) }
+  }
+
+  moves.sort_by(((across, down)) => across * across + down * down)
+  moves.map(((across, down)) => Rect { ..home, x: home.x + across, y: home.y + down })
+}
+
+// A slow model of README.md's rules for markers, which tries every place.
+fn expect_markers_match_model(points: [Point], size: Int, layout: Layout) {
+  turns = layout.key.map(entry => entry.point).sorted_by(i => (-points[i].importance, i))
+  var settled = List<Rect>(), moving = List<Int>()
+  for index in turns {
+    home = centered_on(points[index], size)
+    if settled.any(other => overlap(home, other)) {
+      moving.push(index)
+    } else {
+      expect layout.callouts[index] is :marker(marker) and marker.rect == home and not marker.buried
+      settled.push(home)
+    }
+  }
+
+  for index in moving {
+    home = centered_on(points[index], size)
+    clear = places_around(home).filter(rect => {
+      not settled.any(other => overlap(rect, other))
+        and not hides_label_or_its_point(rect, points, layout)
+    })
+
+    expect layout.callouts[index] is :marker(marker)
+      and marker.rect == (clear.first() else home)
+      and marker.buried == clear.is_empty()
+    settled.extend(clear.first_items(1))
+  }
+}
+
+test "each marker stays, moves or is buried as a search of every place says" (seed: u32) {
+  var rng = random.new(seed)
+  for _ in 0..5 {
+    Sample { frame, points, options } = small_figure(edit rng)
+    layout = callouts.arrange(frame, points, options)
+    expect_markers_match_model(points, options.marker_size, layout)
   }
 }

@@ -96,6 +96,21 @@ fn expect_joined(frame: Rect, point: Point, options: Options, label: Label) {
   }
 }
 
+fn expect_clear_and_near(point: Point, size: Int, marker: Marker, layout: Layout) {
+  rect = marker.rect
+  expect (rect.x + size / 2 - point.x).abs() <= size and (rect.y + size / 2 - point.y).abs() <= size
+  expect holds(layout.bounds, rect.x, rect.y) and holds(layout.bounds, rect.x + size, rect.y + size)
+  expect layout.key.all(entry => rect.y + size < min(entry.rect.y, entry.badge.y))
+  for callout in layout.callouts {
+    match callout {
+      :label(label) => expect not share_area(rect, label.rect)
+      :marker(other) => if other.number != marker.number and share_area(rect, other.rect) {
+        expect marker.buried or other.buried
+      }
+    }
+  }
+}
+
 // How many slots there are for these points' labels, as NOTES.md describes them.
 fn slots_for(frame: Rect, points: [Point], options: Options) -> Int {
   var width = 1, height = 1
@@ -252,7 +267,7 @@ fn expect_rules(frame: Rect, points: [Point], options: Options) -> Layout {
         expect entry.number == marker.number and entry.point == index
         expect entry.rect.width == points[index].label_width
         expect entry.rect.height == points[index].label_height
-        expect not labels_of(layout).any(label => share_area(marker.rect, label.rect))
+        expect_clear_and_near(points[index], options.marker_size, marker, layout)
         boxes.extend([entry.badge, entry.rect])
         if marker.reason is :crowded {
           expect options.leaders is :right_angled
