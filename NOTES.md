@@ -14,9 +14,6 @@
 - **Should the search in a large clump be cut short?** Every point gets its turn while a slot is
   spare, so right-angled leaders can take minutes for a clump of many thousands. Giving up after
   some number of crowded points would be quick, but would lose labels that could have been placed.
-- **Must markers be kept clear?** A marker is centered on its point, since nothing else says which
-  point it means. So it may lie over a leader, or hide another marker at the same spot. Moving it
-  would take a leader of its own.
 - **Should `gap` have an upper limit?** It grows to keep right-angled leaders `leader_spacing`
   apart, so 27 points in a short column can push their labels out from 24 to over 150. A limit would
   mean closer leaders or more markers.
@@ -30,6 +27,8 @@
 6. A label has the size that I gave, and is on a side that I allowed.
 7. A point only goes without a slot once the slots have run out.
 8. No marker ever covers any part of a label.
+9. No two markers overlap, unless one of them says that it's buried.
+10. A marker is never more than `marker_size`, in x or in y, from being centered on its own point.
 
 ## Other rules
 - Of equally important points, as many as possible get slots. Those whose labels alone would leave

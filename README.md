@@ -71,8 +71,8 @@ A figure that would have any marker is laid out, key included, as if `gap` were 
   `reason` is `:no_slot`, or `:crowded` if no right-angled leaders were found for its point and the
   more important ones together. That takes a tight clump, whose leaders may also wall off a point
   outside it. Less important points may then still have labels.
-- Markers aren't kept clear. Draw them after the leaders, which may pass behind them. Those of
-  nearby points overlap.
+- A marker's `buried` is true if it overlaps another and had nowhere to go, so you may want to warn
+  the figure's author. Draw markers after the leaders, which may pass behind them.
 - `key` has an entry for each marker, under the figure, with a `badge` for the number and a `rect`
   for the label.
 - `bounds` holds all of it, and so says how large a canvas you need.
@@ -83,13 +83,26 @@ point means routing again, so a dense clump with right-angled leaders is much sl
 seconds for 300 points, and 30 to 90 for 1,000. Even with only 200 slots, a clump of 10,000 can take
 25 seconds. Straight leaders don't have that cost.
 
+## Where markers go
+1. Markers are taken from most to least important, and equals in the order given. Each stays
+   centered on its point, unless it would overlap an earlier one that stays.
+2. The others then move, in the same order. Each goes to the clear place that's nearest in a
+   straight line, **moving at most `marker_size` in x and at most `marker_size` in y.** Of equally
+   near places it takes the highest, and then the leftmost.
+3. A marker with no clear place remains centered, and is `buried`. It's in no other's way.
+
+A place is clear if a marker there overlaps no label and no marker that has stayed or moved, and has
+no labeled point strictly inside it. Edges may touch, and it may be outside the frame.
+
 ## How sure you can be
 **Proved,** for both styles of leader. The claims are on `arrange`, and layout/rules.stet defines
 their terms. Every call ends, with all its exchanges of slots, and in every call that returns:
 - Input is refused only if a point is outside the frame or a number is out of range.
-- Every point gets exactly one label or one marker. The markers are centered on their points and
-  numbered from 1, and each has one entry in the key, which names its point and fits its label.
-- No marker covers any part of a label.
+- Every point gets exactly one label or one marker. The markers are numbered from 1, and each has
+  one entry in the key, which names its point and fits its label.
+- No marker covers any part of a label, and no two overlap unless one of them is `buried`.
+- A marker is at most `marker_size`, in x and in y, from being centered on its point. A `buried` one
+  is centered, and has no clear place within that limit.
 - No label overlaps another or the picture, and those on one side are `label_spacing` apart.
 - No two leaders cross or touch, except that points at the same spot share their start. That's
   stated as having no point in common, so it doesn't depend on the code's own test for a crossing.
@@ -132,5 +145,8 @@ call takes, or that it can't panic.
   y, and for a small menu, keypad or toolbar with a clump elsewhere. Where a leader has to squeeze
   past others, they can be as little as 1 apart.
 - That right-angled leaders have one bend where there's room, on a few examples.
+- Which markers stay centered, and that each of the others takes the nearest clear place in its
+  turn, off the labeled points. That's compared with a search of every place, on small figures.
+- That a narrow `gap` grows no more than it has to, and only in a figure that would have a marker.
 - Which of equally important points become markers, the order of the markers' numbers, and the
   key's columns.

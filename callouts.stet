@@ -53,6 +53,7 @@ pub fn arrange(frame: Rect, points: [Point], options: Options = Options {}) -> L
   claim if succeeds { rules.crowding_has_a_cause(points, result.callouts) }
   claim if succeeds { rules.markers_cover_no_label(result.callouts) }
   claim if succeeds { rules.markers_are_apart(result.callouts) }
+  claim if succeeds { rules.buried_markers_have_no_place(points, result.callouts) }
   claim if succeeds { rules.key_matches_markers(result.callouts, result.key) }
   claim if succeeds {
     rules.markers_match_points(points, options.marker_size, result.callouts)

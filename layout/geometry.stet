@@ -11,6 +11,9 @@ pub fn Position.distance_to(self, other: Position) -> Int {
 // x and y are the top left corner.
 pub data Rect { x: Int, y: Int, width: Int, height: Int }
 
+// The square that has its top left corner here.
+pub fn Position.square(self, size: Int) -> Rect { Rect { x: @x, y: @y, width: size, height: size } }
+
 pub fn Rect.right(self) -> Int { @x + @width }
 pub fn Rect.bottom(self) -> Int { @y + @height }
 

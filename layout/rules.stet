@@ -246,14 +246,17 @@ pub spec fn key_matches_markers(callouts: [Callout], key: [KeyEntry]) -> Bool {
     }
 }
 
+// Each marker is at most its own size, in x and in y, from being centered on its point. A buried
+// one is centered.
 pub spec fn markers_match_points(points: [Point], size: Int, callouts: [Callout]) -> Bool {
   callouts.size == points.size and every i, callout in callouts {
     if callout is :marker(marker) {
       rect = marker.rect
+      reach = if marker.buried { 0 } else { size }
       rect.width == size
         and rect.height == size
-        and rect.x + rect.width / 2 == points[i].x
-        and rect.y + rect.height / 2 == points[i].y
+        and (rect.x + rect.width / 2 - points[i].x).abs() <= reach
+        and (rect.y + rect.height / 2 - points[i].y).abs() <= reach
     }
   }
 }
@@ -277,6 +280,32 @@ pub spec fn markers_are_apart(callouts: [Callout]) -> Bool {
       }
     }
   }
+}
+
+// A marker is only buried if something is in the way at every place that it could move to.
+pub spec fn buried_markers_have_no_place(points: [Point], callouts: [Callout]) -> Bool {
+  callouts.size == points.size and every callout in callouts {
+    if callout is :marker(marker) and marker.buried {
+      every place: Position {
+        size = marker.rect.width
+        if (place.x - marker.rect.x).abs() <= size and (place.y - marker.rect.y).abs() <= size {
+          any i, other in callouts { is_in_the_way(points[i], other, place.square(size)) }
+        }
+      }
+    }
+  }
+}
+
+spec fn is_in_the_way(point: Point, callout: Callout, rect: Rect) -> Bool {
+  match callout {
+    :label(label) => hides_label_or_point(rect, label, point)
+    :marker(marker) => not marker.buried and not are_apart(rect, marker.rect)
+  }
+}
+
+pub spec fn hides_label_or_point(rect: Rect, label: Label, point: Point) -> Bool {
+  not are_apart(rect, label.rect)
+    or (0 < point.x - rect.x < rect.width and 0 < point.y - rect.y < rect.height)
 }
 
 // Each entry has a badge as large as a marker, and room for just its point's label.

@@ -35,18 +35,19 @@ pub fn Space.new(marker_size: Int, labels: [Rect], labeled_points: [Rect]) -> Sp
   }
 }
 
-pub fn Space.square_at(self, place: Position) -> Rect {
-  Rect { x: place.x, y: place.y, width: @marker_size, height: @marker_size }
+// Whether a marker at this place would overlap one that's been added.
+pub fn Space.has_marker_over(self, place: Position) -> Bool {
+  @markers.overlapping(place.square(@marker_size)) is not none
 }
 
 pub fn Space.add_marker(edit self, place: Position) {
-  claim @markers.rects == old @markers.rects + [@square_at(place)]
+  claim @markers.rects == old @markers.rects + [place.square(@marker_size)]
 
-  @markers.add(@square_at(place))
+  @markers.add(place.square(@marker_size))
 }
 
 pub spec fn Space.is_clear(self, place: Position) -> Bool {
-  square = @square_at(place)
+  square = place.square(@marker_size)
   (every rect in @markers.rects { are_apart(square, rect) })
     and (every rect in @labels.rects { are_apart(square, rect) })
     and every rect in @labeled_points.rects { are_apart(square, rect) }
@@ -103,7 +104,7 @@ fn Space.nearer_in(edit self, cell: Cell, home: Position, best: Position?) -> Po
 }
 
 fn Space.obstacle_at(self, place: Position) -> Rect? {
-  square = @square_at(place)
+  square = place.square(@marker_size)
   @markers.overlapping(square)
     else @labels.overlapping(square)
     else @labeled_points.overlapping(square)
