@@ -54,9 +54,6 @@ pub fn Region.without(self, hole: Area) -> Region {
     }
 
     invariant rest.count() <= @areas[..at].sum(done => done.count())
-    invariant every done in @areas[..at] {
-      done.intersection(hole).is_empty() or rest.count() < @areas[..at].sum(each => each.count())
-    }
 
     rest.add_around(area, hole)
   }

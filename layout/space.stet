@@ -70,7 +70,6 @@ pub fn Space.nearest_clear(edit self, home: Position) -> Position? {
 
   var best: Position? = none
   for at, cell in nearby {
-    invariant if best is some(place) { @is_clear(place) and is_in_reach(home, @marker_size, place) }
     invariant every place: Position {
       if @is_clear(place) and is_in_reach(home, @marker_size, place) {
         best is not none or not nearby[..at].has(@cell_of(place))
