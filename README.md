@@ -78,10 +78,13 @@ A figure that would have any marker is laid out, key included, as if `gap` were 
 - `bounds` holds all of it, and so says how large a canvas you need.
 
 With scattered points, 100 labels take about a millisecond, 1,000 a tenth of a second, and 10,000
-over a minute and 450 MB. A million `:no_slot` markers add a quarter of a second. Each `:crowded`
-point means routing again, so a dense clump with right-angled leaders is much slower: about 2
-seconds for 300 points, and 30 to 90 for 1,000. Even with only 200 slots, a clump of 10,000 can take
-25 seconds. Straight leaders don't have that cost.
+over a minute and 450 MB. 100,000 `:no_slot` markers add about a fifth of a second if many have to
+move, and less if they're all at one spot. A million add up to 3 seconds and 900 MB.
+
+Each `:crowded` point means routing again, so a dense clump with right-angled leaders is much
+slower: about 2 seconds for 300 points, and 30 to 90 for 1,000. Even with only 200 slots, a clump of
+10,000 can take 25 seconds. The time doubles if `gap` has to grow just for `:crowded` markers.
+Straight leaders don't have those costs.
 
 ## Where markers go
 1. Markers are taken from most to least important, and equals in the order given. Each stays
@@ -147,6 +150,7 @@ call takes, or that it can't panic.
 - That right-angled leaders have one bend where there's room, on a few examples.
 - Which markers stay centered, and that each of the others takes the nearest clear place in its
   turn, off the labeled points. That's compared with a search of every place, on small figures.
+- That 100,000 `:no_slot` markers take under 5 seconds, in six patterns and four sizes.
 - That a narrow `gap` grows no more than it has to, and only in a figure that would have a marker.
 - Which of equally important points become markers, the order of the markers' numbers, and the
   key's columns.

@@ -1,0 +1,50 @@
+// Checks that 100,000 markers take a few seconds at most, however they lie.
+import callouts { Options, Point, Rect, Side }
+import random
+
+const marker_count = 100_000
+const time_limit = 5s
+
+// This has 1,000 slots on the right.
+const frame = Rect { x: 0, y: 0, width: 26_000, height: 26_000 }
+
+type Pattern = one_spot | clump | dense | pairs | beside_labels | diagonal
+
+fn position(pattern: Pattern, index: Int, edit rng: random.Rng) -> (Int, Int) {
+  match pattern {
+    :one_spot => (500, 500)
+    :clump => (rng.below(300), rng.below(300))
+    :dense => (rng.below(6_000), rng.below(6_000))
+    :pairs => (index / 2 % 250 * 100, index / 500 * 100)
+    :beside_labels => (frame.width, rng.below(frame.height))
+    :diagonal => (index * 23 % frame.width, index * 23 % frame.width)
+  }
+}
+
+fn is_quick(pattern: Pattern, sides: [Side], marker_size: Int) -> Bool {
+  var rng = random.new(1)
+  points = List.filled_by(marker_count + 1_000 * sides.size, index => {
+    (x, y) = position(pattern, index, edit rng)
+    Point { x, y, label_width: 40, label_height: 20 }
+  })
+
+  start = Clock.monotonic()
+  layout = callouts.arrange(frame, points, Options { sides, marker_size })
+  elapsed = Clock.monotonic() - start
+  label_count = points.size - layout.key.size
+  Console.print("{pattern.name}, size {marker_size}, {label_count} labels: {elapsed}")
+  layout.key.size == marker_count and elapsed <= time_limit
+}
+
+fn main() -> u8 {
+  var status: u8 = 0
+  for pattern in Pattern.all {
+    // The larger markers have hundreds of labels and labeled points within reach.
+    for marker_size in [1, 16, 20_000, 1_000_000_000] {
+      if not is_quick(pattern, [], marker_size) { status = 1 }
+      if not is_quick(pattern, [:right], marker_size) { status = 1 }
+    }
+  }
+
+  status
+}
