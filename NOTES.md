@@ -1,22 +1,24 @@
 # Notes
 
 ## Open questions
-- **Should slots differ in size?** Exchanging slots only works if every label fits every slot, so
+None. The owner has settled these:
+- **Slots stay one size, for now.** Exchanging slots only works if every label fits every slot, so
   all slots are as large as the largest label that's shown. One tall label therefore means fewer
   slots on the left and right, and one wide label means fewer at the top and bottom. With only
   those two sides, one important label of over half the frame's width leaves two slots in all.
-- **What if there's a slot, but no way to reach it?** Five right-angled leaders can't leave one spot
-  without overlapping. Uncrossed leaders come first: a point whose leader can't be routed along with
-  those of the points ranked above it becomes a marker, with the reason `crowded`, and a less
-  important point elsewhere may still get a label. A point in the open can be crowded too, if a
-  clump's leaders wall it off from the spare slots, or if its label would make the slots so large
-  that a clump lost some that it needs.
-- **Should the search in a large clump be cut short?** Every point gets its turn while a slot is
-  spare, so right-angled leaders can take minutes for a clump of many thousands. Giving up after
-  some number of crowded points would be quick, but would lose labels that could have been placed.
-- **Should `gap` have an upper limit?** It grows to keep right-angled leaders `leader_spacing`
-  apart, so 27 points in a short column can push their labels out from 24 to over 150. A limit would
-  mean closer leaders or more markers.
+- **Uncrossed leaders come first.** Five right-angled leaders can't leave one spot without
+  overlapping. A point whose leader can't be routed along with those of the points ranked above it
+  becomes a marker, with the reason `crowded`, and a less important point elsewhere may still get a
+  label. A point in the open can be crowded too, if a clump's leaders wall it off from the spare
+  slots, or if its label would make the slots so large that a clump lost some that it needs.
+- **The search in a large clump isn't cut short.** Every point gets its turn while a slot is spare,
+  so right-angled leaders can take minutes for a clump of many thousands. README.md's warning is
+  enough.
+- **`gap` has no upper limit.** It grows to keep right-angled leaders `leader_spacing` apart, so 27
+  points in a short column can push their labels out from 24 to over 150. A wide margin is better
+  than leaders that run together.
+- **The gutter may overflow** at 100,000 tracks with the largest `leader_spacing`. README.md
+  mentions it.
 
 ## Rules that must always hold
 1. No label covers another label or the picture. That goes for the key too.
@@ -48,5 +50,8 @@
 - Rather than leave a point `crowded`, leaders may be longer than the shortest, or closer than
   `leader_spacing`. The points nearest to it give up their spacing first, and others only if that
   isn't enough.
-- Markers are numbered from top to bottom, and then from left to right.
+- Markers are numbered by their points' positions, from top to bottom and then from left to right,
+  wherever the markers move to.
+- Only a marker that moves keeps off labeled points. One that's centered may cover them.
+- A label with no width or height is still in a moving marker's way.
 - The key starts `gap` below the rest, and runs down as many columns as fit the figure's width.
