@@ -52,8 +52,9 @@ Coordinates are whole numbers of up to a billion, in any unit, and y grows downw
 positions, work in tenths of a pixel, say, and scale the options too. `arrange` fails with a
 `Problem` if a point is outside the frame or a number is out of range.
 
-One valid input is known to overflow, and so panic: about 100,000 right-angled leaders that each need
-a track of their own between the frame and one side's labels, with the largest `leader_spacing`.
+One valid input is known to overflow, and so panic: about 100,000 right-angled leaders that each
+need a track of their own between the frame and one side's labels, with the largest
+`leader_spacing`.
 
 | Option | Default | Least | Meaning |
 |-|-|-|-|

@@ -1,5 +1,4 @@
 // Finds a rectangle that overlaps a given one, without looking at those that are far away.
-import arrays
 import ./geometry { Rect, are_apart }
 
 pub data Cell { column: Int, row: Int }
@@ -95,8 +94,21 @@ pub fn Cell.neighborhood(self) -> [Cell; 9] {
     if are_neighbors(self, cell) { result.has(cell) }
   }
 
-  steps = [(0, 0), (0, -1), (-1, 0), (1, 0), (0, 1), (-1, -1), (1, -1), (-1, 1), (1, 1)]
-  arrays.map(steps, ((across, down)) => Cell { column: @column + across, row: @row + down })
+  [
+    self,
+    @moved(0, -1),
+    @moved(-1, 0),
+    @moved(1, 0),
+    @moved(0, 1),
+    @moved(-1, -1),
+    @moved(1, -1),
+    @moved(-1, 1),
+    @moved(1, 1),
+  ]
+}
+
+fn Cell.moved(self, across: Int, down: Int) -> Cell {
+  Cell { column: @column + across, row: @row + down }
 }
 
 pub spec fn are_neighbors(a: Cell, b: Cell) -> Bool {
