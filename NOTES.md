@@ -2,10 +2,9 @@
 
 ## Open questions
 None. The owner has settled these:
-- **Slots stay one size, for now.** Exchanging slots only works if every label fits every slot, so
-  all slots are as large as the largest label that's shown. One tall label therefore means fewer
-  slots on the left and right, and one wide label means fewer at the top and bottom. With only
-  those two sides, one important label of over half the frame's width leaves two slots in all.
+- **`even` slots are one size.** All are as large as the largest label that's shown, so one tall
+  label means fewer slots on the left and right, and one wide label means fewer at the top and
+  bottom. `fitted` slots are the answer for labels of mixed sizes.
 - **Uncrossed leaders come first.** Five right-angled leaders can't leave one spot without
   overlapping. A point whose leader can't be routed along with those of the points ranked above it
   becomes a marker, with the reason `crowded`, and a less important point elsewhere may still get a
@@ -19,39 +18,63 @@ None. The owner has settled these:
   than leaders that run together.
 - **The gutter may overflow** at 100,000 tracks with the largest `leader_spacing`. README.md
   mentions it.
+- **Markers stay as they are.** A centered one may cover a labeled point, though one that moves
+  keeps off them. A label with no width or height is still in a moving one's way. A narrow `gap` may
+  mean routing twice.
 
 ## Rules that must always hold
-1. No label covers another label or the picture. That goes for the key too.
+1. No label covers another label or the picture, whatever their sizes. That goes for the key too.
 2. No two leaders cross or touch, except at the start when their points are at the same spot.
 3. Every point gets exactly one label or one numbered marker, and each number is in the key once.
 4. No point goes without a slot while a less important point has one, unless it's `crowded`.
 5. A leader runs from its own point to its own label, and through no label.
 6. A label has the size that I gave, and is on a side that I allowed.
-7. A point only goes without a slot once the slots have run out.
+7. A point only goes without a slot once the slots have run out, or with `fitted`, the room.
 8. No marker ever covers any part of a label.
 9. No two markers overlap, unless one of them says that it's buried.
 10. A marker is never more than `marker_size`, in x or in y, from being centered on its own point.
+11. A fitted label never passes the ends of its side, unless it's longer than that side.
+12. `fitted` never labels fewer points than `even`, unless one of the two has a `crowded` point.
 
 ## Other rules
+With `even` slots:
 - Of equally important points, as many as possible get slots. Those whose labels alone would leave
   fewer slots become markers first, and then those that are later in the list. But if another slot
   size would label more of them, the labels that don't fit it become markers before the rest. Of
   such sizes, the lowest is used, and then the narrowest.
 - Once a point's label would leave too few slots, it and all the points ranked below it become
   markers, even if a smaller label among them would fit.
-- Slots are spread evenly along each side, and a leader ends at the middle of its label's near edge.
+- Slots are spread evenly along each side.
 - A side that's shorter than a label still has one slot, which overhangs its ends. If slots would
   overhang in both directions, and the left or right is allowed, the top and bottom have none.
+
+With `fitted` slots:
+- A label's length is its height on the left or right, and its width at the top or bottom, and 0
+  counts as 1. A side holds labels whose lengths, with `label_spacing` between neighbors, add up to
+  no more than its own. A label that's longer than its side has it to itself, and is centered on it.
+- Points take turns from most to least important. With one side or two opposite sides, equals go
+  shortest label first, and then in the order given. With other sides, they go as with `even`.
+- Once a point finds no room, it and all after it are `no_slot` markers, even if a smaller label
+  would fit. A `crowded` point takes no room.
+- With one side, a point finds room exactly when the side holds its label along with those before
+  it. With two opposite sides, it does at least when those would fit one side as long as both, with
+  the longest counted twice. With other sides, mixed labels fill three quarters of them on average.
+- If every label can be in line on its nearest allowed side, that's the layout. Of equally near
+  sides, the order is left, right, top, bottom.
+- Otherwise a label is out of line only as far as a neighbor, the side's end or another leader makes
+  it. On scattered points that get labels either way, leaders are no longer on average than `even`'s.
+- Labels don't overhang the frame in both directions, unless all are in line and none overlap.
+
+With either:
+- A leader ends at the middle of its label's near edge.
 - With no sides allowed, every point gets a marker.
 - A point may be on the frame's edge, or at the same spot as another. A label's size may be 0.
 - If no two points share an x or a y, none is `crowded`. Nor is a point that, when its turn comes,
-  has a straight way to a side with a spare slot, `leader_spacing` clear of the leaders so far,
+  has a straight way to a side with room for it, `leader_spacing` clear of the leaders so far,
   provided that their labels still fit on their sides.
 - Rather than leave a point `crowded`, leaders may be longer than the shortest, or closer than
   `leader_spacing`. The points nearest to it give up their spacing first, and others only if that
   isn't enough.
 - Markers are numbered by their points' positions, from top to bottom and then from left to right,
   wherever the markers move to.
-- Only a marker that moves keeps off labeled points. One that's centered may cover them.
-- A label with no width or height is still in a moving marker's way.
 - The key starts `gap` below the rest, and runs down as many columns as fit the figure's width.
