@@ -12,6 +12,11 @@ pub fn length(side: Side, frame: Rect) -> Int {
   if side.is_vertical { frame.height } else { frame.width }
 }
 
+// How much of the side a point's label takes. That's at least 1, so that leaders end apart.
+pub fn label_length(side: Side, point: Point) -> Int {
+  max(if side.is_vertical { point.label_height } else { point.label_width }, 1)
+}
+
 pub fn along(side: Side, position: Position) -> Int {
   if side.is_vertical { position.y } else { position.x }
 }
