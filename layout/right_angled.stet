@@ -33,9 +33,26 @@ pub fn route(figure: Figure, points: [Point], assigned: [Slot], ways: [Way] = []
   positions = points.map(point => point.position())
   var exits = try lanes.find(figure.frame, positions, assigned, spacing, ways)
   elbows.simplify(figure.frame, edit exits, spacing)
+  draw(figure, points, exits)
+}
+
+// Returns a label for each point, in its exit's slot.
+pub fn draw(figure: Figure, points: [Point], exits: [Exit]) -> List<Label> {
+  proved require figure.options.leaders is :right_angled and exits.size == points.size
+  proved require every point in points { is_valid_point(figure.frame, point) }
+  proved require every i, exit in exits {
+    exit.from == points[i].position()
+      and lanes.is_inside(figure.frame, exit)
+      and figure.options.sides.has(exit.slot.side)
+  }
+
+  proved require lanes.are_untangled(figure.frame, exits) and lanes.have_own_slots(exits)
+  claim rules.are_routed(figure.frame, points, figure.options, result)
+  claim rules.are_in_slots(result, exits.map(exit => exit.slot))
+  claim rules.are_uncrossed(result)
 
   proof untangled_exits_are_in_order(figure.frame, exits)
-  passages = plan_gutters(exits, figure.options.gap, spacing)
+  passages = plan_gutters(exits, figure.options.gap, figure.options.leader_spacing)
   labels = List.filled_by(points.size, i => {
     results.label_at_end(points[i], exits[i].slot.side, path(figure.frame, exits[i], passages[i]))
   })

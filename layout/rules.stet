@@ -147,6 +147,13 @@ pub spec fn fill_slots(labels: [Label], slots: [Slot]) -> Bool {
   }
 }
 
+// Each label is in the slot that has its position in the list.
+pub spec fn are_in_slots(labels: [Label], slots: [Slot]) -> Bool {
+  labels.size == slots.size and every i, label in labels {
+    label.side == slots[i].side and center_of(label) == slots[i].center
+  }
+}
+
 // The leader stays within the smallest rectangle that holds the frame and its label.
 pub spec fn stays_near(frame: Rect, label: Label) -> Bool {
   rect = label.rect

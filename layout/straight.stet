@@ -20,6 +20,20 @@ pub fn route(figure: Figure, points: [Point], take assigned: List<Slot>) -> List
   claim rules.are_uncrossed(result)
 
   untangle(figure, points, edit assigned)
+  draw(figure, points, assigned)
+}
+
+// Returns a label for each point, in its own slot.
+pub fn draw(figure: Figure, points: [Point], assigned: [Slot]) -> List<Label> {
+  require assigned.size == points.size
+  proved require figure.options.leaders is :straight
+  proved require every point in points { is_valid_point(figure.frame, point) }
+  proved require every slot in assigned { slots.is_allowed(figure, slot) }
+  proved require every i in 0..points.size { avoids_first(figure, points, assigned, i, i) }
+  claim rules.are_routed(figure.frame, points, figure.options, result)
+  claim rules.are_in_slots(result, assigned)
+  claim rules.are_uncrossed(result)
+
   prove every i in 0..points.size {
     every j in 0..i {
       not touch_past_start(
@@ -99,7 +113,7 @@ spec fn avoids_first(
   }
 }
 
-fn leader(figure: Figure, point: Point, slot: Slot) -> Segment {
+pub fn leader(figure: Figure, point: Point, slot: Slot) -> Segment {
   port = sides.position_at(slot.side, figure.frame, slot.center, -figure.options.gap)
   Segment { from: point.position(), to: port }
 }
