@@ -19,6 +19,7 @@ pub type Rect = geometry.Rect
 pub type Point = figure.Point
 pub type Side = figure.Side
 pub type LeaderStyle = figure.LeaderStyle
+pub type SlotStyle = figure.SlotStyle
 pub type Options = figure.Options
 pub type Problem = figure.Problem
 
@@ -68,10 +69,10 @@ pub fn arrange(frame: Rect, points: [Point], options: Options = Options {}) -> L
   claim succeeds == figure.is_valid(frame, points, options)
   claim terminates
 
-  // Only a figure with markers makes room for them. A lack of slots shows that beforehand, which
-  // saves choosing twice, but it takes routing to find a crowded point.
+  // Only a figure with markers makes room for them. A lack of even slots shows that beforehand,
+  // which saves choosing twice, but it takes routing to find a crowded point.
   var checked = Figure(frame, points, options)
-  if selection.lacks_slots(checked) { checked.make_room_for_markers() }
+  if options.slots is :even and selection.lacks_slots(checked) { checked.make_room_for_markers() }
   var outcomes = selection.choose(checked)
   if not checked.has_room_for_markers() and outcomes.any(outcome => outcome is :marker(_)) {
     checked.make_room_for_markers()

@@ -6,3 +6,12 @@ test "every part is named once, in a label or in the key" {
 }
 
 test "an unknown argument is refused" { expect parse_options(["left", "curved"]) is none }
+
+test "with fitted slots, one large note doesn't push out most of the names" {
+  note = Point { x: 240, y: 20, label_width: 200, label_height: 90, importance: 5 }
+  points = parts.map(point_for) + [note]
+  even = Options { sides: [:left, :right] }
+  layout = callouts.arrange(frame, points, Options { ..even, slots: :fitted })
+  expect points.size - layout.key.size >= 15 and layout.callouts[18] is :label(_)
+  expect points.size - callouts.arrange(frame, points, even).key.size == 6
+}

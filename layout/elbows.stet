@@ -110,7 +110,7 @@ fn with_elbows(frame: Rect, take exits: List<Exit>, group: [Int]) -> List<Exit> 
 }
 
 // Leaders would cross in the gutter if their lanes and their slots were in different orders.
-fn is_in_order(exits: [Exit], side: Side) -> Bool {
+pub fn is_in_order(exits: [Exit], side: Side) -> Bool {
   claim if result { lanes.slots_follow_lanes(exits, side) }
 
   lanes.in_lane_order(exits, side).map(i => exits[i].slot.center).is_sorted()

@@ -19,6 +19,10 @@ pub table Side | is_vertical: Bool {
 
 pub type LeaderStyle = straight | right_angled
 
+// `even` slots are all as large as the largest label, and are spread evenly along each side. A
+// `fitted` slot is as long as its own label, and is in line with its point where there's room.
+pub type SlotStyle = even | fitted
+
 pub data Options {
   // The sides that may have labels. Order and repeats make no difference.
   sides: List<Side> = [:left, :right, :top, :bottom],
@@ -33,6 +37,7 @@ pub data Options {
 
   // The width and height of a numbered marker.
   marker_size: Int = 16,
+  slots: SlotStyle = :even,
 }
 
 // Why the input was refused. A number is the position of a point in the caller's list.

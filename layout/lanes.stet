@@ -215,7 +215,12 @@ pub fn find(
 
 // Returns exits that keep to the earlier ways, with any others going straight out, if all are
 // clear.
-fn keep_lanes(frame: Rect, positions: [Position], assigned: [Slot], ways: [Way]) -> List<Exit>? {
+pub fn keep_lanes(
+  frame: Rect,
+  positions: [Position],
+  assigned: [Slot],
+  ways: [Way],
+) -> List<Exit>? {
   proved require assigned.size == positions.size and assigned.all_distinct(slot => slot)
   proved require every position in positions { is_within(frame, position) }
   proved require every slot in assigned { sides.spans(slot.side, frame, slot.center) }

@@ -2,6 +2,7 @@
 part proofs/selection
 
 import ./figure { Figure, Options, Point, Side, is_valid_point }
+import ./fitted
 import ./geometry { passes_by, stay_apart }
 import ./lanes { Way }
 import ./matching
@@ -93,7 +94,7 @@ pub fn choose(figure: Figure) -> List<Outcome> {
       if outcome is :marker(:crowded) { has_aligned_rivals(figure, admitted, i) }
     }
 
-    batch_size = min(count_that_fit(figure, admitted, ranked[next..]), batch_limit)
+    batch_size = count_with_room(figure, admitted, ranked[next..].first_items(batch_limit))
 
     // Stopping early means that the next point has no slot.
     prove if batch_size == 0 { is_full_for(figure, admitted, ranked[next]) }
@@ -136,7 +137,7 @@ pub fn choose(figure: Figure) -> List<Outcome> {
   outcomes
 }
 
-// Whether there are too few slots to label every point.
+// Whether there are too few even slots to label every point.
 pub fn lacks_slots(figure: Figure) -> Bool {
   slots.count(figure, slot_size_for(figure.points)) < figure.points.size
 }
@@ -171,6 +172,9 @@ spec fn finds_no_slot(figure: Figure, outcomes: [Outcome], index: Int) -> Bool {
 // Returns the points' indexes, most important first. Of equals, those whose labels leave room for
 // more slots go first, so that one large label doesn't push out many small ones. But if some other
 // slot size would label more of them, those that fit it go first.
+//
+// Fitted slots keep that order, so that they label no fewer, unless each label has the same length
+// on every allowed side. Then the shortest go first.
 fn ranking(figure: Figure) -> List<Int> {
   claim result.size == figure.points.size
   claim every index in result { 0 <= index < result.size }
@@ -179,8 +183,16 @@ fn ranking(figure: Figure) -> List<Int> {
   claim result.sorted((a, b) => figure.points[a].importance > figure.points[b].importance)
 
   points = figure.points
-  room = points.map(point => slots.count(figure, SlotSize {}.grown_for(point)))
   var ranked = List.filled_by(points.size, index => Int(index))
+  if figure.options.slots is :fitted
+      and figure.options.sides.first() is some(side)
+      and figure.options.sides.all(other => other.is_vertical == side.is_vertical) {
+    ranked.sort_by_int(index => sides.label_length(side, points[index]))
+    ranked.sort_by_int(index => -1 - points[index].importance)
+    return ranked
+  }
+
+  room = points.map(point => slots.count(figure, SlotSize {}.grown_for(point)))
   ranked.sort_by_int(index => -room[index])
   ranked.sort_by_int(index => -1 - points[index].importance)  // Plain negation could overflow.
   if better_slot_size(figure, ranked) is some(size) {
@@ -202,7 +214,16 @@ fn better_slot_size(figure: Figure, ranked: [Int]) -> SlotSize? {
   if best.label_count > label_count { best.size } else { none }
 }
 
-// Returns how many of the waiting points, from the front, there are slots for beside the admitted.
+// Returns how many of the waiting points, from the front, have room beside the admitted.
+fn count_with_room(figure: Figure, admitted: [Int], waiting: [Int]) -> Size {
+  even_count = count_that_fit(figure, admitted, waiting)
+  if figure.options.slots is :even or even_count == waiting.size { return even_count }
+
+  points = (admitted + waiting).map(index => figure.points[index])
+  max(fitted.count_that_fit(figure, points) - admitted.size, even_count)
+}
+
+// The same, for even slots.
 fn count_that_fit(figure: Figure, admitted: [Int], waiting: [Int]) -> Size {
   claim result <= waiting.size
   claim if result > 0 { have_room(figure, admitted, waiting[..result]) }
@@ -278,6 +299,13 @@ fn admit(figure: Figure, points: [Point], earlier: [Label]) -> List<Label>? {
 // Returns a label for each of the points, or none if their leaders can't all be routed. `ways` may
 // say how the first of them should leave the picture.
 fn place(figure: Figure, points: [Point], ways: [Way]) -> List<Label>? {
+  match figure.options.slots {
+    :even => place_evenly(figure, points, ways)
+    :fitted => fitted.in_line(figure, points) else fitted.route(figure, points, ways)
+  }
+}
+
+fn place_evenly(figure: Figure, points: [Point], ways: [Way]) -> List<Label>? {
   proved require every point in points { is_valid_point(figure.frame, point) }
   proved require any size: SlotSize {
     points.size <= capacity(figure.frame, figure.options, size)

@@ -95,6 +95,19 @@ fn untangle(figure: Figure, points: [Point], edit assigned: [Slot]) {
   }
 }
 
+pub fn has_crossing(figure: Figure, points: [Point], assigned: [Slot]) -> Bool {
+  require assigned.size == points.size
+
+  for i in 0..points.size {
+    line = leader(figure, points[i], assigned[i])
+    for j in 0..i {
+      if line.crosses(leader(figure, points[j], assigned[j])) { return true }
+    }
+  }
+
+  false
+}
+
 // Leader i crosses none of the first `count`.
 spec fn avoids_first(
   figure: Figure,
