@@ -114,6 +114,7 @@ fn small_figure(edit rng: random.Rng) -> Sample {
     label_spacing: rng.below(8),
     leader_spacing: 1,
     marker_size: 1 + rng.below(9),
+    slots: if rng.chance(0.5) { :even } else { :fitted },
   }
 
   Sample { frame, points, options }
@@ -121,7 +122,7 @@ fn small_figure(edit rng: random.Rng) -> Sample {
 
 test "the gap is at least half of a marker in just the figures that have one" (seed: u32) {
   var rng = random.new(seed)
-  for _ in 0..10 {
+  for _ in 0..20 {
     Sample { frame, points, options } = small_figure(edit rng)
     layout = callouts.arrange(frame, points, options)
     if layout.key.is_empty() {
@@ -192,7 +193,7 @@ fn expect_markers_match_model(points: [Point], size: Int, layout: Layout) {
 
 test "each marker stays, moves or is buried as a search of every place says" (seed: u32) {
   var rng = random.new(seed)
-  for _ in 0..5 {
+  for _ in 0..10 {
     Sample { frame, points, options } = small_figure(edit rng)
     layout = callouts.arrange(frame, points, options)
     expect_markers_match_model(points, options.marker_size, layout)

@@ -1,5 +1,7 @@
 // Tries every rule on random figures, with geometry that shares no code with the package's.
-import callouts { Label, Layout, LeaderStyle, Marker, Options, Point, Position, Rect, Side }
+import callouts {
+  Label, Layout, LeaderStyle, Marker, Options, Point, Position, Rect, Side, SlotStyle,
+}
 import random
 
 // Solves a + s(b - a) = c + t(d - c) by Cramer's rule. Neither segment may be a single point.
@@ -150,6 +152,11 @@ fn expect_crowded(frame: Rect, points: [Point], options: Options) {
   // part of a larger batch, and then arranging them alone doesn't show what their leaders were.
   labels = labels_of(callouts.arrange(frame, in_turn[..points.size - 1], options))
   if labels.size < points.size - 1 { return }
+  if options.slots is :fitted {
+    expect_no_way_to_room(frame, points[points.size - 1], options, labels)
+    return
+  }
+
   slots_on = Side.all.map(side => slots_on_side(frame, points, options, side))
   used_on = Side.all.map(side => labels.count(label => label.side == side))
 
@@ -158,6 +165,17 @@ fn expect_crowded(frame: Rect, points: [Point], options: Options) {
   for side in options.sides {
     way = way_out(frame, points[points.size - 1], side)
     expect used_on[Int(side)] == slots_on[Int(side)]
+      or labels.any(label => distance_between(label.leader, way) < options.leader_spacing)
+  }
+}
+
+// A label that overhangs may have had to give way at a corner, so those are left out.
+fn expect_no_way_to_room(frame: Rect, point: Point, options: Options, labels: [Label]) {
+  if labels.any(label => length_of(label) > extent(label.side, frame).1) { return }
+  for side in options.sides {
+    way = way_out(frame, point, side)
+    lengths = labels.filter(label => label.side == side).map(length_of) + [length_on(side, point)]
+    expect needed(lengths, options) > extent(side, frame).1
       or labels.any(label => distance_between(label.leader, way) < options.leader_spacing)
   }
 }
@@ -249,10 +267,107 @@ fn fits(point: Point, slot: Point) -> Bool {
   point.label_width <= max(slot.label_width, 1) and point.label_height <= max(slot.label_height, 1)
 }
 
+// Where a rectangle starts along a side, and how long it is there.
+fn extent(side: Side, rect: Rect) -> (Int, Int) {
+  if side.is_vertical { (rect.y, rect.height) } else { (rect.x, rect.width) }
+}
+
+fn length_of(label: Label) -> Int { max(extent(label.side, label.rect).1, 1) }
+
+fn length_on(side: Side, point: Point) -> Int {
+  max(if side.is_vertical { point.label_height } else { point.label_width }, 1)
+}
+
+fn needed(lengths: [Int], options: Options) -> Int {
+  lengths.sum() + options.label_spacing * (lengths.size - 1)
+}
+
+// The first of the allowed sides, if there's just one or they're opposite.
+fn lone_direction(options: Options) -> Side? {
+  if Set.of(options.sides.map(side => side.is_vertical)).size == 1 {
+    options.sides[0]
+  } else {
+    none
+  }
+}
+
+// Whether NOTES.md promises room for all of these points in fitted slots.
+fn must_have_room(frame: Rect, points: [Point], options: Options) -> Bool {
+  if slots_for(frame, points, options) >= points.size { return true }
+  side = lone_direction(options) else return false
+  lengths = points.map(point => length_on(side, point))
+  if options.sides.size == 1 { return needed(lengths, options) <= extent(side, frame).1 }
+  needed(lengths + [lengths.max() else 0], options) <= 2 * extent(side, frame).1
+}
+
+// Like `expect_markers_are_needed`, for fitted slots.
+fn expect_room_is_used(frame: Rect, points: [Point], options: Options, layout: Layout) {
+  turns = if lone_direction(options) is some(side) {
+    List
+      .filled_by(points.size, i => Int(i))
+      .sorted_by(i => (-points[i].importance, length_on(side, points[i]), i))
+  } else {
+    ranking(frame, points, options)
+  }
+
+  var labeled = List<Point>(), is_full = false
+  for index in turns {
+    trial = labeled + [points[index]]
+    if layout.callouts[index] is :marker(Marker { reason: :no_slot, .. }) {
+      expect is_full or not must_have_room(frame, trial, options)
+      is_full = true
+      continue
+    }
+
+    expect not is_full
+    if options.sides.size == 1 { expect must_have_room(frame, trial, options) }
+    if layout.callouts[index] is :label(_) {
+      labeled = trial
+    } else {
+      expect_crowded(frame, trial, options)
+    }
+  }
+}
+
+// Each fitted label is between its side's ends and spaced from its neighbors, or else is alone.
+fn expect_within_sides(frame: Rect, options: Options, labels: [Label]) {
+  for side in Side.all {
+    (start, length) = extent(side, frame)
+    row = labels.filter(label => label.side == side).sorted_by(label => extent(side, label.rect))
+    var free = start
+    for label in row {
+      from = extent(side, label.rect).0
+      if length_of(label) > length {
+        expect row.size == 1 and from == start + (length - length_of(label)) / 2
+      } else {
+        expect free <= from <= start + length - length_of(label)
+      }
+
+      free = from + length_of(label) + options.label_spacing
+    }
+  }
+}
+
+fn has_crowded(layout: Layout) -> Bool {
+  layout.callouts.any(callout => callout is :marker(Marker { reason: :crowded, .. }))
+}
+
 fn expect_rules(frame: Rect, points: [Point], options: Options) -> Layout {
   layout = callouts.arrange(frame, points, options)
   expect layout.callouts.size == points.size
-  expect_markers_are_needed(frame, points, options, layout)
+  match options.slots {
+    :even => {
+      expect_markers_are_needed(frame, points, options, layout)
+      expect has_crowded(layout) or labels_of(layout).size == most_labels(frame, points, options)
+    }
+    :fitted => {
+      expect_room_is_used(frame, points, options, layout)
+      expect_within_sides(frame, options, labels_of(layout))
+
+      // No layout with even slots has more labels than `most_labels`.
+      expect has_crowded(layout) or labels_of(layout).size >= most_labels(frame, points, options)
+    }
+  }
 
   var labels = List<Label>(), boxes: List<Rect> = [frame]
   for index, callout in layout.callouts {
@@ -284,10 +399,6 @@ fn expect_rules(frame: Rect, points: [Point], options: Options) -> Layout {
   }
 
   expect labels.size + layout.key.size == points.size
-  if not layout.callouts.any(callout => callout is :marker(Marker { reason: :crowded, .. })) {
-    expect labels.size == most_labels(frame, points, options)
-  }
-
   for i, box in boxes {
     expect not boxes[..i].any(other => share_area(box, other))
     expect holds(layout.bounds, box.x, box.y)
@@ -335,7 +446,9 @@ test "the rules hold for random figures" (seed: u32) {
     }
 
     for leaders in LeaderStyle.all {
-      _ = expect_rules(frame, points, Options { ..options, leaders })
+      for slots in SlotStyle.all {
+        _ = expect_rules(frame, points, Options { ..options, leaders, slots })
+      }
     }
   }
 }
@@ -357,6 +470,7 @@ test "the rules hold with every number at its limit" {
     label_spacing: each(0, limit),
     leader_spacing: limit,
     marker_size: limit,
+    slots: each(SlotStyle.all),
   })
 }
 
@@ -372,7 +486,9 @@ fn sides_in(set: SideSet) -> List<Side> { Side.all.filter(side => ((set >> Int(s
 fn expect_all_labeled(points: [Point], set: SideSet) {
   sides = sides_in(set)
   for leaders in LeaderStyle.all {
-    expect expect_rules(screen, points, Options { sides, leaders }).key.is_empty()
+    for slots in SlotStyle.all {
+      expect expect_rules(screen, points, Options { sides, leaders, slots }).key.is_empty()
+    }
   }
 }
 
@@ -418,8 +534,10 @@ test "the rules hold for a clump among scattered points" (seed: u32, set: SideSe
     (x, y) = (rng.below(790), rng.below(590))
     clump = clump_at(edit rng, x, y, count, spread)
     others = List.filled_by(20, _ => control_at(rng.below(801), rng.below(601)))
-    options = Options { sides: sides_in(set), leaders: :right_angled }
-    _ = expect_rules(screen, clump + others, options)
+    for slots in SlotStyle.all {
+      options = Options { sides: sides_in(set), leaders: :right_angled, slots }
+      _ = expect_rules(screen, clump + others, options)
+    }
   }
 }
 
@@ -456,11 +574,14 @@ test "no fewer points of a tight clump get labels than before" {
 
 // Expects the leaders of the first `count` points to keep the default `leader_spacing`.
 fn expect_spaced(points: [Point], count: Size, set: SideSet) {
-  layout = expect_rules(screen, points, Options { sides: sides_in(set), leaders: :right_angled })
-  labels = labels_of(layout).first_items(count)
-  expect layout.key.all(entry => entry.point >= count)
-  for i, label in labels {
-    for other in labels[..i] { expect distance_between(label.leader, other.leader) >= 6 }
+  for slots in SlotStyle.all {
+    options = Options { sides: sides_in(set), leaders: :right_angled, slots }
+    layout = expect_rules(screen, points, options)
+    labels = labels_of(layout).first_items(count)
+    expect layout.key.all(entry => entry.point >= count)
+    for i, label in labels {
+      for other in labels[..i] { expect distance_between(label.leader, other.leader) >= 6 }
+    }
   }
 }
 
