@@ -48,7 +48,7 @@ pub fn simplify(frame: Rect, edit exits: List<Exit>, spacing: Int) {
 
 // Splits one side's exits, in lane order, into runs that pass each other's lanes and so have to
 // move together.
-fn bundles(exits: [Exit], members: [Int]) -> List<List<Int>> {
+pub fn bundles(exits: [Exit], members: [Int]) -> List<List<Int>> {
   claim every group in result {
     every i in group { members.has(i) }
   }

@@ -12,6 +12,7 @@ import ./results { Label }
 import ./right_angled
 import ./rules
 import ./sides
+import ./sliding
 import ./slots { Slot }
 import ./straight
 
@@ -46,6 +47,7 @@ pub fn route(figure: Figure, points: [Point], ways: [Way]) -> List<Label>? {
     exits = try with_lanes(figure, points, exits.map(exit => exit.slot), ways)
   }
 
+  sliding.settle(figure, points, edit exits)
   labels = draw(figure, points, exits) else panic("a fitted layout keeps the rules")
   labels
 }

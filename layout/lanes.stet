@@ -20,6 +20,11 @@ pub fn Exit.direct(from: Position, slot: Slot) -> Exit {
   Exit { from, slot, lane: sides.along(slot.side, from) }
 }
 
+// The same exit, with its slot and its lane both at this center.
+pub fn Exit.aimed_at(self, center: Int) -> Exit {
+  Exit { from: @from, slot: Slot { ..@slot, center }, lane: center }
+}
+
 pub fn Exit.own_lane(self) -> Int { sides.along(@slot.side, @from) }
 pub fn Exit.depth(self, frame: Rect) -> Int { sides.depth(@slot.side, frame, @from) }
 

@@ -58,6 +58,7 @@ data Cell { span: Span, members: List<Int> }
 // suit them, so that the two halves can't interfere.
 pub fn weave(figure: Figure, side: Side, span: Span, points: [Point]) -> List<Int> {
   spacing = figure.options.label_spacing
+  clearance = if figure.options.leaders is :straight { 1 } else { figure.options.leader_spacing }
   wishes = points.map(point => Wish {
     center: sides.along(side, point.position()),
     length: sides.label_length(side, point),
@@ -84,7 +85,8 @@ pub fn weave(figure: Figure, side: Side, span: Span, points: [Point]) -> List<In
       })
       .sorted_by(other => other.shadow)
 
-    (count, center) = best_cut(cell.span, wish, others)
+    cut = best_cut(cell.span, wish, others, clearance) else best_cut(cell.span, wish, others, 1)
+    (count, center) = cut else panic("the labels fit the span")
     centers[deepest] = center
     start = center - wish.length / 2
     before = Span { ..cell.span, end: start - spacing }
@@ -120,23 +122,27 @@ fn shadow(figure: Figure, side: Side, deep: Point, other: Point) -> Int {
 }
 
 // Returns how many of the obstacles go before a label, and its center, as near as can be to its
-// wish. They're in the order of their shadows.
+// wish while it keeps `clearance` from their shadows. They're in the order of those.
 //
-// There's always a way. Pack the label right behind the obstacles so far, and stop as soon as it's
-// short of the next shadow. It's past the previous one, or it would have stopped there.
-fn best_cut(span: Span, wish: Wish, others: [Obstacle]) -> (Int, Int) {
+// With a clearance of 1 there's always a way. Pack the label right behind the obstacles so far, and
+// stop as soon as it's short of the next shadow. It's past the one before, or it would have
+// stopped.
+fn best_cut(span: Span, wish: Wish, others: [Obstacle], clearance: Int) -> (Int, Int)? {
   var earliest = span.start + wish.length / 2, cuts = List<(Int, Int)>()
   slack = span.end - span.start - wish.length - others.sum(other => other.room)
   for count in 0..=others.size {
     var low = earliest, high = earliest + slack
-    if count > 0 { low = max(low, others[count - 1].shadow.floor_div(2) + 1) }
+    if count > 0 {
+      low = max(low, others[count - 1].shadow.floor_div(2) + clearance)
+    }
+
     if others.get(count) is some(next) {
-      high = min(high, next.shadow.ceil_div(2) - 1)
+      high = min(high, next.shadow.ceil_div(2) - clearance)
       earliest += next.room
     }
 
     if low <= high { cuts.push((count, wish.center.clamp(low, high))) }
   }
 
-  cuts.min_by(((_, center)) => (center - wish.center).abs()) else panic("the labels fit the span")
+  cuts.min_by(((_, center)) => (center - wish.center).abs())
 }

@@ -79,3 +79,11 @@ test "labels overhang in both directions only if they're in line and apart" {
   expect places(arranged([tall, Point { ..wide, label_width: 250 }], [:left, :top]))
     == ["-64,-30", "no_slot"]
 }
+
+test "a right-angled leader that's out of line has one bend where there's room" {
+  points = [point_at(110, 5, height: 30), point_at(150, 10), point_at(190, 15, height: 10)]
+  options = Options { sides: [:right], leaders: :right_angled, slots: :fitted }
+  layout = callouts.arrange(frame, points, options)
+  expect places(layout) == ["224,42", "224,16", "224,0"]
+  expect layout.callouts.all(callout => callout is :label(label) and label.leader.size == 3)
+}

@@ -348,6 +348,49 @@ fn expect_within_sides(frame: Rect, options: Options, labels: [Label]) {
   }
 }
 
+// The leader that a label would have, with at most one bend, if it were moved along its side.
+fn leader_at(label: Label, center: Int, style: LeaderStyle) -> List<Position> {
+  (from, to) = (label.leader[0], label.leader[label.leader.size - 1])
+  (bend, end) = if label.side.is_vertical {
+    (Position { ..from, y: center }, Position { ..to, y: center })
+  } else {
+    (Position { ..from, x: center }, Position { ..to, x: center })
+  }
+
+  if style is :straight or bend == from { [from, end] } else { [from, bend, end] }
+}
+
+// Whether the side's end, a neighbor or another leader keeps a label from having this center.
+fn is_blocked(frame: Rect, options: Options, label: Label, others: [Label], center: Int) -> Bool {
+  (start, length) = extent(label.side, frame)
+  from = center - length_of(label) / 2
+  if from < start or from + length_of(label) > start + length { return true }
+
+  leader = leader_at(label, center, options.leaders)
+  others.any(other => {
+    other_from = extent(other.side, other.rect).0
+    between = max(from - other_from - length_of(other), other_from - from - length_of(label))
+    if other.side == label.side and between < options.label_spacing { return true }
+    match options.leaders {
+      :straight => paths_cross(leader, other.leader)
+      :right_angled => distance_between(leader, other.leader) <= options.leader_spacing
+    }
+  })
+}
+
+// A label that's out of line can neither be put in line nor moved one unit nearer.
+fn expect_no_needless_offset(frame: Rect, options: Options, labels: [Label]) {
+  for i, label in labels {
+    own = if label.side.is_vertical { label.leader[0].y } else { label.leader[0].x }
+    center = extent(label.side, label.rect).0 + length_of(label) / 2
+    if center == own { continue }
+    others = labels[..i] + labels[i + 1..]
+    for nearer in [own, center + (own - center).sign()] {
+      expect is_blocked(frame, options, label, others, nearer)
+    }
+  }
+}
+
 fn has_crowded(layout: Layout) -> Bool {
   layout.callouts.any(callout => callout is :marker(Marker { reason: :crowded, .. }))
 }
@@ -363,6 +406,7 @@ fn expect_rules(frame: Rect, points: [Point], options: Options) -> Layout {
     :fitted => {
       expect_room_is_used(frame, points, options, layout)
       expect_within_sides(frame, options, labels_of(layout))
+      expect_no_needless_offset(frame, options, labels_of(layout))
 
       // No layout with even slots has more labels than `most_labels`.
       expect has_crowded(layout) or labels_of(layout).size >= most_labels(frame, points, options)
