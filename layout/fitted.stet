@@ -52,6 +52,21 @@ pub fn route(figure: Figure, points: [Point], ways: [Way]) -> List<Label>? {
   labels
 }
 
+// Takes the points' labels in even slots, and slides them toward their points. It can return none
+// if those slots are longer than their side, since centering one may round differently.
+pub fn refit(figure: Figure, points: [Point], even: [Label]) -> List<Label>? {
+  require even.size == points.size
+
+  var exits = List.filled_by(points.size, i => {
+    Label { side, leader, .. } = even[i]
+    exit = exit_to(points[i], side, sides.along(side, leader[leader.size - 1]))
+    Exit { ..exit, lane: right_angled.way_of(even[i]).lane }
+  })
+
+  sliding.settle(figure, points, edit exits)
+  draw(figure, points, exits)
+}
+
 // Returns the sides of the ways, if those have room. A last point that has no way takes the nearest
 // side that holds it.
 fn keep_sides(figure: Figure, points: [Point], ways: [Way]) -> List<Side>? {

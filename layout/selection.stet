@@ -301,8 +301,33 @@ fn admit(figure: Figure, points: [Point], earlier: [Label]) -> List<Label>? {
 fn place(figure: Figure, points: [Point], ways: [Way]) -> List<Label>? {
   match figure.options.slots {
     :even => place_evenly(figure, points, ways)
-    :fitted => fitted.in_line(figure, points) else fitted.route(figure, points, ways)
+    :fitted => place_fitted(figure, points, ways)
   }
+}
+
+// Where even slots would do, their matching is sometimes a better start than dividing the points by
+// lines. So this tries both, and keeps the shorter leaders.
+fn place_fitted(figure: Figure, points: [Point], ways: [Way]) -> List<Label>? {
+  if fitted.in_line(figure, points) is some(labels) { return labels }
+
+  divided = fitted.route(figure, points, ways)
+  if slots.count(figure, slot_size_for(points)) < points.size { return divided }
+  even = place_evenly(figure, points, ways) else return divided
+  matched = fitted.refit(figure, points, even) else return divided
+  if divided is some(labels) and total_length(labels) <= total_length(matched) { return labels }
+  matched
+}
+
+fn total_length(labels: [Label]) -> F64 {
+  var total = 0.0
+  for label in labels {
+    for i in 1..label.leader.size {
+      (from, to) = (label.leader[i - 1], label.leader[i])
+      total += F64(to.x - from.x).hypot(F64(to.y - from.y))
+    }
+  }
+
+  total
 }
 
 fn place_evenly(figure: Figure, points: [Point], ways: [Way]) -> List<Label>? {

@@ -1,5 +1,6 @@
 // Who gets a label with fitted slots, and where it sits.
-import callouts { Layout, LeaderStyle, Marker, Options, Point, Position, Rect, Side }
+import callouts { Label, Layout, LeaderStyle, Marker, Options, Point, Position, Rect, Side }
+import random
 
 const frame = Rect { x: 0, y: 0, width: 200, height: 100 }
 
@@ -86,4 +87,102 @@ test "a right-angled leader that's out of line has one bend where there's room" 
   layout = callouts.arrange(frame, points, options)
   expect places(layout) == ["224,42", "224,16", "224,0"]
   expect layout.callouts.all(callout => callout is :label(label) and label.leader.size == 3)
+}
+
+const picture = Rect { x: 0, y: 0, width: 600, height: 400 }
+
+// Three labels in five are one line high.
+fn mixed_point(edit rng: random.Rng) -> Point {
+  (x, y, importance) = (rng.below(601), rng.below(401), rng.below(5))
+  point_at(x, y, importance, 40 + rng.below(91), [20, 20, 20, 34, 76][rng.below(5)])
+}
+
+fn labels_of(layout: Layout) -> List<Label> {
+  layout.callouts.filter_map(callout => if callout is :label(label) { label } else { none })
+}
+
+// The ticket asks for three quarters, and README.md gives what's measured here.
+test "mixed labels and the spacing between them fill over nine tenths of four sides" {
+  options = Options { leaders: each(LeaderStyle.all), slots: :fitted }
+  var rng = random.new(1), filled = 0
+  for _ in 0..50 {
+    points = List.filled_by(60, _ => mixed_point(edit rng))
+    filled += labels_of(callouts.arrange(picture, points, options))
+      .sum(label => 6 + if label.side.is_vertical { label.rect.height } else { label.rect.width })
+    filled -= 4 * 6
+  }
+
+  expect filled / 50 > 2_000 * 9 / 10
+}
+
+fn total_length(layout: Layout) -> F64 {
+  var total = 0.0
+  for label in labels_of(layout) {
+    for i, to in label.leader[1..] {
+      total += F64(to.x - label.leader[i].x).hypot(F64(to.y - label.leader[i].y))
+    }
+  }
+
+  total
+}
+
+// Each bit stands for a side.
+type SideSet = Int where 1 <= it <= 15
+
+fn sides_in(set: SideSet) -> List<Side> { Side.all.filter(side => ((set >> Int(side)) & 1) == 1) }
+
+// Labels of one size that take every even slot leave the least to gain.
+test "leaders are no longer on average than with even slots" {
+  even = Options { sides: sides_in(each(1..=15)), leaders: each(LeaderStyle.all) }
+  (is_mixed, share) = (each(false, true), each(1, 2))
+  var rng = random.new(1), saved = 0.0
+  for _ in 0..8 {
+    all = List.filled_by(50, i => {
+      point = Point { ..mixed_point(edit rng), importance: -i }
+      if is_mixed { point } else { Point { ..point, label_width: 60, label_height: 20 } }
+    })
+
+    points = all[..labels_of(callouts.arrange(picture, all, even)).size / share]
+    fitted = callouts.arrange(picture, points, Options { ..even, slots: :fitted })
+    expect fitted.key.is_empty()
+    saved += total_length(callouts.arrange(picture, points, even)) - total_length(fitted)
+  }
+
+  expect saved >= 0.0
+}
+
+// In so small a frame, points are often on its edge, or as near to one side as to another.
+test "if every label can be in line on its nearest side, that's the layout" (
+  seed: u32,
+  set: SideSet,
+) {
+  small = Rect { x: 0, y: 0, width: 30, height: 20 }
+  sides = sides_in(set)
+  var rng = random.new(seed), points = List<Point>(), spans = List<(Side, Int, Int)>()
+  for _ in 0..40 {
+    point = point_at(rng.below(31), rng.below(21), rng.below(3), rng.below(8), rng.below(8))
+    depths = [point.x, 30 - point.x, point.y, 20 - point.y]
+    side = sides.min_by(each => depths[Int(each)]) else panic("a side is allowed")
+    (along, length, end) = if side.is_vertical {
+      (point.y, max(point.label_height, 1), 20)
+    } else {
+      (point.x, max(point.label_width, 1), 30)
+    }
+
+    (from, to) = (along - length / 2, along - length / 2 + length)
+    is_taken = spans.any(((other, low, high)) => other == side and from <= high and low <= to)
+    if from < 0 or to > end or is_taken { continue }
+    points.push(point)
+    spans.push((side, from, to))
+  }
+
+  for leaders in LeaderStyle.all {
+    options = Options { sides, leaders, label_spacing: 1, slots: :fitted }
+    for i, callout in callouts.arrange(small, points, options).callouts {
+      (side, from, _) = spans[i]
+      expect callout is :label(label)
+        and (label.side, label.leader.size) == (side, 2)
+        and from == if side.is_vertical { label.rect.y } else { label.rect.x }
+    }
+  }
 }
