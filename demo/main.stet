@@ -1,6 +1,7 @@
 // Prints a labeled bicycle as an SVG file. Its arguments may name a leader style (straight or
-// right_angled) and the sides to use (left, right, top, bottom).
-import callouts { Layout, LeaderStyle, Options, Point, Rect, Side }
+// right_angled), the kind of slots (even or fitted) and the sides to use (left, right, top,
+// bottom).
+import callouts { Layout, LeaderStyle, Options, Point, Rect, Side, SlotStyle }
 import markup
 
 data Part { name: Text, x: Int, y: Int, importance: Int }
@@ -82,6 +83,8 @@ fn parse_options(words: [Text]) -> Options? {
   for word in words {
     if Side.from_name(word) is some(side) {
       sides.push(side)
+    } else if SlotStyle.from_name(word) is some(slots) {
+      options.slots = slots
     } else {
       options.leaders = try LeaderStyle.from_name(word)
     }
@@ -93,7 +96,7 @@ fn parse_options(words: [Text]) -> Options? {
 
 fn main() -> u8 {
   options = parse_options(Env.args().map(argument => "{argument}")) else {
-    Log.line("usage: demo [straight | right_angled] [left] [right] [top] [bottom]")
+    Log.line("usage: demo [straight | right_angled] [even | fitted] [left] [right] [top] [bottom]")
     return 2
   }
 

@@ -1,8 +1,16 @@
 test "every part is named once, in a label or in the key" {
-  words: List<Text> = [each("straight", "right_angled"), each("left", "top")]
+  words: List<Text> = [
+    each("straight", "right_angled"),
+    each("even", "fitted"),
+    each("left", "top"),
+  ]
   options = parse_options(words) else panic("these are valid")
   svg = draw(callouts.arrange(frame, parts.map(point_for), options)).text()
   expect parts.all(part => svg.count(">{part.name}</text>") == 1)
+}
+
+test "slots are even unless fitted ones are asked for" {
+  expect parse_options(["left"])?.slots == :even and parse_options(["fitted"])?.slots == :fitted
 }
 
 test "an unknown argument is refused" { expect parse_options(["left", "curved"]) is none }
