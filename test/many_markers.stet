@@ -1,5 +1,5 @@
 // Checks that 100,000 markers take a few seconds at most, however they lie.
-import callouts { Options, Point, Rect, Side }
+import callouts { Options, Point, Rect, Side, SlotStyle }
 import random
 
 const marker_count = 100_000
@@ -21,7 +21,7 @@ fn position(pattern: Pattern, index: Int, edit rng: random.Rng) -> (Int, Int) {
   }
 }
 
-fn is_quick(pattern: Pattern, sides: [Side], marker_size: Int) -> Bool {
+fn is_quick(pattern: Pattern, sides: [Side], marker_size: Int, slots: SlotStyle = :even) -> Bool {
   var rng = random.new(1)
   points = List.filled_by(marker_count + 1_000 * sides.size, index => {
     (x, y) = position(pattern, index, edit rng)
@@ -29,10 +29,10 @@ fn is_quick(pattern: Pattern, sides: [Side], marker_size: Int) -> Bool {
   })
 
   start = Clock.monotonic()
-  layout = callouts.arrange(frame, points, Options { sides, marker_size })
+  layout = callouts.arrange(frame, points, Options { sides, marker_size, slots })
   elapsed = Clock.monotonic() - start
   label_count = points.size - layout.key.size
-  Console.print("{pattern.name}, size {marker_size}, {label_count} labels: {elapsed}")
+  Console.print("{pattern.name}, size {marker_size}, {label_count} {slots.name} labels: {elapsed}")
   layout.key.size == marker_count and elapsed <= time_limit
 }
 
@@ -44,6 +44,8 @@ fn main() -> u8 {
       if not is_quick(pattern, [], marker_size) { status = 1 }
       if not is_quick(pattern, [:right], marker_size) { status = 1 }
     }
+
+    if not is_quick(pattern, [:right], 16, :fitted) { status = 1 }
   }
 
   status
