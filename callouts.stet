@@ -44,6 +44,10 @@ pub fn arrange(frame: Rect, points: [Point], options: Options = Options {}) -> L
     rules.labels_match_points(frame, points, options, result.callouts)
   }
 
+  claim if succeeds and options.slots is :fitted {
+    rules.labels_keep_to_sides(frame, result.callouts)
+  }
+
   claim if succeeds { rules.leaders_cover_no_text(result.callouts, result.key) }
   claim if succeeds { rules.importance_is_respected(points, result.callouts) }
   claim if succeeds {

@@ -4,12 +4,17 @@
 // sides are kept apart by a straight line, which passes just outside the corner where those sides
 // meet, or runs between them if they're opposite. Wherever the labels then go, a leader that heads
 // straight for one side can't cross one that heads for another.
-import ./figure { Figure, Point, Side }
+part proofs/division
+
+import ./figure { Figure, Point, Side, is_valid_point }
 import ./sides
 
 // Returns a side for each of the points, from the front, until one finds no room. A point has its
 // nearest side for as long as those hold all their labels.
 pub fn divide(figure: Figure, points: [Point]) -> List<Side> {
+  proved require every point in points { is_valid_point(figure.frame, point) }
+  claim result.size <= points.size
+
   var chosen = List<Side>()
   for at, point in points {
     choices = nearest_first(figure, point)
@@ -67,6 +72,10 @@ fn overhangs_left_or_right(figure: Figure, points: [Point], chosen: [Side]) -> B
 // point has at least as many. So if each side has been the target and one is still too full, even
 // slots would have run out too.
 fn relieve(figure: Figure, points: [Point], edit chosen: List<Side>, target: Side) {
+  proved require every point in points { is_valid_point(figure.frame, point) }
+  proved require chosen.size == points.size
+  claim chosen.size == points.size
+
   for _ in points {
     full = Side.all.first_where(side => side != target and not holds(figure, points, chosen, side))
       else return
@@ -83,14 +92,27 @@ fn relieve(figure: Figure, points: [Point], edit chosen: List<Side>, target: Sid
 // Exchanges points between sides until a line parts each two sides' points. Each exchange lowers
 // the product of the points' distances from their sides, so this always ends.
 fn separate(figure: Figure, points: [Point], edit chosen: [Side]) {
+  proved require every point in points { is_valid_point(figure.frame, point) }
+  proved require chosen.size == points.size
+
   var is_settled = false
   while not is_settled {
+    decreases product(figure, points, chosen, points.size) + (if is_settled { 0 } else { 1 })
+
     is_settled = true
+    spec before = product(figure, points, chosen, points.size)
     for at, a in Side.all {
+      invariant product(figure, points, chosen, points.size) + (if is_settled { 0 } else { 1 })
+        <= before
+
       for b in Side.all[..at] {
+        invariant product(figure, points, chosen, points.size) + (if is_settled { 0 } else { 1 })
+          <= before
+
         i = readiest(figure, points, chosen, a, b) else continue
         j = readiest(figure, points, chosen, b, a) else continue
         if is_readier(figure, points[i], points[j], a, b) {
+          proof exchange_lowers_product(figure, points, chosen, i, j)
           chosen.swap(i, j)
           is_settled = false
         }
@@ -101,6 +123,9 @@ fn separate(figure: Figure, points: [Point], edit chosen: [Side]) {
 
 // Returns which of one side's points should be the first to leave it for another.
 fn readiest(figure: Figure, points: [Point], chosen: [Side], from: Side, to: Side) -> Int? {
+  require chosen.size == points.size
+  claim if result is some(i) { 0 <= i < points.size and chosen[i] == from }
+
   var best: Int? = none
   for i, point in points {
     if chosen[i] != from { continue }
@@ -119,5 +144,7 @@ fn is_readier(figure: Figure, p: Point, q: Point, from: Side, to: Side) -> Bool 
 
 // This is from just outside the frame, so it's never 0, and it doesn't depend on the gap.
 fn distance(figure: Figure, point: Point, side: Side) -> Int {
+  claim if is_valid_point(figure.frame, point) { result == factor(figure, point, side) }
+
   sides.depth(side, figure.frame, point.position()) + 1
 }

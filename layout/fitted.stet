@@ -2,6 +2,8 @@
 //
 // A layout is drafted as an exit for each point. A straight leader has no lane, so its exit keeps
 // the lane in line with its slot. The drafts aren't proved, but `draw` checks each one.
+part proofs/fitted
+
 import ./division
 import ./elbows
 import ./figure { Figure, Options, Point, Side, is_valid_point }
@@ -18,12 +20,18 @@ import ./straight
 
 // Returns how many of the points, from the front, find room.
 pub fn count_that_fit(figure: Figure, points: [Point]) -> Size {
+  proved require every point in points { is_valid_point(figure.frame, point) }
+  claim result <= points.size
+
   if in_line(figure, points) is not none { return points.size }
   division.divide(figure, points).size
 }
 
 // Returns the labels if all of them can be in line with their points, on their nearest sides.
 pub fn in_line(figure: Figure, points: [Point]) -> List<Label>? {
+  proved require every point in points { is_valid_point(figure.frame, point) }
+  claim if result is some(labels) { keep_rules(figure, points, labels) }
+
   var exits = List<Exit>()
   for point in points {
     side = try division.nearest_first(figure, point).first()
@@ -36,6 +44,13 @@ pub fn in_line(figure: Figure, points: [Point]) -> List<Label>? {
 // Returns a label for each of the points, which have room, or none if their right-angled leaders
 // can't all be routed. `ways` may say how all of them, or all but the last, leave the picture.
 pub fn route(figure: Figure, points: [Point], ways: [Way]) -> List<Label>? {
+  proved require every point in points { is_valid_point(figure.frame, point) }
+  claim if result is some(labels) { keep_rules(figure, points, labels) }
+  claim if ways.is_empty() and figure.options.leaders is :straight { result is not none }
+  claim if ways.is_empty() and geometry.are_scattered(points.map(point => point.position())) {
+    result is not none
+  }
+
   chosen = if ways.is_empty() {
     division.divide(figure, points)
   } else {
@@ -56,6 +71,8 @@ pub fn route(figure: Figure, points: [Point], ways: [Way]) -> List<Label>? {
 // if those slots are longer than their side, since centering one may round differently.
 pub fn refit(figure: Figure, points: [Point], even: [Label]) -> List<Label>? {
   require even.size == points.size
+  proved require every point in points { is_valid_point(figure.frame, point) }
+  claim if result is some(labels) { keep_rules(figure, points, labels) }
 
   var exits = List.filled_by(points.size, i => {
     Label { side, leader, .. } = even[i]
@@ -103,6 +120,11 @@ fn exit_to(point: Point, side: Side, center: Int) -> Exit {
 
 // Finds right-angled ways to the assigned sides, and puts each label as near to its lane as it can.
 fn with_lanes(figure: Figure, points: [Point], assigned: [Slot], ways: [Way]) -> List<Exit>? {
+  proved require every point in points { is_valid_point(figure.frame, point) }
+  claim if ways.is_empty() and geometry.are_scattered(points.map(point => point.position())) {
+    result is not none
+  }
+
   if not are_placed(figure, points, assigned) { panic("labels that have room can be placed") }
 
   Options { label_spacing, leader_spacing, .. } = figure.options
@@ -130,10 +152,13 @@ fn with_lanes(figure: Figure, points: [Point], assigned: [Slot], ways: [Way]) ->
 
 // Returns a label for each point at the end of its exit, or none if that would break a rule.
 fn draw(figure: Figure, points: [Point], exits: [Exit]) -> List<Label>? {
+  proved require every point in points { is_valid_point(figure.frame, point) }
+  claim if result is some(labels) { keep_rules(figure, points, labels) }
+
   assigned = exits.map(exit => exit.slot)
   if not are_placed(figure, points, assigned) { return none }
 
-  match figure.options.leaders {
+  labels = match figure.options.leaders {
     :straight => {
       if straight.has_crossing(figure, points, assigned) { return none }
       straight.draw(figure, points, assigned)
@@ -143,22 +168,34 @@ fn draw(figure: Figure, points: [Point], exits: [Exit]) -> List<Label>? {
       right_angled.draw(figure, points, exits)
     }
   }
+
+  proof placed_labels_keep_rules(figure, points, assigned, labels)
+  labels
 }
 
 // Whether each point's label is on an allowed side, within its span, and clear of the others.
 fn are_placed(figure: Figure, points: [Point], assigned: [Slot]) -> Bool {
+  proved require every point in points { is_valid_point(figure.frame, point) }
+  claim if result {
+    all_sit_apart(figure, points, assigned) and assigned.all_distinct(slot => slot)
+  }
+
   if assigned.size != points.size { return false }
   for i, slot in assigned {
-    length = sides.label_length(slot.side, points[i])
-    span = packing.span_for(figure, slot.side, length)
     if not figure.options.sides.has(slot.side) { return false }
-    if not (span.start <= slot.center - length / 2 <= span.end - length) { return false }
+    if not is_in_span(figure, points[i], slot) { return false }
     for j in 0..i {
       if not keep_apart(figure, points[i], slot, points[j], assigned[j]) { return false }
     }
   }
 
   true
+}
+
+fn is_in_span(figure: Figure, point: Point, slot: Slot) -> Bool {
+  length = sides.label_length(slot.side, point)
+  span = packing.span_for(figure, slot.side, length)
+  span.start <= slot.center - length / 2 <= span.end - length
 }
 
 fn keep_apart(figure: Figure, p: Point, a: Slot, q: Point, b: Slot) -> Bool {
@@ -178,6 +215,14 @@ fn rect_in(figure: Figure, point: Point, slot: Slot) -> Rect {
 
 // Whether the exits start at their points, and can be joined to their slots without crossing.
 fn lead_clear(figure: Figure, points: [Point], exits: [Exit]) -> Bool {
+  require exits.size == points.size
+  claim if result { lanes.are_untangled(figure.frame, exits) }
+  claim if result {
+    every i, exit in exits {
+      exit.from == points[i].position() and sides.spans(exit.slot.side, figure.frame, exit.lane)
+    }
+  }
+
   frame = figure.frame
   for i, exit in exits {
     is_inside = frame.contains(sides.position_at(exit.slot.side, frame, exit.lane, 0))

@@ -69,6 +69,24 @@ pub spec fn matches_point(frame: Rect, point: Point, options: Options, label: La
     and sides.along(label.side, leader[leader.size - 1]) == center_of(label)
 }
 
+pub spec fn labels_keep_to_sides(frame: Rect, callouts: [Callout]) -> Bool {
+  every callout in callouts {
+    if callout is :label(label) { keeps_to_side(frame, label) }
+  }
+}
+
+// The label is between its side's ends. If it's too long for that, it's centered on the side.
+pub spec fn keeps_to_side(frame: Rect, label: Label) -> Bool {
+  rect = label.rect
+  (before, spare) = if label.side.is_vertical {
+    (rect.y - frame.y, frame.height - max(rect.height, 1))
+  } else {
+    (rect.x - frame.x, frame.width - max(rect.width, 1))
+  }
+
+  if spare >= 0 { 0 <= before <= spare } else { before == spare / 2 }
+}
+
 // Where the label's middle is along its side.
 pub spec fn center_of(label: Label) -> Int {
   rect = label.rect
@@ -175,7 +193,8 @@ pub spec fn importance_is_respected(points: [Point], callouts: [Callout]) -> Boo
 }
 
 // A point only goes without a slot if one that's at least as important found none left: however
-// slots are sized to hold its label and those that are shown, there are no more slots than labels.
+// even slots are sized to hold its label and those that are shown, there are no more than labels.
+// That goes for fitted slots too, which only run out once even ones would have.
 pub spec fn slots_have_run_out(
   frame: Rect,
   points: [Point],

@@ -47,6 +47,12 @@ pub fn choose(figure: Figure) -> List<Outcome> {
     }
   }
 
+  claim every outcome in result {
+    if figure.options.slots is :fitted and outcome is :label(label) {
+      rules.keeps_to_side(figure.frame, label)
+    }
+  }
+
   claim slots_ran_out(figure, result)
   claim if figure.options.leaders is :straight {
     every outcome in result { outcome is not :marker(:crowded) }
@@ -82,6 +88,7 @@ pub fn choose(figure: Figure) -> List<Outcome> {
     )
 
     invariant are_all_spaced(figure, labels) and rules.are_uncrossed(labels)
+    invariant if figure.options.slots is :fitted { all_keep_to_sides(figure, labels) }
     invariant admitted.all_distinct(index => index)
     invariant batch_limit >= min(ranked.size, 1)
     invariant every rank in next..ranked.size { outcomes[ranked[rank]] is :marker(:no_slot) }
@@ -216,6 +223,13 @@ fn better_slot_size(figure: Figure, ranked: [Int]) -> SlotSize? {
 
 // Returns how many of the waiting points, from the front, have room beside the admitted.
 fn count_with_room(figure: Figure, admitted: [Int], waiting: [Int]) -> Size {
+  claim result <= waiting.size
+  claim if result > 0 and figure.options.slots is :even {
+    have_room(figure, admitted, waiting[..result])
+  }
+
+  claim if result == 0 and waiting.size > 0 { is_full_for(figure, admitted, waiting[0]) }
+
   even_count = count_that_fit(figure, admitted, waiting)
   if figure.options.slots is :even or even_count == waiting.size { return even_count }
 
@@ -256,9 +270,13 @@ fn count_that_fit(figure: Figure, admitted: [Int], waiting: [Int]) -> Size {
 // of them have already been given the `earlier` labels.
 fn admit(figure: Figure, points: [Point], earlier: [Label]) -> List<Label>? {
   proved require every point in points { is_valid_point(figure.frame, point) }
-  proved require any size: SlotSize {
+  proved require figure.options.slots is :fitted or any size: SlotSize {
     points.size <= capacity(figure.frame, figure.options, size)
       and every point in points { holds(size, point) }
+  }
+
+  claim if figure.options.slots is :fitted and result is some(labels) {
+    all_keep_to_sides(figure, labels)
   }
 
   claim if figure.options.leaders is :straight { result is not none }
@@ -299,6 +317,29 @@ fn admit(figure: Figure, points: [Point], earlier: [Label]) -> List<Label>? {
 // Returns a label for each of the points, or none if their leaders can't all be routed. `ways` may
 // say how the first of them should leave the picture.
 fn place(figure: Figure, points: [Point], ways: [Way]) -> List<Label>? {
+  proved require every point in points { is_valid_point(figure.frame, point) }
+  proved require figure.options.slots is :fitted or any size: SlotSize {
+    points.size <= capacity(figure.frame, figure.options, size)
+      and every point in points { holds(size, point) }
+  }
+
+  claim if figure.options.slots is :fitted and result is some(labels) {
+    all_keep_to_sides(figure, labels)
+  }
+
+  claim if ways.is_empty() and figure.options.leaders is :straight { result is not none }
+  claim if ways.is_empty() and geometry.are_scattered(points.map(point => point.position())) {
+    result is not none
+  }
+
+  claim if result is some(labels) {
+    rules.are_routed(figure.frame, points, figure.options, labels)
+  }
+
+  claim if result is some(labels) {
+    are_all_spaced(figure, labels) and rules.are_uncrossed(labels)
+  }
+
   match figure.options.slots {
     :even => place_evenly(figure, points, ways)
     :fitted => place_fitted(figure, points, ways)
@@ -308,6 +349,14 @@ fn place(figure: Figure, points: [Point], ways: [Way]) -> List<Label>? {
 // Where even slots would do, their matching is sometimes a better start than dividing the points by
 // lines. So this tries both, and keeps the shorter leaders.
 fn place_fitted(figure: Figure, points: [Point], ways: [Way]) -> List<Label>? {
+  proved require every point in points { is_valid_point(figure.frame, point) }
+  claim if ways.is_empty() and figure.options.leaders is :straight { result is not none }
+  claim if ways.is_empty() and geometry.are_scattered(points.map(point => point.position())) {
+    result is not none
+  }
+
+  claim if result is some(labels) { fitted.keep_rules(figure, points, labels) }
+
   if fitted.in_line(figure, points) is some(labels) { return labels }
 
   divided = fitted.route(figure, points, ways)

@@ -97,6 +97,8 @@ fn untangle(figure: Figure, points: [Point], edit assigned: [Slot]) {
 
 pub fn has_crossing(figure: Figure, points: [Point], assigned: [Slot]) -> Bool {
   require assigned.size == points.size
+  proved require every point in points { is_valid_point(figure.frame, point) }
+  claim result or every i in 0..points.size { avoids_first(figure, points, assigned, i, i) }
 
   for i in 0..points.size {
     line = leader(figure, points[i], assigned[i])

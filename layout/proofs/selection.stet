@@ -70,6 +70,10 @@ spec fn are_all_spaced(figure: Figure, labels: [Label]) -> Bool {
   }
 }
 
+spec fn all_keep_to_sides(figure: Figure, labels: [Label]) -> Bool {
+  every label in labels { rules.keeps_to_side(figure.frame, label) }
+}
+
 // The figure may have a wider gap than the one that was given, but it has the same slots.
 pub proof fn slots_run_out_at_any_gap(
   figure: Figure,
