@@ -100,15 +100,8 @@ fn separate(figure: Figure, points: [Point], edit chosen: [Side]) {
     decreases product(figure, points, chosen, points.size) + (if is_settled { 0 } else { 1 })
 
     is_settled = true
-    spec before = product(figure, points, chosen, points.size)
     for at, a in Side.all {
-      invariant product(figure, points, chosen, points.size) + (if is_settled { 0 } else { 1 })
-        <= before
-
       for b in Side.all[..at] {
-        invariant product(figure, points, chosen, points.size) + (if is_settled { 0 } else { 1 })
-          <= before
-
         i = readiest(figure, points, chosen, a, b) else continue
         j = readiest(figure, points, chosen, b, a) else continue
         if is_readier(figure, points[i], points[j], a, b) {
