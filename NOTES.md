@@ -1,7 +1,12 @@
 # Notes
 
 ## Open questions
-None. The owner has settled these:
+- **Should `leader_spacing` hold short fitted labels apart?** Today it doesn't. If a label and its
+  `label_spacing` take less than `leader_spacing`, neighbors may still be in line or pressed
+  together, and their right-angled leaders are then that close. Small even slots do the same, and
+  the default options rule it out.
+
+The owner has settled these:
 - **`even` slots are one size.** All are as large as the largest label that's shown, so one tall
   label means fewer slots on the left and right, and one wide label means fewer at the top and
   bottom. `fitted` slots are the answer for labels of mixed sizes.
@@ -62,8 +67,10 @@ With `fitted` slots:
 - If every label can be in line on its nearest allowed side, that's the layout. Of equally near
   sides, the order is left, right, top, bottom.
 - Otherwise a label is out of line only as far as a neighbor, the side's end or another leader makes
-  it. On scattered points that get labels either way, leaders are no longer on average than `even`'s.
+  it. On scattered points that get labels either way, leaders are no longer on average than
+  `even`'s.
 - Labels don't overhang the frame in both directions, unless all are in line and none overlap.
+- Labels that want the same place share the distance that they have to move, where leaders allow.
 
 With either:
 - A leader ends at the middle of its label's near edge.

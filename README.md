@@ -46,6 +46,7 @@ demo/main.stet draws a labeled bicycle, and shows how to turn a layout into SVG:
     stet build demo/main.stet -o tmp/demo
     tmp/demo > tmp/all-sides.svg
     tmp/demo right_angled right > tmp/with-key.svg
+    tmp/demo fitted left right > tmp/fitted.svg
 
 ## What you give
 Coordinates are whole numbers of up to a billion, in any unit, and y grows downward. For finer
@@ -64,11 +65,29 @@ need a track of their own between the frame and one side's labels, with the larg
 | `label_spacing` | 6 | 0 | Between neighboring labels on a side, and in the key |
 | `leader_spacing` | 6 | 1 | Between right-angled leaders, where the points leave room |
 | `marker_size` | 16 | 1 | A marker's width and height |
-
-Every slot is as large as the largest label that's shown, so labels of similar sizes fit best.
+| `slots` | `:even` | | Or `:fitted`, so that each label takes only the room that it needs |
 
 A figure that would have any marker is laid out, key included, as if `gap` were at least half of
 `marker_size`, rounded up. A figure that would have none keeps your `gap`.
+
+## Even or fitted slots
+`:even` slots are all as large as the largest label that's shown, and are spread evenly along each
+side. Choose them for labels of similar sizes in tidy rows, or when speed matters most.
+
+Choose `:fitted` when sizes are mixed, such as short names and a note of several lines, or when you
+want leaders without needless jogs.
+- A label takes its own height on the left or right, and its own width at the top or bottom, and
+  stays between its side's ends. One that's longer than its side is centered there, alone.
+- Points take turns from most to least important. Once one finds no room, it and all after it are
+  markers. That never leaves fewer labels than `:even` does, unless a point is `:crowded`.
+- A label is in line with its point, unless a neighbor, the side's end or another leader is in the
+  way. If all can be in line on their nearest sides, they are.
+
+One side is filled until the next label doesn't fit. With more, the division isn't perfect. Take 60
+scattered points in a 600 by 400 frame with all four sides, and labels 40 to 130 wide, of which
+three in five are 20 high and the rest 34 or 76. Over 200 such figures, labels and the spacing
+between them **fill 93% of the sides' length** on average, with either style of leader. That's 33
+labels where `:even` has 16. If all the points are equally important, it's 94%, and 41 to 35.
 
 ## What you get
 - `callouts` has a label or a marker for each point, in the order that you gave them. A marker's
@@ -85,10 +104,15 @@ With scattered points, 100 labels take about a millisecond, 1,000 a tenth of a s
 over a minute and 450 MB. 100,000 `:no_slot` markers add about a fifth of a second if many have to
 move, and less if they're all at one spot. A million add up to 3 seconds and 900 MB.
 
+Fitted slots take longer: up to 10 milliseconds for 100 labels, about a second for 1,000, and 25 to
+50 seconds for 10,000 of mixed sizes. If even slots would hold the labels too, add the time for
+those, since that layout is tried as a start.
+
 Each `:crowded` point means routing again, so a dense clump with right-angled leaders is much
 slower: about 2 seconds for 300 points, and 30 to 90 for 1,000. Even with only 200 slots, a clump of
 10,000 can take 25 seconds. The time doubles if `gap` has to grow just for `:crowded` markers.
-Straight leaders don't have those costs.
+Straight leaders don't have those costs. Fitted slots about double a clump's time, and are routed
+twice whenever `gap` has to grow.
 
 ## Where markers go
 1. Markers are taken from most to least important, and equals in the order given. Each stays
@@ -102,7 +126,8 @@ A place is clear if a marker there overlaps no label and no marker that has stay
 no labeled point strictly inside it. Edges may touch, and it may be outside the frame.
 
 ## How sure you can be
-**Proved,** for both styles of leader. The claims are on `arrange`, and layout/rules.stet defines
+**Proved,** for both styles of leader and both kinds of slot, though with fitted slots some of it
+rests on the checks in the next list. The claims are on `arrange`, and layout/rules.stet defines
 their terms. Every call ends, with all its exchanges of slots, and in every call that returns:
 - Input is refused only if a point is outside the frame or a number is out of range.
 - Every point gets exactly one label or one marker. The markers are numbered from 1, and each has
@@ -111,14 +136,16 @@ their terms. Every call ends, with all its exchanges of slots, and in every call
 - A marker is at most `marker_size`, in x and in y, from being centered on its point. A `buried` one
   is centered, and has no clear place within that limit.
 - No label overlaps another or the picture, and those on one side are `label_spacing` apart.
+- A fitted label is between its side's ends, unless it's longer than that side. Then it's centered.
 - No two leaders cross or touch, except that points at the same spot share their start. That's
   stated as having no point in common, so it doesn't depend on the code's own test for a crossing.
 - A label has the size you gave, and is at least `gap` beyond a side you allowed. Its leader has the
   style you chose, runs from its own point to the middle of the label's near edge, and passes
   through no label, nor the key.
 - No point is a `:no_slot` marker while a less important point has a label. Nor is it one unless the
-  slots ran out for it, or for a point that's at least as important: with slots large enough for
-  that label and those that are shown, the allowed sides have none to spare.
+  slots ran out for it, or for a point that's at least as important: with even slots large enough
+  for that label and those that are shown, the allowed sides have none to spare. That fitted slots
+  find more room than that is only tested.
 - With straight leaders, no point is `:crowded`. With right-angled ones, a point is only `:crowded`
   if two points share an x or a y, out of itself and the labeled ones that are at least as
   important.
@@ -131,30 +158,42 @@ call takes, or that it can't panic.
 **Checked on every call,** which would panic rather than return a bad layout:
 - The `graph` library's matching gives each point a slot of its own. The library doesn't claim that,
   and the proofs rely on it.
+- Fitted labels keep to their allowed sides and don't overlap, and their leaders don't cross. The
+  search for their places isn't proved, but it's proved that only a layout that keeps those rules
+  gets past the check.
+- Fitted slots have a layout wherever even ones have room, and with straight leaders, for all the
+  points that found room. So they do with right-angled ones, if no two points share an x or a y.
 - No number overflows, no index is out of range, and a lane that was found once is found again.
 
 **Only tested:**
 - That valid input passes those checks. The tests have random figures at five scales, and figures
   with every number at its limit.
-- That leaders are short, compared with a separate search for the best matching, on figures of up to
-  40 points. Straight leaders have the least total length. So do right-angled ones, if the points
-  are `leader_spacing` apart in both x and y, and they're within a tenth of it for scattered points,
-  a menu, a keypad or a toolbar. That leaves out any growth of `gap`, which can add nearly half as
-  much again when many leaders go to one side. In a figure with a tight clump their length isn't
-  tested.
+- Who gets a fitted label: the order of equals, that one side takes just what it holds, that two
+  opposite sides take what NOTES.md promises, and that there are no fewer labels than with `:even`.
+  Also that mixed labels fill over nine tenths of four sides.
+- That fitted labels are in line if all can be, and that any other can neither be put in line nor
+  moved a unit nearer. Their leaders are no longer on average than with `:even`, for each choice of
+  sides. 100 take under a tenth of a second, and 1,000 under 5 seconds.
+- That leaders to even slots are short, compared with a separate search for the best matching, on
+  figures of up to 40 points. Straight leaders have the least total length. So do right-angled ones,
+  if the points are `leader_spacing` apart in both x and y, and they're within a tenth of it for
+  scattered points, a menu, a keypad or a toolbar. That leaves out any growth of `gap`, which can
+  add nearly half as much again when many leaders go to one side. In a figure with a tight clump
+  their length isn't tested.
 - That few points are `:crowded` where some do line up. The proof allows any number, once two more
   important points share an x or a y. In the tests every control of a menu, a keypad, a toolbar or a
-  grid gets a label, and a tight clump gets no fewer than it does today. A point also gets one if
-  it has a clear way to a spare slot when its turn comes.
-- That as many equally important points get labels as any slot size allows, if none is `:crowded`.
-  The proof would let one large label push out all of its equals.
+  grid gets a label, and with even slots a tight clump gets no fewer than today. A point also gets
+  one if it has a clear way to a spare slot when its turn comes.
+- That as many equally important points get even slots as any slot size allows, if none is
+  `:crowded`. The proof would let one large label push out all of its equals.
 - That right-angled leaders keep `leader_spacing`, for points that are that far apart in both x and
   y, and for a small menu, keypad or toolbar with a clump elsewhere. Where a leader has to squeeze
-  past others, they can be as little as 1 apart.
+  past others, they can be as little as 1 apart. They're also as close as their labels' middles.
 - That right-angled leaders have one bend where there's room, on a few examples.
 - Which markers stay centered, and that each of the others takes the nearest clear place in its
   turn, off the labeled points. That's compared with a search of every place, on small figures.
-- That 100,000 `:no_slot` markers take under 5 seconds, in six patterns and four sizes.
+- That 100,000 `:no_slot` markers take under 5 seconds, in six patterns and four sizes, and
+  at one size with fitted slots.
 - That a narrow `gap` grows no more than it has to, and only in a figure that would have a marker.
 - Which of equally important points become markers, the order of the markers' numbers, and the
   key's columns.
