@@ -1,10 +1,12 @@
 # Notes
 
 ## Open questions
-- **Should `leader_spacing` hold short fitted labels apart?** Today it doesn't. If a label and its
-  `label_spacing` take less than `leader_spacing`, neighbors may still be in line or pressed
-  together, and their right-angled leaders are then that close. Small even slots do the same, and
-  the default options rule it out.
+- **May two points share a number,** as two bolts that are both item 17 might? Today the later one
+  is refused, even if both would get labels. Each number is in the key once (rule 3), and an entry
+  names one point, so sharing would need a new kind of entry.
+- **May an automatic marker take the number of a point that has a label?** Today it doesn't, since a
+  reader would take marker 17 for the manual's item 17. So numbering a point that gets a label can
+  raise the automatic numbers, and leave a gap in the key.
 
 The owner has settled these:
 - **`even` slots are one size.** All are as large as the largest label that's shown, so one tall
@@ -26,6 +28,9 @@ The owner has settled these:
 - **Markers stay as they are.** A centered one may cover a labeled point, though one that moves
   keeps off them. A label with no width or height is still in a moving one's way. A narrow `gap` may
   mean routing twice.
+- **`leader_spacing` doesn't hold short fitted labels apart.** If a label and its `label_spacing`
+  take less than `leader_spacing`, neighbors may still be in line or pressed together, and their
+  right-angled leaders are then that close. Small even slots do the same.
 
 ## Rules that must always hold
 1. No label covers another label or the picture, whatever their sizes. That goes for the key too.
@@ -40,6 +45,8 @@ The owner has settled these:
 10. A marker is never more than `marker_size`, in x or in y, from being centered on its own point.
 11. A fitted label never passes the ends of its side, unless it's longer than that side.
 12. `fitted` never labels fewer points than `even`, unless one of the two has a `crowded` point.
+13. A marker whose point was given a number never shows any other.
+14. Numbers never change which points get labels, or where labels, leaders and markers go.
 
 ## Other rules
 With `even` slots:
@@ -82,6 +89,9 @@ With either:
 - Rather than leave a point `crowded`, leaders may be longer than the shortest, or closer than
   `leader_spacing`. The points nearest to it give up their spacing first, and others only if that
   isn't enough.
-- Markers are numbered by their points' positions, from top to bottom and then from left to right,
-  wherever the markers move to.
-- The key starts `gap` below the rest, and runs down as many columns as fit the figure's width.
+- A point's number is refused if it's below 1, above a billion or the same as an earlier point's,
+  whether or not the point would get a label.
+- Markers without a number take the lowest ones that no point was given. They take them by their
+  points' positions, from top to bottom and then from left to right, wherever the markers move to.
+- The key starts `gap` below the rest, and runs from the lowest number to the highest, down as many
+  columns as fit the figure's width. Gaps in the numbers take no room.
