@@ -31,7 +31,7 @@ pub type MarkerReason = results.MarkerReason
 pub type KeyEntry = results.KeyEntry
 
 // Lays out a label or a numbered marker for each point in the frame. It fails if a point is outside
-// the frame, or a number is out of range.
+// the frame, a number is out of range, or two points have the same number.
 pub fn arrange(frame: Rect, points: [Point], options: Options = Options {}) -> Layout
     fails Problem {
   claim if succeeds { result.callouts.size == points.size }

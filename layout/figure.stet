@@ -5,8 +5,19 @@ import ./geometry { Position, Rect }
 // by.
 pub const max_units = 1_000_000_000
 
-// A spot in the picture, and the size of its label. A higher importance gets a slot sooner.
-pub data Point { x: Int, y: Int, label_width: Int, label_height: Int, importance: Int = 0 }
+// A spot in the picture, and the size of its label.
+pub data Point {
+  x: Int,
+  y: Int,
+  label_width: Int,
+  label_height: Int,
+
+  // A higher importance gets a slot sooner.
+  importance: Int = 0,
+
+  // The part's own number, from 1 to a billion. No two points may have the same one.
+  number: Int? = none,
+}
 
 pub fn Point.position(self) -> Position { Position { x: @x, y: @y } }
 
@@ -40,8 +51,14 @@ pub data Options {
   slots: SlotStyle = :even,
 }
 
-// Why the input was refused. A number is the position of a point in the caller's list.
-pub type Problem = bad_frame | bad_option(Text) | outside_frame(Int) | bad_label_size(Int)
+// Why the input was refused. Each Int is the position of a point in the caller's list.
+pub type Problem =
+  | bad_frame
+  | bad_option(Text)
+  | outside_frame(Int)
+  | bad_label_size(Int)
+  | bad_number(Int)
+  | repeated_number(Int)
 
 pub Problem is Shown {
   fn text(self) -> Text {
@@ -51,6 +68,8 @@ pub Problem is Shown {
       :bad_option(name) => "the option {name} is out of range"
       :outside_frame(index) => "point {index} is outside the frame"
       :bad_label_size(index) => "point {index}'s label needs a width and height from 0 to {limit}"
+      :bad_number(index) => "point {index}'s number has to be from 1 to {limit}"
+      :repeated_number(index) => "point {index} has the same number as an earlier point"
     }
   }
 }
@@ -72,7 +91,17 @@ pub spec fn is_valid(frame: Rect, points: [Point], options: Options) -> Bool {
     and 0 <= options.label_spacing <= max_units
     and 1 <= options.leader_spacing <= max_units
     and 1 <= options.marker_size <= max_units
-    and every point in points { is_valid_point(frame, point) }
+    and (every point in points { is_valid_point(frame, point) })
+    and have_usable_numbers(points)
+}
+
+// Each number that's given is in range, and belongs to just one point.
+pub spec fn have_usable_numbers(points: [Point]) -> Bool {
+  every i, point in points {
+    if point.number is some(number) {
+      1 <= number <= max_units and every j in 0..i { points[j].number != point.number }
+    }
+  }
 }
 
 pub spec fn is_valid_point(frame: Rect, point: Point) -> Bool {
@@ -97,11 +126,17 @@ pub fn Figure.new(frame: Rect, points: [Point], options: Options) -> Figure fail
   if not is_in_range(options.leader_spacing, 1) { fail :bad_option("leader_spacing") }
   if not is_in_range(options.marker_size, 1) { fail :bad_option("marker_size") }
 
+  var numbers = Set<Int>()
   for index, point in points {
     if not frame.contains(point.position()) { fail :outside_frame(index) }
     if not (is_in_range(point.label_width, 0) and is_in_range(point.label_height, 0)) {
       fail :bad_label_size(index)
     }
+
+    // The key has each number once, and it isn't known yet which points will be in it.
+    number = point.number else continue
+    if not is_in_range(number, 1) { fail :bad_number(index) }
+    if not numbers.add(number) { fail :repeated_number(index) }
   }
 
   Figure { frame, points, options }

@@ -14,6 +14,21 @@ test "a label's size is checked" {
   expect Figure(frame, [point], Options {}) fails :bad_label_size(0)
 }
 
+test "a point's number is from 1 to a billion" {
+  expect Figure(frame, [Point { ..corner, number: each(1, max_units) }], Options {}).points.size
+    == 1
+
+  number = each(0, -3, max_units + 1, Int.min_value(), Int.max_value())
+  expect Figure(frame, [corner, Point { ..corner, number }], Options {}) fails :bad_number(1)
+  expect "{Problem.bad_number(1)}" == "point 1's number has to be from 1 to 1,000,000,000"
+}
+
+test "the first point to repeat a number is named" {
+  (five, six) = (Point { ..corner, number: 5 }, Point { ..corner, number: 6 })
+  expect Figure(frame, [six, corner, five, corner, six, five], Options {}) fails :repeated_number(4)
+  expect "{Problem.repeated_number(4)}" == "point 4 has the same number as an earlier point"
+}
+
 test "an empty or enormous frame is refused" {
   bad = each(
     Rect { ..frame, width: 0 },
