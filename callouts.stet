@@ -9,6 +9,7 @@ import ./layout/figure { Figure }
 import ./layout/geometry { encloses }
 import ./layout/key
 import ./layout/markers
+import ./layout/numbering
 import ./layout/results
 import ./layout/rules
 import ./layout/selection
@@ -60,6 +61,15 @@ pub fn arrange(frame: Rect, points: [Point], options: Options = Options {}) -> L
   claim if succeeds { rules.markers_are_apart(result.callouts) }
   claim if succeeds { rules.buried_markers_have_no_place(points, result.callouts) }
   claim if succeeds { rules.key_matches_markers(result.callouts, result.key) }
+  claim if succeeds { rules.given_numbers_are_shown(points, result.callouts) }
+  claim if succeeds {
+    rules.automatic_numbers_are_lowest_free(points, result.callouts)
+  }
+
+  claim if succeeds and points.all(point => point.number is none) {
+    every at, entry in result.key { entry.number == at + 1 }
+  }
+
   claim if succeeds {
     rules.markers_match_points(points, options.marker_size, result.callouts)
   }
@@ -83,8 +93,9 @@ pub fn arrange(frame: Rect, points: [Point], options: Options = Options {}) -> L
     outcomes = selection.choose(checked)
   }
 
-  marked = markers.unlabeled(points, outcomes)
-  callouts = markers.complete(checked, outcomes, marked)
+  var marked = markers.unlabeled(points, outcomes)
+  numbers = numbering.assign(checked, marked)
+  callouts = markers.complete(checked, outcomes, numbers)
   proof selection.slots_run_out_at_any_gap(checked, outcomes, options, callouts)
 
   var bounds = frame
@@ -95,7 +106,8 @@ pub fn arrange(frame: Rect, points: [Point], options: Options = Options {}) -> L
     bounds = bounds.union(callout.rect())
   }
 
-  entries = key.lay_out(checked, marked, bounds)
+  marked.sort_by_int(index => numbers[index])
+  entries = key.lay_out(checked, marked, numbers, bounds)
   spec above_key = bounds
   for entry in entries {
     invariant encloses(bounds, above_key)

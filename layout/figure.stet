@@ -15,7 +15,8 @@ pub data Point {
   // A higher importance gets a slot sooner.
   importance: Int = 0,
 
-  // The part's own number, from 1 to a billion. No two points may have the same one.
+  // What its marker shows, if it gets one. It's from 1 to a billion, and no other point may have
+  // it. Without one, a marker is numbered automatically.
   number: Int? = none,
 }
 

@@ -4,11 +4,14 @@ import ./geometry { Rect, bottom_of }
 import ./results { KeyEntry }
 import ./rules
 
-// Lists the marked points under `above`, in as many columns as fit its width. The numbers run down
-// each column.
-pub fn lay_out(figure: Figure, marked: [Int], above: Rect) -> List<KeyEntry> {
+// Lists the marked points under `above`, in as many columns as fit its width. The entries run down
+// each column. `numbers` has an item for each of the figure's points.
+pub fn lay_out(figure: Figure, marked: [Int], numbers: [Int], above: Rect) -> List<KeyEntry> {
   claim result.size == marked.size
-  claim every at, entry in result { entry.number == at + 1 and entry.point == marked[at] }
+  claim every at, entry in result {
+    entry.number == numbers[marked[at]] and entry.point == marked[at]
+  }
+
   claim every entry in result { min(entry.badge.y, entry.rect.y) >= bottom_of(above) }
   claim rules.entries_are_apart(result)
   claim rules.key_matches_points(figure.points, figure.options.marker_size, result)
@@ -27,7 +30,10 @@ pub fn lay_out(figure: Figure, marked: [Int], above: Rect) -> List<KeyEntry> {
   var entries = List<KeyEntry>(), x = above.x, y = top
   for at, index in marked {
     invariant entries.size == at and y >= top and rules.entries_are_apart(entries)
-    invariant every i, entry in entries { entry.number == i + 1 and entry.point == marked[i] }
+    invariant every i, entry in entries {
+      entry.number == numbers[marked[i]] and entry.point == marked[i]
+    }
+
     invariant every entry in entries { min(entry.badge.y, entry.rect.y) >= top }
     invariant are_all_before(entries, x, y, column_pitch)
 
@@ -35,7 +41,7 @@ pub fn lay_out(figure: Figure, marked: [Int], above: Rect) -> List<KeyEntry> {
     height = figure.points[index].label_height
     line_height = max(height, badge_size)
     entries.push(KeyEntry {
-      number: at + 1,
+      number: numbers[index],
       point: index,
       badge: Rect {
         x,

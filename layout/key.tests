@@ -9,7 +9,7 @@ fn key_under(width: Int) -> List<KeyEntry> {
     label_height,
   })
 
-  lay_out(Figure(frame, points, Options {}), [0, 1, 2], frame)
+  lay_out(Figure(frame, points, Options {}), [0, 1, 2], [1, 2, 3], frame)
 }
 
 test "entries run down as many columns as fit" {

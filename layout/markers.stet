@@ -25,31 +25,27 @@ pub fn unlabeled(points: [Point], outcomes: [Outcome]) -> List<Int> {
   marked
 }
 
-// Returns each point's callout. The marked points are numbered from 1.
-pub fn complete(figure: Figure, outcomes: [Outcome], marked: [Int]) -> List<Callout> {
-  proved require outcomes.size == figure.points.size
+// Returns each point's callout. `numbers` has an item for each point too.
+pub fn complete(figure: Figure, outcomes: [Outcome], numbers: [Int]) -> List<Callout> {
+  proved require outcomes.size == figure.points.size and numbers.size == outcomes.size
   proved require centered_markers_cover_no_label(figure, outcomes)
-  proved require lists_each_marker_once(marked, outcomes)
   claim result.size == outcomes.size
   claim result.count(callout => callout is :label(_))
     == outcomes.count(outcome => outcome is :label(_))
   claim rules.markers_match_points(figure.points, figure.options.marker_size, result)
   claim rules.markers_cover_no_label(result) and rules.markers_are_apart(result)
   claim rules.buried_markers_have_no_place(figure.points, result)
-  claim every at, index in marked { result[index] is :marker(marker) and marker.number == at + 1 }
   claim every i in 0..result.size {
     match result[i] {
       :label(label) => outcomes[i] is :label(chosen) and chosen == label
-      :marker(marker) => outcomes[i] is :marker(reason) and reason == marker.reason
+      :marker(marker) =>
+        outcomes[i] is :marker(reason) and reason == marker.reason and marker.number == numbers[i]
     }
   }
 
-  points = figure.points
-  var numbers = List.filled(points.size, 0)
-  for at, index in marked { numbers[index] = at + 1 }
   places = settle(figure, outcomes)
 
-  List<Callout>.filled_by(points.size, index => match outcomes[index] {
+  List<Callout>.filled_by(outcomes.size, index => match outcomes[index] {
     :label(label) => :label(label)
     :marker(reason) => :marker(Marker {
       number: numbers[index],

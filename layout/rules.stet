@@ -257,19 +257,46 @@ pub spec fn are_aligned_rivals(points: [Point], i: Int, a: Int, b: Int) -> Bool 
     and min(points[a].importance, points[b].importance) >= points[i].importance
 }
 
-// The key is numbered from 1 with no gaps, and its entries and the markers name each other.
+// The key's numbers rise, so none is there twice, and its entries and the markers name each other.
 pub spec fn key_matches_markers(callouts: [Callout], key: [KeyEntry]) -> Bool {
   (every at, entry in key {
-    entry.number == at + 1
+    (every before in 0..at { key[before].number < entry.number })
       and 0 <= entry.point < callouts.size
       and callouts[entry.point] is :marker(marker)
       and marker.number == entry.number
   })
     and every index, callout in callouts {
-      if callout is :marker(marker) {
-        1 <= marker.number <= key.size and key[marker.number - 1].point == index
+      if callout is :marker(_) {
+        any entry in key { entry.point == index }
       }
     }
+}
+
+// A marker whose point was given a number shows that one.
+pub spec fn given_numbers_are_shown(points: [Point], callouts: [Callout]) -> Bool {
+  callouts.size == points.size and every i, callout in callouts {
+    if callout is :marker(marker) and points[i].number is some(own) { marker.number == own }
+  }
+}
+
+// Any other marker has a number that no point was given, not even one with a label. Those start at
+// 1, and pass over only the numbers that were given.
+pub spec fn automatic_numbers_are_lowest_free(points: [Point], callouts: [Callout]) -> Bool {
+  callouts.size == points.size and every i, callout in callouts {
+    if callout is :marker(marker) and points[i].number is none {
+      marker.number >= 1
+        and not is_given(points, marker.number)
+        and every lower in 1..marker.number { is_given(points, lower) or is_shown(callouts, lower) }
+    }
+  }
+}
+
+pub spec fn is_given(points: [Point], number: Int) -> Bool {
+  any point in points { point.number is some(own) and own == number }
+}
+
+spec fn is_shown(callouts: [Callout], number: Int) -> Bool {
+  any callout in callouts { callout is :marker(marker) and marker.number == number }
 }
 
 // Each marker is at most its own size, in x and in y, from being centered on its point. A buried
