@@ -1,10 +1,14 @@
 // Prints a labeled bicycle as an SVG file. Its arguments may name a leader style (straight or
 // right_angled), the kind of slots (even or fitted) and the sides to use (left, right, top,
-// bottom).
+// bottom). With `numbered`, the parts have their own numbers, from 1 in the order that they're
+// listed.
 import callouts { Layout, LeaderStyle, Options, Point, Rect, Side, SlotStyle }
 import markup
 
 data Part { name: Text, x: Int, y: Int, importance: Int }
+
+// What the arguments ask for.
+data Request { options: Options, is_numbered: Bool }
 
 const parts: List<Part> = [
   Part { name: "Saddle", x: 168, y: 52, importance: 3 },
@@ -34,6 +38,15 @@ const bicycle: Html = embed "bicycle.svg"
 fn point_for(part: Part) -> Point {
   label_width = 8 * part.name.char_count() + 12
   Point { x: part.x, y: part.y, label_width, label_height: 22, importance: part.importance }
+}
+
+fn points_for(request: Request) -> List<Point> {
+  var points = parts.map(point_for)
+  if request.is_numbered {
+    for index, edit point in points { point.number = index + 1 }
+  }
+
+  points
 }
 
 fn draw(layout: Layout) -> Html {
@@ -78,10 +91,12 @@ fn box(rect: Rect, text: Str, radius: Int) -> Html {
     """
 }
 
-fn parse_options(words: [Text]) -> Options? {
-  var options = Options { marker_size: 20 }, sides = List<Side>()
+fn parse_request(words: [Text]) -> Request? {
+  var options = Options { marker_size: 20 }, sides = List<Side>(), is_numbered = false
   for word in words {
-    if Side.from_name(word) is some(side) {
+    if word == "numbered" {
+      is_numbered = true
+    } else if Side.from_name(word) is some(side) {
       sides.push(side)
     } else if SlotStyle.from_name(word) is some(slots) {
       options.slots = slots
@@ -91,15 +106,17 @@ fn parse_options(words: [Text]) -> Options? {
   }
 
   if not sides.is_empty() { options.sides = sides }
-  options
+  Request { options, is_numbered }
 }
 
 fn main() -> u8 {
-  options = parse_options(Env.args().map(argument => "{argument}")) else {
-    Log.line("usage: demo [straight | right_angled] [even | fitted] [left] [right] [top] [bottom]")
+  request = parse_request(Env.args().map(argument => "{argument}")) else {
+    Log.line(
+      "usage: demo [straight | right_angled] [even | fitted] [numbered] [left] [right] [top] [bottom]"
+    )
     return 2
   }
 
-  Console.print(draw(callouts.arrange(frame, parts.map(point_for), options)).text())
+  Console.print(draw(callouts.arrange(frame, points_for(request), request.options)).text())
   0
 }
