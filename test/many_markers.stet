@@ -1,4 +1,4 @@
-// Checks that 100,000 markers take a few seconds at most, however they lie.
+// Checks that 100,000 markers take a few seconds at most, however they lie and are numbered.
 import callouts { Options, Point, Rect, Side, SlotStyle }
 import random
 
@@ -21,18 +21,37 @@ fn position(pattern: Pattern, index: Int, edit rng: random.Rng) -> (Int, Int) {
   }
 }
 
-fn is_quick(pattern: Pattern, sides: [Side], marker_size: Int, slots: SlotStyle = :even) -> Bool {
+type Numbering = automatic | falling | scrambled | half_given
+
+fn number_for(numbering: Numbering, index: Int) -> Int? {
+  match numbering {
+    :automatic => none
+    :falling => 1_000_000_000 - 8_192 * index
+    :scrambled => 1 + index * 618_033_989 % 1_000_000_000
+    // The automatic numbers have to pass over all of these.
+    :half_given => if index % 2 == 0 { 1 + index / 2 } else { none }
+  }
+}
+
+fn is_quick(
+  pattern: Pattern,
+  sides: [Side],
+  marker_size: Int,
+  slots: SlotStyle = :even,
+  numbering: Numbering = :automatic,
+) -> Bool {
   var rng = random.new(1)
   points = List.filled_by(marker_count + 1_000 * sides.size, index => {
     (x, y) = position(pattern, index, edit rng)
-    Point { x, y, label_width: 40, label_height: 20 }
+    Point { x, y, label_width: 40, label_height: 20, number: number_for(numbering, index) }
   })
 
   start = Clock.monotonic()
   layout = callouts.arrange(frame, points, Options { sides, marker_size, slots })
   elapsed = Clock.monotonic() - start
   label_count = points.size - layout.key.size
-  Console.print("{pattern.name}, size {marker_size}, {label_count} {slots.name} labels: {elapsed}")
+  markers = "{pattern.name}, size {marker_size}, {numbering.name}"
+  Console.print("{markers}, {label_count} {slots.name} labels: {elapsed}")
   layout.key.size == marker_count and elapsed <= time_limit
 }
 
@@ -46,6 +65,13 @@ fn main() -> u8 {
     }
 
     if not is_quick(pattern, [:right], 16, :fitted) { status = 1 }
+  }
+
+  for numbering in [Numbering.falling, :scrambled, :half_given] {
+    if not is_quick(:dense, [], 16, :even, numbering) { status = 1 }
+    for slots in SlotStyle.all {
+      if not is_quick(:dense, [:right], 16, slots, numbering) { status = 1 }
+    }
   }
 
   status
