@@ -106,7 +106,8 @@ pub fn arrange(frame: Rect, points: [Point], options: Options = Options {}) -> L
     bounds = bounds.union(callout.rect())
   }
 
-  marked.sort_by_int(index => numbers[index])
+  // Automatic numbers are in order already.
+  if points.any(point => point.number is not none) { marked.sort_by_int(index => numbers[index]) }
   entries = key.lay_out(checked, marked, numbers, bounds)
   spec above_key = bounds
   for entry in entries {
