@@ -97,6 +97,7 @@ pub fn arrange(frame: Rect, points: [Point], options: Options = Options {}) -> L
   numbers = numbering.assign(checked, marked)
   callouts = markers.complete(checked, outcomes, numbers)
   proof selection.slots_run_out_at_any_gap(checked, outcomes, options, callouts)
+  proof numbering.shown_numbers_are_lowest_free(points, marked, numbers, callouts)
 
   var bounds = frame
   for at, callout in callouts {
@@ -109,6 +110,7 @@ pub fn arrange(frame: Rect, points: [Point], options: Options = Options {}) -> L
   // Automatic numbers are in order already.
   if points.any(point => point.number is not none) { marked.sort_by_int(index => numbers[index]) }
   entries = key.lay_out(checked, marked, numbers, bounds)
+  proof numbering.key_lists_each_marker(marked, numbers, callouts, entries)
   spec above_key = bounds
   for entry in entries {
     invariant encloses(bounds, above_key)

@@ -105,6 +105,10 @@ pub spec fn have_usable_numbers(points: [Point]) -> Bool {
   }
 }
 
+pub spec fn is_given(points: [Point], number: Int) -> Bool {
+  any point in points { point.number is some(own) and own == number }
+}
+
 pub spec fn is_valid_point(frame: Rect, point: Point) -> Bool {
   0 <= point.x - frame.x <= frame.width
     and 0 <= point.y - frame.y <= frame.height
@@ -129,6 +133,9 @@ pub fn Figure.new(frame: Rect, points: [Point], options: Options) -> Figure fail
 
   var numbers = Set<Int>()
   for index, point in points {
+    invariant have_usable_numbers(points[..index])
+    invariant every seen: Int { numbers.has(seen) == is_given(points[..index], seen) }
+
     if not frame.contains(point.position()) { fail :outside_frame(index) }
     if not (is_in_range(point.label_width, 0) and is_in_range(point.label_height, 0)) {
       fail :bad_label_size(index)

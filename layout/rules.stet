@@ -1,5 +1,5 @@
 // The rules that a layout keeps, as `arrange` claims them.
-import ./figure { LeaderStyle, Options, Point }
+import ./figure { LeaderStyle, Options, Point, is_given }
 import ./geometry {
   Position, Rect, are_apart, encloses, is_square, is_within, passes_by, stay_apart,
 }
@@ -289,10 +289,6 @@ pub spec fn automatic_numbers_are_lowest_free(points: [Point], callouts: [Callou
         and every lower in 1..marker.number { is_given(points, lower) or is_shown(callouts, lower) }
     }
   }
-}
-
-pub spec fn is_given(points: [Point], number: Int) -> Bool {
-  any point in points { point.number is some(own) and own == number }
 }
 
 spec fn is_shown(callouts: [Callout], number: Int) -> Bool {
