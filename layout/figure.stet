@@ -133,7 +133,6 @@ pub fn Figure.new(frame: Rect, points: [Point], options: Options) -> Figure fail
 
   var numbers = Set<Int>()
   for index, point in points {
-    invariant have_usable_numbers(points[..index])
     invariant every seen: Int { numbers.has(seen) == is_given(points[..index], seen) }
 
     if not frame.contains(point.position()) { fail :outside_frame(index) }

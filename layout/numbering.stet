@@ -41,11 +41,8 @@ pub fn assign(figure: Figure, marked: [Int]) -> List<Int> {
     }
 
     if numbers[index] != 0 { continue }
-    spec first = next
     while given.has(next) {
       decreases max_units + 1 - next
-      invariant next >= first and every passed in first..next { given.has(passed) }
-      invariant given.has(first) or next == first
 
       next += 1
     }

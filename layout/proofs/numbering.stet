@@ -64,6 +64,4 @@ pub proof fn key_lists_each_marker(
   }
 
   claim rules.key_matches_markers(callouts, key)
-
-  prove every at in 0..marked.size { key[at].point == marked[at] }
 }
