@@ -47,11 +47,13 @@ demo/main.stet draws a labeled bicycle, and shows how to turn a layout into SVG:
     tmp/demo > tmp/all-sides.svg
     tmp/demo right_angled right > tmp/with-key.svg
     tmp/demo fitted left right > tmp/fitted.svg
+    tmp/demo numbered right > tmp/numbered.svg
 
 ## What you give
 Coordinates are whole numbers of up to a billion, in any unit, and y grows downward. For finer
 positions, work in tenths of a pixel, say, and scale the options too. `arrange` fails with a
-`Problem` if a point is outside the frame or a number is out of range.
+`Problem` if a point is outside the frame, a number is out of range, or two points have the same
+`number`.
 
 One valid input is known to overflow, and so panic: about 100,000 right-angled leaders that each
 need a track of their own between the frame and one side's labels, with the largest
@@ -69,6 +71,22 @@ need a track of their own between the frame and one side's labels, with the larg
 
 A figure that would have any marker is laid out, key included, as if `gap` were at least half of
 `marker_size`, rounded up. A figure that would have none keeps your `gap`.
+
+## Your own numbers
+Markers are numbered from 1, from top to bottom and then from left to right, so a part's number
+depends on the layout. To match a manual's "item 17", give its point `number: 17`.
+- If that point becomes a marker, for either reason, the marker and its entry in the key show 17. If
+  it gets a label, it has no entry.
+- You can number some points and not others. Markers without a number take the lowest ones that you
+  gave to no point, in the usual order. So no other part's marker shows 17, even if item 17 has a
+  label.
+- The key runs from the lowest number to the highest, and gaps take no room. Don't look up an entry
+  as `key[number - 1]`.
+- A number is from 1 to a billion, or `arrange` fails with `:bad_number`. One that an earlier point
+  has fails with `:repeated_number`. Both give the point's position in your list, and apply to
+  points that would get labels too.
+- Numbers don't change which points get labels, or where labels, leaders and markers go. A marker
+  doesn't grow, so choose a `marker_size` that holds your longest number.
 
 ## Even or fitted slots
 `:even` slots are all as large as the largest label that's shown, and are spread evenly along each
@@ -96,13 +114,14 @@ labels where `:even` has 16. If all the points are equally important, it's 94%, 
   outside it. Less important points may then still have labels.
 - A marker's `buried` is true if it overlaps another and had nowhere to go, so you may want to warn
   the figure's author. Draw markers after the leaders, which may pass behind them.
-- `key` has an entry for each marker, under the figure, with a `badge` for the number and a `rect`
-  for the label.
+- `key` has an entry for each marker, under the figure and in the order of their numbers, with a
+  `badge` for the number and a `rect` for the label.
 - `bounds` holds all of it, and so says how large a canvas you need.
 
 With scattered points, 100 labels take about a millisecond, 1,000 a tenth of a second, and 10,000
 over a minute and 450 MB. 100,000 `:no_slot` markers add about a fifth of a second if many have to
-move, and less if they're all at one spot. A million add up to 3 seconds and 900 MB.
+move, and less if they're all at one spot. A million add up to 3 seconds and 900 MB. Giving
+them your own numbers adds under a tenth of a second for 100,000, and half a second for a million.
 
 Fitted slots take longer: up to 10 milliseconds for 100 labels, about a second for 1,000, and 25 to
 50 seconds for 10,000 of mixed sizes. If even slots would hold the labels too, add the time for
@@ -129,9 +148,12 @@ no labeled point strictly inside it. Edges may touch, and it may be outside the 
 **Proved,** for both styles of leader and both kinds of slot, though with fitted slots some of it
 rests on the checks in the next list. The claims are on `arrange`, and layout/rules.stet defines
 their terms. Every call ends, with all its exchanges of slots, and in every call that returns:
-- Input is refused only if a point is outside the frame or a number is out of range.
-- Every point gets exactly one label or one marker. The markers are numbered from 1, and each has
-  one entry in the key, which names its point and fits its label.
+- Input is refused just when a point is outside the frame, a number is out of range, or two points
+  have the same `number`.
+- Every point gets exactly one label or one marker. Each marker has one entry in the key, which has
+  its number, names its point and fits its label. The key's numbers rise, so none is there twice.
+- A marker whose point has a `number` shows that one. The others have the lowest numbers, from 1,
+  that no point was given.
 - No marker covers any part of a label, and no two overlap unless one of them is `buried`.
 - A marker is at most `marker_size`, in x and in y, from being centered on its point. A `buried` one
   is centered, and has no clear place within that limit.
@@ -193,7 +215,10 @@ call takes, or that it can't panic.
 - Which markers stay centered, and that each of the others takes the nearest clear place in its
   turn, off the labeled points. That's compared with a search of every place, on small figures.
 - That 100,000 `:no_slot` markers take under 5 seconds, in six patterns and four sizes, and
-  at one size with fitted slots.
+  at one size with fitted slots or with numbers of their own.
+- That numbers change no label, leader or marker's place, and that gaps in them take no room in the
+  key. That's compared with the same random figures without numbers, or without gaps. Also which
+  point a `Problem` names.
 - That a narrow `gap` grows no more than it has to, and only in a figure that would have a marker.
-- Which of equally important points become markers, the order of the markers' numbers, and the
+- Which of equally important points become markers, the order of the automatic numbers, and the
   key's columns.
