@@ -110,8 +110,8 @@ labels where `:even` has 16. If all the points are equally important, it's 94%, 
 ## What you get
 - `callouts` has a label or a marker for each point, in the order that you gave them. A marker's
   `reason` is `:no_slot`, or `:crowded` if no right-angled leaders were found for its point and the
-  more important ones together. That takes a tight clump, whose leaders may also wall off a point
-  outside it. Less important points may then still have labels.
+  more important ones together. That takes a tight clump or a large grid, whose leaders may also
+  wall off a point outside it. Less important points may then still have labels.
 - A marker's `buried` is true if it overlaps another and had nowhere to go, so you may want to warn
   the figure's author. Draw markers after the leaders, which may pass behind them.
 - `key` has an entry for each marker, under the figure and in the order of their numbers, with a
@@ -145,11 +145,12 @@ A place is clear if a marker there overlaps no label and no marker that has stay
 no labeled point strictly inside it. Edges may touch, and it may be outside the frame.
 
 ## How sure you can be
-**Proved,** for both styles of leader and both kinds of slot, though with fitted slots some of it
-rests on the checks in the next list. The claims are on `arrange`, and layout/rules.stet defines
-their terms. Every call ends, with all its exchanges of slots, and in every call that returns:
-- Input is refused just when a point is outside the frame, a number is out of range, or two points
-  have the same `number`.
+**Proved,** for both styles of leader and both kinds of slot. With fitted slots, the rules on where
+labels and leaders go hold because they're checked on every call, as the next list says. The claims
+are on `arrange`, and layout/rules.stet defines their terms. No call runs forever, and unless it
+panics:
+- Input is refused just when a point is outside the frame, two points have the same `number`, or a
+  coordinate, size, option or `number` is out of range.
 - Every point gets exactly one label or one marker. Each marker has one entry in the key, which has
   its number, names its point and fits its label. The key's numbers rise, so none is there twice.
 - A marker whose point has a `number` shows that one. The others have the lowest numbers, from 1,
@@ -159,18 +160,18 @@ their terms. Every call ends, with all its exchanges of slots, and in every call
   is centered, and has no clear place within that limit.
 - No label overlaps another or the picture, and those on one side are `label_spacing` apart.
 - A fitted label is between its side's ends, unless it's longer than that side. Then it's centered.
-- No two leaders cross or touch, except that points at the same spot share their start. That's
-  stated as having no point in common, so it doesn't depend on the code's own test for a crossing.
+- No two leaders cross or touch, except that points at the same spot share their start. That
+  they're short, or keep `leader_spacing`, is only tested.
 - A label has the size you gave, and is at least `gap` beyond a side you allowed. Its leader has the
   style you chose, runs from its own point to the middle of the label's near edge, and passes
   through no label, nor the key.
-- No point is a `:no_slot` marker while a less important point has a label. Nor is it one unless the
-  slots ran out for it, or for a point that's at least as important: with even slots large enough
-  for that label and those that are shown, the allowed sides have none to spare. That fitted slots
-  find more room than that is only tested.
-- With straight leaders, no point is `:crowded`. With right-angled ones, a point is only `:crowded`
-  if two points share an x or a y, out of itself and the labeled ones that are at least as
-  important.
+- No point is a `:no_slot` marker while a less important point has a label.
+- A point is only a `:no_slot` marker if the slots ran out for it, or for one that's at least as
+  important. The proof counts even slots that are large enough for that label and all those shown.
+  If such a slot is both wider and taller than the frame, and the left or right is allowed, the top
+  and bottom count as having none. That fitted slots find more room is only tested.
+- With straight leaders, no point is `:crowded`. With right-angled ones, take a `:crowded` point and
+  the labeled points that are at least as important: some two of them share an x or a y.
 - No part of the key covers another part, the picture, a label or a marker.
 - `bounds` holds the frame, the labels, the leaders, the markers and the key.
 
@@ -180,12 +181,14 @@ call takes, or that it can't panic.
 **Checked on every call,** which would panic rather than return a bad layout:
 - The `graph` library's matching gives each point a slot of its own. The library doesn't claim that,
   and the proofs rely on it.
-- Fitted labels keep to their allowed sides and don't overlap, and their leaders don't cross. The
-  search for their places isn't proved, but it's proved that only a layout that keeps those rules
-  gets past the check.
-- Fitted slots have a layout wherever even ones have room, and with straight leaders, for all the
-  points that found room. So they do with right-angled ones, if no two points share an x or a y.
-- No number overflows, no index is out of range, and a lane that was found once is found again.
+- Fitted labels are on allowed sides, stay between the ends or are centered, keep `label_spacing`
+  and don't overlap, and their leaders don't cross. The search for their places isn't proved, but
+  it's proved that only a layout that keeps those rules gets past the check.
+- Fitted slots find room wherever even ones would, and each label that finds room gets a place,
+  unless its point is `:crowded`. So with fitted slots, the rules on when a point may be `:no_slot`
+  or `:crowded` rest on a check too.
+- No arithmetic overflows, no index is out of range, and a leader's route that was found once is
+  found again.
 
 **Only tested:**
 - That valid input passes those checks. The tests have random figures at five scales, and figures
@@ -201,21 +204,25 @@ call takes, or that it can't panic.
   if the points are `leader_spacing` apart in both x and y, and they're within a tenth of it for
   scattered points, a menu, a keypad or a toolbar. That leaves out any growth of `gap`, which can
   add nearly half as much again when many leaders go to one side. In a figure with a tight clump
-  their length isn't tested.
+  their length isn't tested. A few points that nearly line up can also make right-angled leaders
+  half as long again as they need be (REVIEWS.md, bug 1).
 - That few points are `:crowded` where some do line up. The proof allows any number, once two more
-  important points share an x or a y. In the tests every control of a menu, a keypad, a toolbar or a
-  grid gets a label, and with even slots a tight clump gets no fewer than today. A point also gets
-  one if it has a clear way to a spare slot when its turn comes.
+  important points share an x or a y. In the tests all 20 controls of a menu, a keypad, a toolbar or
+  a grid get labels, and with even slots a tight clump gets no fewer than today. A point also gets
+  one if it has a clear way to a spare slot when its turn comes. But a large grid can be as crowded
+  and as slow as a clump, even with its points 40 apart.
 - That as many equally important points get even slots as any slot size allows, if none is
   `:crowded`. The proof would let one large label push out all of its equals.
 - That right-angled leaders keep `leader_spacing`, for points that are that far apart in both x and
   y, and for a small menu, keypad or toolbar with a clump elsewhere. Where a leader has to squeeze
   past others, they can be as little as 1 apart. They're also as close as their labels' middles.
+  With fitted slots, two points that nearly line up can have leaders 1 apart, though there's room
+  (REVIEWS.md, bug 2).
 - That right-angled leaders have one bend where there's room, on a few examples.
 - Which markers stay centered, and that each of the others takes the nearest clear place in its
   turn, off the labeled points. That's compared with a search of every place, on small figures.
-- That 100,000 `:no_slot` markers take under 5 seconds, in six patterns and four sizes, and
-  at one size with fitted slots or with numbers of their own.
+- That 100,000 `:no_slot` markers take under 5 seconds with straight leaders, in six patterns and
+  four sizes, and at one size with fitted slots or with numbers of their own.
 - That numbers change no label, leader or marker's place, and that gaps in them take no room in the
   key. That's compared with the same random figures without numbers, or without gaps. Also which
   point a `Problem` names.
