@@ -556,6 +556,16 @@ test "every control gets a label when they were marked by an unsteady hand" (
   }
 }
 
+test "four buttons that are nearly level all get wide labels" {
+  buttons = [(62, 20, 1), (102, 19, 1), (142, 21, 1), (182, 20, 1), (20, 80, 0)].map(
+    ((x, y, importance)) => Point { x, y, label_width: 130, label_height: 20, importance }
+  )
+
+  frame = Rect { x: 0, y: 0, width: 200, height: 100 }
+  options = Options { sides: [:left, :top, :bottom], leaders: :right_angled }
+  expect expect_rules(frame, buttons[..each(4, 5)], options).key.is_empty()
+}
+
 test "points that share no x or y all get labels, however close" (seed: u32, set: SideSet) {
   var rng = random.new(seed), rows = List.filled_by(20, i => 300 + i)
   rng.shuffle(edit rows)
