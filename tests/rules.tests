@@ -566,6 +566,55 @@ test "four buttons that are nearly level all get wide labels" {
   expect expect_rules(frame, buttons[..each(4, 5)], options).key.is_empty()
 }
 
+// Spots that are 40 apart along a line and within 2 of it, in any order. Each is a distance along
+// the line and one across it. A line at the frame's edge leaves the least room to step aside.
+fn rough_line(edit rng: random.Rng, length: Int, breadth: Int) -> List<(Int, Int)> {
+  count = 4 + rng.below(length / 40 - 3)
+  start = rng.below(length - 40 * (count - 1) + 1)
+  line = [2, breadth - 2, 2 + rng.below(breadth - 3)][rng.below(3)]
+  var spots = List.filled_by(count, i => (start + 40 * i, line - 2 + rng.below(5)))
+  if rng.chance(0.5) { rng.shuffle(edit spots) }
+  spots
+}
+
+test "no point of a rough row or column is crowded, whatever its label's size" (seed: u32) {
+  var rng = random.new(seed)
+  frame = Rect { x: 0, y: 0, width: 600, height: 400 }
+  row = rough_line(edit rng, 600, 400)
+  column = rough_line(edit rng, 400, 600).map(((y, x)) => (x, y))
+  for spots in [row, column] {
+    for (width, variety) in [(160, 1), (200, 1), (20, 250)] {
+      points = spots.map(((x, y)) => Point {
+        x,
+        y,
+        label_width: width + rng.below(variety),
+        label_height: 20 + rng.below(variety) / 4,
+      })
+
+      for set in 1..=15 {
+        for slots in SlotStyle.all {
+          options = Options { sides: sides_in(set), leaders: :right_angled, slots }
+          expect not has_crowded(callouts.arrange(frame, points, options))
+        }
+      }
+    }
+  }
+}
+
+test "with even slots, no point is crowded if each has its own x, or each its own y" (
+  seed: u32,
+  set: SideSet,
+) {
+  var rng = random.new(seed)
+  frame = Rect { x: 0, y: 0, width: 20, height: 20 }
+  (line, label_width, label_height) = (rng.below(19), rng.below(12), rng.below(12))
+  var row = List.filled_by(21, x => Point { x, y: line + rng.below(3), label_width, label_height })
+  rng.shuffle(edit row)
+  column = row.map(point => Point { ..point, x: point.y, y: point.x })
+  options = Options { sides: sides_in(set), leaders: :right_angled, label_spacing: 0 }
+  for points in [row, column] { expect not has_crowded(expect_rules(frame, points, options)) }
+}
+
 test "points that share no x or y all get labels, however close" (seed: u32, set: SideSet) {
   var rng = random.new(seed), rows = List.filled_by(20, i => 300 + i)
   rng.shuffle(edit rows)
