@@ -56,6 +56,7 @@ With `even` slots:
   such sizes, the lowest is used, and then the narrowest.
 - Once a point's label would leave too few slots, it and all the points ranked below it become
   markers, even if a smaller label among them would fit.
+- If no two points share an x, or no two share a y, none is `crowded`.
 - Slots are spread evenly along each side.
 - A side that's shorter than a label still has one slot, which overhangs its ends. If slots would
   overhang in both directions, and the left or right is allowed, the top and bottom have none.
@@ -86,6 +87,7 @@ With either:
 - If no two points share an x or a y, none is `crowded`. Nor is a point that, when its turn comes,
   has a straight way to a side with room for it, `leader_spacing` clear of the leaders so far,
   provided that their labels still fit on their sides.
+- No point of a rough row or column, 40 apart and within 2 of a line, is `crowded`.
 - Rather than leave a point `crowded`, leaders may be longer than the shortest, or closer than
   `leader_spacing`. The points nearest to it give up their spacing first, and others only if that
   isn't enough.

@@ -2,6 +2,7 @@
 // slot, it moves across on a track in the gutter between the frame and the labels.
 part proofs/right_angled
 
+import ./bands { Bands }
 import ./elbows
 import ./figure { Figure, Point, Side, is_valid_point }
 import ./geometry { Position, Rect, Spot, is_between, is_within }
@@ -31,7 +32,18 @@ pub fn route(figure: Figure, points: [Point], assigned: [Slot], ways: [Way] = []
 
   spacing = figure.options.leader_spacing
   positions = points.map(point => point.position())
-  var exits = try lanes.find(figure.frame, positions, assigned, spacing, ways)
+  var found = lanes.find(figure.frame, positions, assigned, spacing, ways)
+  for kind in Bands.all {
+    invariant if found is some(exits) {
+      lanes.lead_out(figure.frame, positions, assigned, exits)
+        and lanes.are_untangled(figure.frame, exits)
+    }
+
+    if found is not none or not ways.is_empty() { break }
+    found = lanes.find(figure.frame, positions, kind.deal(positions, assigned), spacing)
+  }
+
+  var exits = try found
   elbows.simplify(figure.frame, edit exits, spacing)
   draw(figure, points, exits)
 }
