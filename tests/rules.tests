@@ -180,7 +180,7 @@ fn expect_no_way_to_room(frame: Rect, point: Point, options: Options, labels: [L
   }
 }
 
-fn labels_of(layout: Layout) -> List<Label> {
+pub fn labels_of(layout: Layout) -> List<Label> {
   layout.callouts.filter_map(callout => if callout is :label(label) { label } else { none })
 }
 
@@ -197,7 +197,7 @@ fn way_out(frame: Rect, point: Point, side: Side) -> List<Position> {
 }
 
 // How near two right-angled paths come, in x or in y, whichever is greater.
-fn distance_between(a: [Position], b: [Position]) -> Int {
+pub fn distance_between(a: [Position], b: [Position]) -> Int {
   var least = Int.max_value()
   for i in 1..a.size {
     for j in 1..b.size {
@@ -395,7 +395,7 @@ fn has_crowded(layout: Layout) -> Bool {
   layout.callouts.any(callout => callout is :marker(Marker { reason: :crowded, .. }))
 }
 
-fn expect_rules(frame: Rect, points: [Point], options: Options) -> Layout {
+pub fn expect_rules(frame: Rect, points: [Point], options: Options) -> Layout {
   layout = callouts.arrange(frame, points, options)
   expect layout.callouts.size == points.size
   match options.slots {
