@@ -268,13 +268,13 @@ fn fits(point: Point, slot: Point) -> Bool {
 }
 
 // Where a rectangle starts along a side, and how long it is there.
-fn extent(side: Side, rect: Rect) -> (Int, Int) {
+pub fn extent(side: Side, rect: Rect) -> (Int, Int) {
   if side.is_vertical { (rect.y, rect.height) } else { (rect.x, rect.width) }
 }
 
-fn length_of(label: Label) -> Int { max(extent(label.side, label.rect).1, 1) }
+pub fn length_of(label: Label) -> Int { max(extent(label.side, label.rect).1, 1) }
 
-fn length_on(side: Side, point: Point) -> Int {
+pub fn length_on(side: Side, point: Point) -> Int {
   max(if side.is_vertical { point.label_height } else { point.label_width }, 1)
 }
 
@@ -523,9 +523,9 @@ const screen = Rect { x: 0, y: 0, width: 800, height: 600 }
 fn control_at(x: Int, y: Int) -> Point { Point { x, y, label_width: 24, label_height: 16 } }
 
 // Each bit stands for a side.
-type SideSet = Int where 1 <= it <= 15
+pub type SideSet = Int where 1 <= it <= 15
 
-fn sides_in(set: SideSet) -> List<Side> { Side.all.filter(side => ((set >> Int(side)) & 1) == 1) }
+pub fn sides_in(set: SideSet) -> List<Side> { Side.all.filter(side => ((set >> Int(side)) & 1) == 1) }
 
 fn expect_all_labeled(points: [Point], set: SideSet) {
   sides = sides_in(set)
