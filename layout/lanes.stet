@@ -28,6 +28,9 @@ pub fn Exit.aimed_at(self, center: Int) -> Exit {
 pub fn Exit.own_lane(self) -> Int { sides.along(@slot.side, @from) }
 pub fn Exit.depth(self, frame: Rect) -> Int { sides.depth(@slot.side, frame, @from) }
 
+// How far the leader goes along the side, inside the frame and in the gutter.
+pub fn Exit.sideways(self) -> Int { (@lane - @own_lane()).abs() + (@slot.center - @lane).abs() }
+
 // Each exit leaves from its own position, by a lane inside the frame, for one of the slots.
 pub spec fn lead_out(frame: Rect, positions: [Position], assigned: [Slot], exits: [Exit]) -> Bool {
   exits.size == positions.size and have_own_slots(exits) and every i, exit in exits {

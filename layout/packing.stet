@@ -1,9 +1,24 @@
 // Places fitted labels along one side.
 import ./figure { Figure, Point, Side }
 import ./sides
+import ./slots { Slot }
 
 // A stretch of a side.
 pub data Span { start: Int, end: Int }
+
+pub fn Span.nearest(self, along: Int) -> Int { along.clamp(@start, @end) }
+
+// The centers at which a label of this length is within the span, if there are any.
+pub fn Span.centers_for(self, length: Int) -> Span? {
+  if @end - @start < length { return none }
+  Span { start: @start + length / 2, end: @end - length + length / 2 }
+}
+
+pub fn taken_by(point: Point, slot: Slot) -> Span {
+  length = sides.label_length(slot.side, point)
+  start = slot.center - length / 2
+  Span { start, end: start + length }
+}
 
 // The side's own span, unless a label of this length is longer. Then it's where that's centered.
 pub fn span_for(figure: Figure, side: Side, label_length: Int) -> Span {

@@ -31,10 +31,7 @@ pub fn settle(figure: Figure, points: [Point], edit exits: List<Exit>) {
 // How many leaders zigzag through the gutter, and how far all of them go sideways. Every change
 // lowers the first, or else the second.
 fn untidiness(exits: [Exit]) -> (Size, Int) {
-  (
-    exits.count(exit => exit.lane != exit.slot.center),
-    exits.sum(exit => (exit.lane - exit.own_lane()).abs() + (exit.slot.center - exit.lane).abs()),
-  )
+  (exits.count(exit => exit.lane != exit.slot.center), exits.sum(exit => exit.sideways()))
 }
 
 // Gives one bend each to neighbors whose zigzags are interlocked, if another order allows that.
@@ -42,8 +39,8 @@ fn reweave(figure: Figure, points: [Point], edit exits: List<Exit>, bundle: [Int
   [first, .., last] = bundle else return
 
   span = Span {
-    start: taken_by(points[first], exits[first]).start,
-    end: taken_by(points[last], exits[last]).end,
+    start: packing.taken_by(points[first], exits[first].slot).start,
+    end: packing.taken_by(points[last], exits[last].slot).end,
   }
 
   side = exits[first].slot.side
@@ -92,11 +89,7 @@ fn slide(figure: Figure, points: [Point], edit exits: List<Exit>, index: Int) {
 }
 
 // The centers that a label could have between two of the others on its side, or one and an end.
-data Opening { least: Int, most: Int }
-
-fn Opening.nearest(self, center: Int) -> Int { center.clamp(@least, @most) }
-
-fn openings(figure: Figure, points: [Point], exits: [Exit], index: Int) -> List<Opening> {
+fn openings(figure: Figure, points: [Point], exits: [Exit], index: Int) -> List<Span> {
   side = exits[index].slot.side
   length = sides.label_length(side, points[index])
   spacing = figure.options.label_spacing
@@ -105,21 +98,13 @@ fn openings(figure: Figure, points: [Point], exits: [Exit], index: Int) -> List<
   var free = List<Span>(), start = span.start
   for other in lanes.in_lane_order(exits, side) {
     if other == index { continue }
-    taken = taken_by(points[other], exits[other])
+    taken = packing.taken_by(points[other], exits[other].slot)
     free.push(Span { start, end: taken.start - spacing })
     start = taken.end + spacing
   }
 
   free.push(Span { start, end: span.end })
-  free
-    .filter(each => each.end - each.start >= length)
-    .map(each => Opening { least: each.start + length / 2, most: each.end - length + length / 2 })
-}
-
-fn taken_by(point: Point, exit: Exit) -> Span {
-  length = sides.label_length(exit.slot.side, point)
-  start = exit.slot.center - length / 2
-  Span { start, end: start + length }
+  free.filter_map(each => each.centers_for(length))
 }
 
 // Moves a label to this center, with no zigzag, unless another leader is in the way.

@@ -525,7 +525,9 @@ fn control_at(x: Int, y: Int) -> Point { Point { x, y, label_width: 24, label_he
 // Each bit stands for a side.
 pub type SideSet = Int where 1 <= it <= 15
 
-pub fn sides_in(set: SideSet) -> List<Side> { Side.all.filter(side => ((set >> Int(side)) & 1) == 1) }
+pub fn sides_in(set: SideSet) -> List<Side> {
+  Side.all.filter(side => ((set >> Int(side)) & 1) == 1)
+}
 
 fn expect_all_labeled(points: [Point], set: SideSet) {
   sides = sides_in(set)
