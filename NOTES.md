@@ -91,6 +91,9 @@ With either:
 - Rather than leave a point `crowded`, leaders may be longer than the shortest, or closer than
   `leader_spacing`. The points nearest to it give up their spacing first, and others only if that
   isn't enough.
+- Two right-angled leaders aren't left closer than `leader_spacing` if their labels could exchange
+  places, with nothing else moving, and both then keep it. That holds even if they get longer.
+- A fitted label's place, in an exchange, is all the room between its neighbors.
 - A point's number is refused if it's below 1, above a billion or the same as an earlier point's,
   whether or not the point would get a label.
 - Markers without a number take the lowest ones that no point was given. They take them by their

@@ -6,6 +6,7 @@ part proofs/fitted
 
 import ./division
 import ./elbows
+import ./exchange
 import ./figure { Figure, Options, Point, Side, is_valid_point }
 import ./geometry { Rect }
 import ./lanes { Exit, Way }
@@ -62,7 +63,7 @@ pub fn route(figure: Figure, points: [Point], ways: [Way]) -> List<Label>? {
     exits = try with_lanes(figure, points, exits.map(exit => exit.slot), ways)
   }
 
-  sliding.settle(figure, points, edit exits)
+  tidy(figure, points, edit exits)
   labels = draw(figure, points, exits) else panic("a fitted layout keeps the rules")
   labels
 }
@@ -80,8 +81,15 @@ pub fn refit(figure: Figure, points: [Point], even: [Label]) -> List<Label>? {
     Exit { ..exit, lane: right_angled.way_of(even[i]).lane }
   })
 
-  sliding.settle(figure, points, edit exits)
+  tidy(figure, points, edit exits)
   draw(figure, points, exits)
+}
+
+fn tidy(figure: Figure, points: [Point], edit exits: List<Exit>) {
+  sliding.settle(figure, points, edit exits)
+  if figure.options.leaders is :right_angled {
+    exchange.in_fitted_slots(figure, points, edit exits)
+  }
 }
 
 // Returns the sides of the ways, if those have room. A last point that has no way takes the nearest

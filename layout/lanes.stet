@@ -109,6 +109,17 @@ fn Exit.run(self, frame: Rect) -> Segment {
   Segment { from: @sidestep(frame).to, to: sides.position_at(@slot.side, frame, @lane, -1) }
 }
 
+// This has the same bounding box as the sidestep and the run together.
+pub fn Exit.diagonal(self, frame: Rect) -> Segment { Segment { ..@run(frame), from: @from } }
+
+// Whether two exits are anywhere less than this far apart, in both x and y.
+pub fn Exit.comes_within(self, frame: Rect, other: Exit, distance: Int) -> Bool {
+  if @diagonal(frame).box_distance(other.diagonal(frame)) >= distance { return false }
+  [@sidestep(frame), @run(frame)].any(piece => {
+    min(piece.box_distance(other.sidestep(frame)), piece.box_distance(other.run(frame))) < distance
+  })
+}
+
 pub fn Exit.add_segments(self, frame: Rect, edit segments: List<Segment>) {
   claim @is_among(frame, segments) and every segment in old segments { segments.has(segment) }
   claim if are_upright(old segments) { are_upright(segments) }
@@ -154,7 +165,7 @@ pub spec fn Exit.goes_past(self, frame: Rect, a: Spot, b: Spot) -> Bool {
 // Where the lane has just left the frame.
 spec fn Exit.mouth(self, frame: Rect) -> Spot { sides.spot_at(@slot.side, frame, @lane, -1) }
 
-fn dot(position: Position) -> Segment { Segment { from: position, to: position } }
+pub fn dot(position: Position) -> Segment { Segment { from: position, to: position } }
 
 // Whether one exit keeps `spacing` from all the others.
 pub fn is_clear(frame: Rect, exits: [Exit], index: Int, spacing: Int) -> Bool {

@@ -8,6 +8,14 @@ pub data Span { start: Int, end: Int }
 
 pub fn Span.nearest(self, along: Int) -> Int { along.clamp(@start, @end) }
 
+pub fn Span.union(self, other: Span) -> Span {
+  Span { start: min(@start, other.start), end: max(@end, other.end) }
+}
+
+pub fn Span.intersection(self, other: Span) -> Span {
+  Span { start: max(@start, other.start), end: min(@end, other.end) }
+}
+
 // The centers at which a label of this length is within the span, if there are any.
 pub fn Span.centers_for(self, length: Int) -> Span? {
   if @end - @start < length { return none }

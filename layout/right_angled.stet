@@ -4,6 +4,7 @@ part proofs/right_angled
 
 import ./bands { Bands }
 import ./elbows
+import ./exchange
 import ./figure { Figure, Point, Side, is_valid_point }
 import ./geometry { Position, Rect, Spot, is_between, is_within }
 import ./lanes { Exit, Way }
@@ -45,6 +46,7 @@ pub fn route(figure: Figure, points: [Point], assigned: [Slot], ways: [Way] = []
 
   var exits = try found
   elbows.simplify(figure.frame, edit exits, spacing)
+  exchange.in_even_slots(figure, points, edit exits)
   draw(figure, points, exits)
 }
 

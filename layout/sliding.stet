@@ -7,14 +7,14 @@ import ./sides
 import ./straight
 
 // Takes exits whose labels and leaders are clear of each other, and keeps them so.
-pub fn settle(figure: Figure, points: [Point], edit exits: List<Exit>) {
+pub fn settle(figure: Figure, points: [Point], edit exits: List<Exit>, may_reweave: Bool = true) {
   var before = untidiness(exits)
   loop {
     decreases (before.0, before.1)
 
     for side in Side.all {
       for bundle in elbows.bundles(exits, lanes.in_lane_order(exits, side)) {
-        reweave(figure, points, edit exits, bundle)
+        if may_reweave { reweave(figure, points, edit exits, bundle) }
       }
 
       // A label makes way for its neighbor on either hand, so this goes in both directions.
