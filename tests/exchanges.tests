@@ -142,3 +142,26 @@ test "two points that nearly line up in an empty frame have leaders that keep ap
     }
   }
 }
+
+fn in_each_order(spots: [(Int, Int)]) -> List<Point> {
+  var points = List<Point>()
+  for (x, y) in spots { points.insert(each(0..=points.size), point_at(x, y)) }
+  points
+}
+
+test "three leaders don't wrap around each other, however their points are listed" {
+  labels = labels_for(picture, in_each_order([(533, 352), (440, 382), (441, 350)]), Options {})
+  expect labels.size == 3 and labels.sum(leader_length) <= 370
+}
+
+test "nor do four with fitted slots" {
+  points = in_each_order([(534, 352), (472, 383), (472, 350), (324, 354)])
+  labels = labels_for(picture, points, Options { slots: :fitted })
+  expect labels.size == 4 and labels.sum(leader_length) <= 420
+}
+
+test "nor do two that keep their spacing" {
+  points = [point_at(41, 66, 74), point_at(41, 9, 131)]
+  labels = labels_for(picture, points, Options { sides: [:top], slots: :fitted })
+  expect labels.size == 2 and labels.sum(leader_length) <= 235
+}
