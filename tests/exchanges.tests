@@ -104,22 +104,31 @@ fn hand_marked(edit rng: random.Rng, frame: Rect) -> List<Point> {
   })
 }
 
-// Lays out figures that were marked by hand, with every choice of sides and slots, and calls
-// `check` with each layout's frame, kind of slot and labels.
-fn for_hand_marked(seed: u32, check: fn(Rect, SlotStyle, [Label])) {
+fn scattered(edit rng: random.Rng, frame: Rect) -> List<Point> {
+  List.filled_by(2 + rng.below(20), _ => {
+    (x, y) = (rng.below(frame.width + 1), rng.below(frame.height + 1))
+    point_at(x, y, 30 + rng.below(60), 10 + rng.below(20))
+  })
+}
+
+// Lays out both kinds of figure with every choice of sides and slots, and calls `check` with each
+// one's frame, kind of slot and labels.
+fn for_each_layout(seed: u32, check: fn(Rect, SlotStyle, [Label])) {
   var rng = random.new(seed)
   for set in 1..=15 {
     for frame in [small, picture] {
-      points = hand_marked(edit rng, frame)
-      for slots in SlotStyle.all {
-        check(frame, slots, labels_for(frame, points, Options { sides: sides_in(set), slots }))
+      figures = [hand_marked(edit rng, frame), scattered(edit rng, frame)]
+      for points in figures {
+        for slots in SlotStyle.all {
+          check(frame, slots, labels_for(frame, points, Options { sides: sides_in(set), slots }))
+        }
       }
     }
   }
 }
 
 test "no two leaders run together if exchanging their labels would part them" (seed: u32) {
-  for_hand_marked(seed, (frame, slots, labels) => {
+  for_each_layout(seed, (frame, slots, labels) => {
     for i, a in labels {
       for b in labels[..i] {
         expect distance_between(a.leader, b.leader) >= 6
@@ -164,4 +173,15 @@ test "nor do two that keep their spacing" {
   points = [point_at(41, 66, 74), point_at(41, 9, 131)]
   labels = labels_for(picture, points, Options { sides: [:top], slots: :fitted })
   expect labels.size == 2 and labels.sum(leader_length) <= 235
+}
+
+test "no two leaders would be a tenth shorter if their labels were exchanged" (seed: u32) {
+  for_each_layout(seed, (frame, slots, labels) => {
+    for i, a in labels {
+      for b in labels[..i] {
+        exchanged = exchanged_length(frame, slots, labels, a, b) else continue
+        expect 10 * exchanged > 9 * (leader_length(a) + leader_length(b))
+      }
+    }
+  })
 }
