@@ -1,5 +1,5 @@
-// Looks for a way for two labels to exchange places, if their right-angled leaders run together.
-// Nothing else moves, and both new leaders keep `leader_spacing`.
+// Looks for a way for two labels to exchange places, if their right-angled leaders run together or
+// go the long way around. Nothing else moves, and both new leaders keep `leader_spacing`.
 import ./division
 import ./figure { Figure, Options, Point, Side, SlotStyle }
 import ./geometry { Segment }
@@ -59,7 +59,10 @@ pub fn find(
 ) -> (Exit, Exit)? {
   (a, b) = (exits[i], exits[j])
   if a.from.distance_to(b.from) < figure.options.leader_spacing { return none }
-  if not are_close(figure, a, b) { return none }
+
+  // Leaders that run together are parted at any length. Others have to get shorter by a tenth.
+  total = length(figure, a) + length(figure, b)
+  limit = if are_close(figure, a, b) { Int.max_value() } else { total * 9 / 10 }
 
   are_neighbors = a.slot.side == b.slot.side and (places[i].rank - places[j].rank).abs() == 1
   (a_place, b_place) = if are_neighbors {
@@ -70,6 +73,8 @@ pub fn find(
 
   a_move = try move_to(figure, style, points[i], b.slot, a_place)
   b_move = try move_to(figure, style, points[j], a.slot, b_place)
+  if length(figure, a_move.ideal) + length(figure, b_move.ideal) > limit { return none }
+
   a_ways = ways_out(figure, exits, i, j, a_move)
   if a_ways.is_empty() { return none }
 
@@ -89,6 +94,8 @@ pub fn find(
   (new_a, new_b) = try cures.min_by(((x, y)) => {
     (length(figure, x) + length(figure, y), bend_count(x) + bend_count(y))
   })
+
+  if length(figure, new_a) + length(figure, new_b) > limit { return none }
 
   // Each label fits its place, but they may now overhang in both directions.
   var chosen = exits.map(exit => exit.slot.side)
