@@ -81,6 +81,16 @@ test "labels overhang in both directions only if they're in line and apart" {
     == ["-64,-30", "no_slot"]
 }
 
+const three_on_the_left: List<Point> = [
+  point_at(86, 53),
+  point_at(20, 89, height: 76),
+  point_at(9, 99, height: 34),
+]
+
+test "a label that finds no room goes to an empty side" {
+  expect places(arranged(three_on_the_left, [:left, :right])) == ["-64,40", "224,24", "-64,66"]
+}
+
 test "a right-angled leader that's out of line has one bend where there's room" {
   points = [point_at(110, 5, height: 30), point_at(150, 10), point_at(190, 15, height: 10)]
   options = Options { sides: [:right], leaders: :right_angled, slots: :fitted }
