@@ -315,6 +315,10 @@ fn expect_room_is_used(frame: Rect, points: [Point], options: Options, layout: L
     trial = labeled + [points[index]]
     if layout.callouts[index] is :marker(Marker { reason: :no_slot, .. }) {
       expect is_full or not must_have_room(frame, trial, options)
+      if not is_full {
+        expect_no_way_to_empty_side(frame, points[index], options, labels_of(layout))
+      }
+
       is_full = true
       continue
     }
@@ -327,6 +331,47 @@ fn expect_room_is_used(frame: Rect, points: [Point], options: Options, layout: L
       expect_crowded(frame, trial, options)
     }
   }
+}
+
+// Tries every place on each empty side, or 600 of them on a very long one.
+fn expect_no_way_to_empty_side(frame: Rect, point: Point, options: Options, labels: [Label]) {
+  for side in options.sides.filter(side => labels.all(label => label.side != side)) {
+    (start, length) = extent(side, frame)
+    slack = length - length_on(side, point)
+    steps = slack.clamp(1, 600)
+    for step in 0..=steps {
+      offset = if slack < 0 { slack / 2 } else { slack * step / steps }
+      added = label_from(frame, point, options, side, start + offset)
+      expect overhang_both_ways(frame, labels + [added]) or labels.any(label => {
+        paths_cross(added.leader, label.leader) or added.rect.overlaps(label.rect)
+      })
+    }
+  }
+}
+
+// A label that starts here along a side of a figure with markers. Its leader has at most one bend.
+fn label_from(frame: Rect, point: Point, options: Options, side: Side, start: Int) -> Label {
+  (width, height) = (point.label_width, point.label_height)
+  gap = max(options.gap, options.marker_size.ceil_div(2))
+  edge = [frame.x - gap, frame.right() + gap, frame.y - gap, frame.bottom() + gap][Int(side)]
+  (x, y) = [(edge - width, start), (edge, start), (start, edge - height), (start, edge)][Int(side)]
+  label = Label {
+    side,
+    rect: Rect { x, y, width, height },
+    leader: path([(point.x, point.y), (edge, edge)]),
+  }
+
+  leader = leader_at(label, start + length_on(side, point) / 2, options.leaders)
+  Label { ..label, leader }
+}
+
+// That's only allowed if all of the labels are in line.
+fn overhang_both_ways(frame: Rect, labels: [Label]) -> Bool {
+  long = labels.filter(label => length_of(label) > extent(label.side, frame).1)
+  Set.of(long.map(label => label.side.is_vertical)).size == 2 and labels.any(label => {
+    [from, to] = label.leader else return true
+    if label.side.is_vertical { from.y != to.y } else { from.x != to.x }
+  })
 }
 
 // Each fitted label is between its side's ends and spaced from its neighbors, or else is alone.
@@ -493,6 +538,33 @@ test "the rules hold for random figures" (seed: u32) {
       for slots in SlotStyle.all {
         _ = expect_rules(frame, points, Options { ..options, leaders, slots })
       }
+    }
+  }
+}
+
+// These often leave a side empty, since one label can take most of another.
+test "the rules hold for a few long fitted labels" (seed: u32) {
+  var rng = random.new(seed)
+  frame = Rect { x: 0, y: 0, width: 20, height: 10 }
+  for set in 1..=15 {
+    points = List.filled_by(3 + rng.below(5), _ => Point {
+      x: rng.below(21),
+      y: rng.below(11),
+      label_width: rng.below(25),
+      label_height: rng.below(13),
+      importance: rng.below(3),
+    })
+
+    for leaders in LeaderStyle.all {
+      _ = expect_rules(frame, points, Options {
+        sides: sides_in(set),
+        leaders,
+        gap: 1 + rng.below(4),
+        label_spacing: rng.below(2),
+        leader_spacing: 1 + rng.below(3),
+        marker_size: 2,
+        slots: :fitted,
+      })
     }
   }
 }
