@@ -72,6 +72,9 @@ With `fitted` slots:
 - With one side, a point finds room exactly when the side holds its label along with those before
   it. With two opposite sides, it does at least when those would fit one side as long as both, with
   the longest counted twice. With other sides, mixed labels fill three quarters of them on average.
+- A point also finds room if an allowed side is empty, and its label could go there with a leader of
+  at most one bend, breaking no rule and moving nothing else. Each point after that needs a side
+  that holds its label, and a way to it past the leaders so far.
 - If every label can be in line on its nearest allowed side, that's the layout. Of equally near
   sides, the order is left, right, top, bottom.
 - Otherwise a label is out of line only as far as a neighbor, the side's end or another leader makes

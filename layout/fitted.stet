@@ -7,7 +7,7 @@ part proofs/fitted
 import ./division
 import ./elbows
 import ./exchange
-import ./figure { Figure, Options, Point, Side, is_valid_point }
+import ./figure { Figure, Point, Side, is_valid_point }
 import ./geometry { Rect }
 import ./lanes { Exit, Way }
 import ./packing { Wish }
@@ -36,7 +36,7 @@ pub fn in_line(figure: Figure, points: [Point]) -> List<Label>? {
   var exits = List<Exit>()
   for point in points {
     side = try division.nearest_first(figure, point).first()
-    exits.push(exit_to(point, side, sides.along(side, point.position())))
+    exits.push(exit_in_line(point, side))
   }
 
   draw(figure, points, exits)
@@ -63,8 +63,7 @@ pub fn route(figure: Figure, points: [Point], ways: [Way]) -> List<Label>? {
     exits = try with_lanes(figure, points, exits.map(exit => exit.slot), ways)
   }
 
-  tidy(figure, points, edit exits)
-  labels = draw(figure, points, exits) else panic("a fitted layout keeps the rules")
+  labels = finish(figure, points, exits) else panic("a fitted layout keeps the rules")
   labels
 }
 
@@ -75,21 +74,28 @@ pub fn refit(figure: Figure, points: [Point], even: [Label]) -> List<Label>? {
   proved require every point in points { is_valid_point(figure.frame, point) }
   claim if result is some(labels) { keep_rules(figure, points, labels) }
 
-  var exits = List.filled_by(points.size, i => {
-    Label { side, leader, .. } = even[i]
-    exit = exit_to(points[i], side, sides.along(side, leader[leader.size - 1]))
-    Exit { ..exit, lane: right_angled.way_of(even[i]).lane }
-  })
-
-  tidy(figure, points, edit exits)
-  draw(figure, points, exits)
+  finish(figure, points, exits_of(even))
 }
 
-fn tidy(figure: Figure, points: [Point], edit exits: List<Exit>) {
+// Tidies a draft and draws it.
+pub fn finish(figure: Figure, points: [Point], take exits: List<Exit>) -> List<Label>? {
+  proved require every point in points { is_valid_point(figure.frame, point) }
+  claim if result is some(labels) { keep_rules(figure, points, labels) }
+
   sliding.settle(figure, points, edit exits)
   if figure.options.leaders is :right_angled {
     exchange.in_fitted_slots(figure, points, edit exits)
   }
+
+  draw(figure, points, exits)
+}
+
+pub fn exits_of(labels: [Label]) -> List<Exit> {
+  labels.map(label => {
+    Label { side, leader, .. } = label
+    slot = Slot { side, center: sides.along(side, leader[leader.size - 1]) }
+    Exit { from: leader[0], slot, lane: right_angled.way_of(label).lane }
+  })
 }
 
 // Returns the sides of the ways, if those have room. A last point that has no way takes the nearest
@@ -126,6 +132,10 @@ fn exit_to(point: Point, side: Side, center: Int) -> Exit {
   Exit { from: point.position(), slot: Slot { side, center }, lane: center }
 }
 
+pub fn exit_in_line(point: Point, side: Side) -> Exit {
+  exit_to(point, side, sides.along(side, point.position()))
+}
+
 // Finds right-angled ways to the assigned sides, and puts each label as near to its lane as it can.
 fn with_lanes(figure: Figure, points: [Point], assigned: [Slot], ways: [Way]) -> List<Exit>? {
   proved require every point in points { is_valid_point(figure.frame, point) }
@@ -135,31 +145,32 @@ fn with_lanes(figure: Figure, points: [Point], assigned: [Slot], ways: [Way]) ->
 
   if not are_placed(figure, points, assigned) { panic("labels that have room can be placed") }
 
-  Options { label_spacing, leader_spacing, .. } = figure.options
   positions = points.map(point => point.position())
-  var exits = try lanes.find(figure.frame, positions, assigned, leader_spacing, ways)
+  var exits = try lanes.find(figure.frame, positions, assigned, figure.options.leader_spacing, ways)
 
   // Sides that were kept aren't parted by lines, so points may have exchanged them.
   if not ways.is_empty() and not division.has_room(figure, points, exits.map(e => e.slot.side)) {
     exits = try lanes.keep_lanes(figure.frame, positions, assigned, ways)
   }
 
-  for side in Side.all {
-    members = lanes.in_lane_order(exits, side)
-    wishes =
-      members.map(i => Wish { center: exits[i].lane, length: sides.label_length(side, points[i]) })
-    first = wishes.first() else continue
-    span = packing.span_for(figure, side, first.length)
-    for at, center in packing.spread(span, label_spacing, wishes) {
-      exits[members[at]].slot.center = center
-    }
-  }
-
+  for side in Side.all { follow_lanes(figure, points, edit exits, side) }
   exits
 }
 
+// Puts the labels of a side that holds them as near to their lanes as they can be.
+pub fn follow_lanes(figure: Figure, points: [Point], edit exits: [Exit], side: Side) {
+  members = lanes.in_lane_order(exits, side)
+  wishes =
+    members.map(i => Wish { center: exits[i].lane, length: sides.label_length(side, points[i]) })
+  first = wishes.first() else return
+  span = packing.span_for(figure, side, first.length)
+  for at, center in packing.spread(span, figure.options.label_spacing, wishes) {
+    exits[members[at]].slot.center = center
+  }
+}
+
 // Returns a label for each point at the end of its exit, or none if that would break a rule.
-fn draw(figure: Figure, points: [Point], exits: [Exit]) -> List<Label>? {
+pub fn draw(figure: Figure, points: [Point], exits: [Exit]) -> List<Label>? {
   proved require every point in points { is_valid_point(figure.frame, point) }
   claim if result is some(labels) { keep_rules(figure, points, labels) }
 

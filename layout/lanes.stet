@@ -500,6 +500,13 @@ fn roomiest_lane(frame: Rect, direct: Exit, obstacles: [Segment], spacing: Int) 
   none
 }
 
+// Returns the nearest lane for one more exit that keeps `clearance` from the others.
+pub fn lane_past(frame: Rect, others: [Exit], direct: Exit, clearance: Int) -> Int? {
+  var obstacles = List<Segment>()
+  for other in others { other.add_segments(frame, edit obstacles) }
+  nearest_lane(frame, direct, obstacles, clearance)
+}
+
 fn nearest_lane(frame: Rect, direct: Exit, obstacles: [Segment], clearance: Int) -> Int? {
   claim if result is some(lane) and is_inside(frame, direct) {
     sides.spans(direct.slot.side, frame, lane)

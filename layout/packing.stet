@@ -2,6 +2,7 @@
 import ./figure { Figure, Point, Side }
 import ./sides
 import ./slots { Slot }
+import ./geometry { Position }
 
 // A stretch of a side.
 pub data Span { start: Int, end: Int }
@@ -71,6 +72,11 @@ pub fn spread(span: Span, spacing: Int, wishes: [Wish]) -> List<Int> {
   centers
 }
 
+// How far a leader should keep from others.
+pub fn clearance_for(figure: Figure) -> Int {
+  if figure.options.leaders is :straight { 1 } else { figure.options.leader_spacing }
+}
+
 // Points whose labels have still to be placed, and a span that they fit and have to themselves.
 data Cell { span: Span, members: List<Int> }
 
@@ -81,7 +87,7 @@ data Cell { span: Span, members: List<Int> }
 // suit them, so that the two halves can't interfere.
 pub fn weave(figure: Figure, side: Side, span: Span, points: [Point]) -> List<Int> {
   spacing = figure.options.label_spacing
-  clearance = if figure.options.leaders is :straight { 1 } else { figure.options.leader_spacing }
+  clearance = clearance_for(figure)
   wishes = points.map(point => Wish {
     center: sides.along(side, point.position()),
     length: sides.label_length(side, point),
@@ -103,7 +109,7 @@ pub fn weave(figure: Figure, side: Side, span: Span, points: [Point]) -> List<In
       .filter(i => i != deepest)
       .map(i => Obstacle {
         index: i,
-        shadow: shadow(figure, side, points[deepest], points[i]),
+        shadow: shadow(figure, side, points[deepest].position(), points[i].position()),
         room: wishes[i].length + spacing,
       })
       .sorted_by(other => other.shadow)
@@ -128,15 +134,15 @@ data Obstacle { index: Int, shadow: Int, room: Int }
 
 // Returns twice the center at which a deeper point's leader would run into another point. An odd
 // result means that it's somewhere between two whole numbers.
-fn shadow(figure: Figure, side: Side, deep: Point, other: Point) -> Int {
-  (from, along) = (sides.along(side, deep.position()), sides.along(side, other.position()))
+pub fn shadow(figure: Figure, side: Side, deep: Position, other: Position) -> Int {
+  (from, along) = (sides.along(side, deep), sides.along(side, other))
   if figure.options.leaders is :right_angled { return 2 * along }
 
-  depth = sides.depth(side, figure.frame, deep.position())
-  nearer_by = depth - sides.depth(side, figure.frame, other.position())
+  depth = sides.depth(side, figure.frame, deep)
+  nearer_by = depth - sides.depth(side, figure.frame, other)
 
-  // A point at the same depth casts its shadow past the side's end, unless it's at the same spot.
-  if nearer_by == 0 {
+  // A point that's no nearer casts its shadow past the side's end, unless it's at the same spot.
+  if nearer_by <= 0 {
     return 2 * (from + (along - from) * (sides.length(side, figure.frame) + 1))
   }
 

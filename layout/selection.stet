@@ -11,6 +11,7 @@ import ./right_angled
 import ./rules
 import ./sides
 import ./slots { Slot, SlotSize, capacity, holds }
+import ./spare
 import ./straight
 import ./ties
 
@@ -105,7 +106,15 @@ pub fn choose(figure: Figure) -> List<Outcome> {
 
     // Stopping early means that the next point has no slot.
     prove if batch_size == 0 { is_full_for(figure, admitted, ranked[next]) }
-    if batch_size == 0 { break }
+    if batch_size == 0 {
+      if figure.options.slots is :even or not has_empty_side(figure, labels) { break }
+      everyone = (copy admitted + ranked[next..]).map(index => figure.points[index])
+      labels = spare.extend(figure, everyone, labels) else break
+      added = labels.size - admitted.size
+      admitted.extend(ranked[next..next + added])
+      next += added
+      continue
+    }
 
     trial = admitted + ranked[next..next + batch_size]
     if admit(figure, trial.map(index => figure.points[index]), labels) is some(placed) {
@@ -142,6 +151,10 @@ pub fn choose(figure: Figure) -> List<Outcome> {
   }
 
   outcomes
+}
+
+fn has_empty_side(figure: Figure, labels: [Label]) -> Bool {
+  figure.options.sides.any(side => labels.all(label => label.side != side))
 }
 
 // Whether there are too few even slots to label every point.

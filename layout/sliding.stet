@@ -43,13 +43,26 @@ fn reweave(figure: Figure, points: [Point], edit exits: List<Exit>, bundle: [Int
     end: packing.taken_by(points[last], exits[last].slot).end,
   }
 
-  side = exits[first].slot.side
+  _ = try_weave(figure, points, edit exits, bundle, span)
+}
+
+// Weaves some of a side's labels into a span that holds them, unless a leader is in the way.
+pub fn try_weave(
+  figure: Figure,
+  points: [Point],
+  edit exits: List<Exit>,
+  members: [Int],
+  span: Span,
+) -> Bool {
+  side = exits[members[0]].slot.side
   var proposal = copy exits
-  for at, center in packing.weave(figure, side, span, bundle.map(i => points[i])) {
-    proposal[bundle[at]] = exits[bundle[at]].aimed_at(center)
+  for at, center in packing.weave(figure, side, span, members.map(i => points[i])) {
+    proposal[members[at]] = exits[members[at]].aimed_at(center)
   }
 
-  if bundle.all(i => is_clear(figure, points, proposal, i)) { exits = proposal }
+  if not members.all(i => is_clear(figure, points, proposal, i)) { return false }
+  exits = proposal
+  true
 }
 
 fn slide(figure: Figure, points: [Point], edit exits: List<Exit>, index: Int) {
@@ -89,7 +102,7 @@ fn slide(figure: Figure, points: [Point], edit exits: List<Exit>, index: Int) {
 }
 
 // The centers that a label could have between two of the others on its side, or one and an end.
-fn openings(figure: Figure, points: [Point], exits: [Exit], index: Int) -> List<Span> {
+pub fn openings(figure: Figure, points: [Point], exits: [Exit], index: Int) -> List<Span> {
   side = exits[index].slot.side
   length = sides.label_length(side, points[index])
   spacing = figure.options.label_spacing
@@ -108,7 +121,13 @@ fn openings(figure: Figure, points: [Point], exits: [Exit], index: Int) -> List<
 }
 
 // Moves a label to this center, with no zigzag, unless another leader is in the way.
-fn try_move(figure: Figure, points: [Point], edit exits: [Exit], index: Int, center: Int) -> Bool {
+pub fn try_move(
+  figure: Figure,
+  points: [Point],
+  edit exits: [Exit],
+  index: Int,
+  center: Int,
+) -> Bool {
   earlier = exits[index]
   exits[index] = earlier.aimed_at(center)
   if is_clear(figure, points, exits, index) { return true }

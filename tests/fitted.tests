@@ -91,6 +91,16 @@ test "a label that finds no room goes to an empty side" {
   expect places(arranged(three_on_the_left, [:left, :right])) == ["-64,40", "224,24", "-64,66"]
 }
 
+test "the points after it then have their turns, until one finds no room" {
+  later = [
+    point_at(190, 95, -1, height: 18),
+    point_at(10, 10, -2, height: 34),
+    point_at(10, 30, -3, height: 1),
+  ]
+  expect places(arranged(three_on_the_left + later, [:left, :right]))
+    == ["-64,40", "224,0", "-64,66", "224,82", "-64,0", "no_slot"]
+}
+
 test "a right-angled leader that's out of line has one bend where there's room" {
   points = [point_at(110, 5, height: 30), point_at(150, 10), point_at(190, 15, height: 10)]
   options = Options { sides: [:right], leaders: :right_angled, slots: :fitted }
