@@ -175,12 +175,21 @@ test "nor do two that keep their spacing" {
   expect labels.size == 2 and labels.sum(leader_length) <= 235
 }
 
+// None of the moves from one label's point to another's place has a shorter leader than this.
+fn least_length(label: Label, place: Label) -> Int {
+  (from, to) = (label.leader[0], place.leader[place.leader.size - 1])
+  leeway = (length_of(place) - length_on(place.side, point_of(label))).abs()
+  (from.x - to.x).abs() + (from.y - to.y).abs() - leeway
+}
+
 test "no two leaders would be a tenth shorter if their labels were exchanged" (seed: u32) {
   for_each_layout(seed, (frame, slots, labels) => {
     for i, a in labels {
       for b in labels[..i] {
+        limit = (leader_length(a) + leader_length(b)) * 9 / 10
+        if least_length(a, b) + least_length(b, a) > limit { continue }
         exchanged = exchanged_length(frame, slots, labels, a, b) else continue
-        expect 10 * exchanged > 9 * (leader_length(a) + leader_length(b))
+        expect exchanged > limit
       }
     }
   })
