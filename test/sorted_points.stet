@@ -16,23 +16,41 @@ fn scattered(frame: Rect) -> List<Point> {
   points
 }
 
-fn is_quick(frame: Rect, sides: [Side], slots: SlotStyle, slot_count: Int) -> Bool {
-  points = scattered(frame).sorted_by(point => (point.y, point.x))
+// Points are sorted by their x and y in these proportions.
+table Order  | x: Int | y: Int {
+  downward   | 0      | 1
+  upward     | 0      | -1
+  rightward  | 1      | 0
+  diagonally | 1      | 1
+}
+
+// Giving up would be quick too, so every slot has to be filled.
+fn is_quick(frame: Rect, sides: [Side], slots: SlotStyle, order: Order) -> Bool {
+  points = scattered(frame).sorted_by(point => (order.x * point.x + order.y * point.y, point.x))
   start = Clock.monotonic()
   layout = callouts.arrange(frame, points, Options { sides, leaders: :right_angled, slots })
   elapsed = Clock.monotonic() - start
+
+  (down, across) = ((frame.height + 6) / 26, (frame.width + 6) / 46)
   label_count = points.size - layout.key.size
-  Console.print("{sides}, {label_count} {slots.name} labels: {elapsed}")
-  label_count == slot_count and elapsed <= time_limit
+  Console.print("{order.name}, {sides}, {label_count} {slots.name} labels: {elapsed}")
+  label_count == sides.sum(side => if side.is_vertical { down } else { across })
+    and elapsed <= time_limit
 }
 
 const square = Rect { x: 0, y: 0, width: 10_000, height: 10_000 }
 const tall = Rect { x: 0, y: 0, width: 1_200, height: 8_000 }
+const wide = Rect { x: 0, y: 0, width: 8_000, height: 1_200 }
+const screen = Rect { x: 0, y: 0, width: 3_840, height: 2_160 }
 
 fn main() -> u8 {
   for slots in SlotStyle.all {
-    if not is_quick(square, Side.all, slots, 1_202) { return 1 }
-    if not is_quick(tall, [:left, :right], slots, 614) { return 1 }
+    if not is_quick(square, Side.all, slots, :downward) { return 1 }
+    if not is_quick(square, [:right], slots, :upward) { return 1 }
+    if not is_quick(tall, [:left, :right], slots, :downward) { return 1 }
+    if not is_quick(tall, [:left, :right], slots, :diagonally) { return 1 }
+    if not is_quick(wide, [:left, :top, :bottom], slots, :rightward) { return 1 }
+    if not is_quick(screen, [:left, :top], slots, :downward) { return 1 }
   }
 
   0
