@@ -17,9 +17,9 @@ The owner has settled these:
   becomes a marker, with the reason `crowded`, and a less important point elsewhere may still get a
   label. A point in the open can be crowded too, if a clump's leaders wall it off from the spare
   slots, or if its label would make the slots so large that a clump lost some that it needs.
-- **The search in a large clump isn't cut short.** Every point gets its turn while a slot is spare,
-  so right-angled leaders can take minutes for a clump of many thousands. README.md's warning is
-  enough.
+- **The search is only cut short in a very large figure.** So right-angled leaders can take minutes
+  for a clump of thousands, and a grid of many thousands may be as slow and as crowded. README.md's
+  warning is enough.
 - **`gap` has no upper limit.** It grows to keep right-angled leaders `leader_spacing` apart, so 27
   points in a short column can push their labels out from 24 to over 150. A wide margin is better
   than leaders that run together.
@@ -91,6 +91,8 @@ With either:
   has a straight way to a side with room for it, `leader_spacing` clear of the leaders so far,
   provided that their labels still fit on their sides.
 - No point of a rough row or column, 40 apart and within 2 of a line, is `crowded`.
+- Every point gets its turn while a slot is spare, even once the search is cut short. Where it's cut
+  depends on the figure alone, and not on the clock.
 - Rather than leave a point `crowded`, leaders may be longer than the shortest, or closer than
   `leader_spacing`. The points nearest to it give up their spacing first, and others only if that
   isn't enough.

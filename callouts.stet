@@ -87,10 +87,11 @@ pub fn arrange(frame: Rect, points: [Point], options: Options = Options {}) -> L
   // which saves choosing twice, but it takes routing to find a crowded point.
   var checked = Figure(frame, points, options)
   if options.slots is :even and selection.lacks_slots(checked) { checked.make_room_for_markers() }
-  var outcomes = selection.choose(checked)
+  effort_limit = selection.effort_limit_for(checked)
+  var outcomes = selection.choose(checked, effort_limit)
   if not checked.has_room_for_markers() and outcomes.any(outcome => outcome is :marker(_)) {
     checked.make_room_for_markers()
-    outcomes = selection.choose(checked)
+    outcomes = selection.choose(checked, effort_limit)
   }
 
   var marked = markers.unlabeled(points, outcomes)

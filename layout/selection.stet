@@ -1,9 +1,10 @@
 // Decides which points get labels.
-part proofs/selection
+part rush, proofs/selection
 
+import ./division
 import ./figure { Figure, Options, Point, Side, is_valid_point }
 import ./fitted
-import ./geometry { passes_by, stay_apart }
+import ./geometry { Segment, passes_by, stay_apart }
 import ./lanes { Way }
 import ./matching
 import ./results { Callout, Label, MarkerReason }
@@ -18,8 +19,9 @@ import ./ties
 pub type Outcome = label(Label) | marker(MarkerReason)
 
 // Returns each point's outcome. Points are admitted in order of importance until the slots run out,
-// and one that can't be routed along with those before it is passed over.
-pub fn choose(figure: Figure) -> List<Outcome> {
+// and one that can't be routed along with those before it is passed over. After `effort_limit`, the
+// rest are rushed.
+pub fn choose(figure: Figure, effort_limit: Int?) -> List<Outcome> {
   claim result.size == figure.points.size
   claim every i, outcome in result {
     if outcome is :label(label) {
@@ -77,7 +79,7 @@ pub fn choose(figure: Figure) -> List<Outcome> {
 
   // The first batch is usually the only one. If it can't be routed, halving it finds the point at
   // fault.
-  var next = 0, batch_limit = ranked.size
+  var next = 0, batch_limit = ranked.size, effort = 0
   while next < ranked.size {
     decreases (ranked.size - next, batch_limit)
     invariant every index in admitted { ranked[..next].has(index) }
@@ -116,7 +118,32 @@ pub fn choose(figure: Figure) -> List<Outcome> {
       continue
     }
 
+    if effort_limit is some(limit)
+        and effort > limit
+        and figure.options.leaders is :right_angled
+        and have_aligned_pair(figure, admitted)
+        and rush(figure, admitted, labels, ranked[next..]) is some(rushed) {
+      // Those that were admitted get their labels below.
+      mark_crowded(edit outcomes, ranked[next..next + rushed.turns])
+      proof rushed_points_have_rivals(figure, admitted, rushed.admitted, ranked[next..])
+      admitted = rushed.admitted
+      labels = rushed.labels
+      next += rushed.turns
+      prove every index in admitted { ranked[..next].has(index) }
+      prove every rank in next..ranked.size { outcomes[ranked[rank]] is :marker(:no_slot) }
+      prove every rank in 0..next {
+        admitted.has(ranked[rank]) or outcomes[ranked[rank]] is :marker(:crowded)
+      }
+
+      prove every i, outcome in outcomes {
+        if outcome is :marker(:crowded) { has_aligned_rivals(figure, admitted, i) }
+      }
+
+      break
+    }
+
     trial = admitted + ranked[next..next + batch_size]
+    effort += trial.size * trial.size
     if admit(figure, trial.map(index => figure.points[index]), labels) is some(placed) {
       admitted = trial
       labels = placed

@@ -21,6 +21,46 @@ proof fn unscattered_points_align(figure: Figure, admitted: [Int], index: Int, t
   claim has_aligned_rivals(figure, admitted, index)
 }
 
+// The admitted are all of the earlier points and some of the later ones, once each.
+spec fn are_drawn_from(admitted: [Int], earlier: [Int], later: [Int]) -> Bool {
+  admitted.all_distinct(index => index)
+    and (every index in earlier { admitted.has(index) })
+    and every index in admitted { earlier.has(index) or later.has(index) }
+}
+
+spec fn some_two_align(figure: Figure, indexes: [Int]) -> Bool {
+  any a in indexes {
+    any b in indexes {
+      0 <= min(a, b)
+        and max(a, b) < figure.points.size
+        and a != b
+        and geometry.are_aligned(figure.points[a].position(), figure.points[b].position())
+    }
+  }
+}
+
+// Two earlier points that are aligned are rivals of every point that was waiting.
+proof fn rushed_points_have_rivals(
+  figure: Figure,
+  earlier: [Int],
+  admitted: [Int],
+  waiting: [Int],
+) {
+  require some_two_align(figure, earlier), every index in earlier { admitted.has(index) }
+  require every index in waiting {
+    0 <= index < figure.points.size and every other in earlier {
+      0 <= other < figure.points.size
+        and figure.points[other].importance >= figure.points[index].importance
+    }
+  }
+
+  claim every index: Int {
+    if waiting.has(index) or has_aligned_rivals(figure, earlier, index) {
+      has_aligned_rivals(figure, admitted, index)
+    }
+  }
+}
+
 spec fn is_full_for(figure: Figure, admitted: [Int], index: Int) -> Bool {
   every size: SlotSize {
     if holds_all(figure, size, admitted) and holds_all(figure, size, [index]) {
