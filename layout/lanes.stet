@@ -172,12 +172,18 @@ pub fn is_clear(frame: Rect, exits: [Exit], index: Int, spacing: Int) -> Bool {
   proved require 0 <= index < exits.size and spacing >= 1
   claim if result { is_clear_of_others(frame, exits, index) }
 
+  // Most exits are nowhere near, which is quick to see.
+  reach = exits[index].diagonal(frame)
   var obstacles = List<Segment>()
   for other, exit in exits {
     invariant are_upright(obstacles)
-    invariant every i in 0..other { i == index or exits[i].is_among(frame, obstacles) }
+    invariant every i in 0..other {
+      i == index or exits[i].is_among(frame, obstacles) or are_remote(frame, exits[index], exits[i])
+    }
 
-    if other != index { exit.add_segments(frame, edit obstacles) }
+    if other != index and reach.box_distance(exit.diagonal(frame)) < spacing {
+      exit.add_segments(frame, edit obstacles)
+    }
   }
 
   avoids_all = obstacles.all(obstacle => exits[index].is_clear_of(frame, obstacle, spacing))
@@ -186,7 +192,11 @@ pub fn is_clear(frame: Rect, exits: [Exit], index: Int, spacing: Int) -> Bool {
       are_clear(frame, exits[index], other) and are_clear(frame, other, exits[index])
     }
   } by {
-    avoiding_segments_is_enough(frame, exits[index], other, obstacles)
+    if are_remote(frame, exits[index], other) {
+      remote_exits_are_clear(frame, exits[index], other)
+    } else {
+      avoiding_segments_is_enough(frame, exits[index], other, obstacles)
+    }
   }
 
   avoids_all
