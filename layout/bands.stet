@@ -15,6 +15,13 @@ pub table Bands | first: Side | second: Side | last: Side {
   level         | :top        | :left        | :bottom
 }
 
+// Upright bands seldom help if there are two points to each x, as in a clump. They're still worth a
+// try in a small one, but in a large one each attempt adds to a search that's long already.
+pub fn Bands.suit(self, positions: [Position]) -> Bool {
+  lines = Set.of(positions.map(position => sides.along(@second, position)))
+  positions.size <= 100 or positions.size < 2 * lines.size
+}
+
 // Returns one of the slots for each position.
 pub fn Bands.deal(self, positions: [Position], assigned: [Slot]) -> List<Slot> {
   require assigned.size == positions.size

@@ -41,6 +41,7 @@ pub fn route(figure: Figure, points: [Point], assigned: [Slot], ways: [Way] = []
     }
 
     if found is not none or not ways.is_empty() { break }
+    if not kind.suit(positions) { continue }
     found = lanes.find(figure.frame, positions, kind.deal(positions, assigned), spacing)
   }
 
