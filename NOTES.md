@@ -98,7 +98,8 @@ With either:
   isn't enough.
 - Two right-angled leaders aren't left closer than `leader_spacing` if their labels could exchange
   places, with nothing else moving, and both then keep it. That holds even if they get longer.
-- Nor are they left as they are if such an exchange would shorten the two of them by a tenth.
+- Nor are they left as they are if such an exchange would shorten the two of them by a tenth, not
+  counting the `gap` that each has to cross anyway.
 - A fitted label's place, in an exchange, is all the room between its neighbors.
 - A point's number is refused if it's below 1, above a billion or the same as an earlier point's,
   whether or not the point would get a label.

@@ -42,10 +42,9 @@ pub fn are_close(figure: Figure, a: Exit, b: Exit) -> Bool {
   a.comes_within(figure.frame, b, figure.options.leader_spacing)
 }
 
-// A leader's length, leaving out any widening of its gutter.
-pub fn length(figure: Figure, exit: Exit) -> Int {
-  exit.depth(figure.frame) + figure.options.gap + exit.sideways()
-}
+// A leader's length with the narrowest gutter, where a tenth is least. Counting `gap` would let a
+// wider one change who's crowded.
+pub fn length(figure: Figure, exit: Exit) -> Int { exit.depth(figure.frame) + 1 + exit.sideways() }
 
 // Returns the shortest new exits for points i and j, if they need a cure and there is one.
 pub fn find(
