@@ -137,8 +137,11 @@ fn slots_on_side(frame: Rect, points: [Point], options: Options, side: Side) -> 
     - slots_for(frame, points, Options { ..options, sides: others })
 }
 
+fn gap_with_markers(options: Options) -> Int { max(options.gap, options.marker_size.ceil_div(2)) }
+
 // The last of these points was crowded out by the others, which were ranked above it.
-fn expect_crowded(frame: Rect, points: [Point], options: Options) {
+fn expect_crowded(frame: Rect, points: [Point], given: Options) {
+  options = Options { ..given, gap: gap_with_markers(given) }
   expect options.leaders is :right_angled and points.size > 2
   columns = Set.of(points.map(point => point.x))
   rows = Set.of(points.map(point => point.y))
@@ -352,7 +355,7 @@ fn expect_no_way_to_empty_side(frame: Rect, point: Point, options: Options, labe
 // A label that starts here along a side of a figure with markers. Its leader has at most one bend.
 fn label_from(frame: Rect, point: Point, options: Options, side: Side, start: Int) -> Label {
   (width, height) = (point.label_width, point.label_height)
-  gap = max(options.gap, options.marker_size.ceil_div(2))
+  gap = gap_with_markers(options)
   edge = [frame.x - gap, frame.right() + gap, frame.y - gap, frame.bottom() + gap][Int(side)]
   (x, y) = [(edge - width, start), (edge, start), (start, edge - height), (start, edge)][Int(side)]
   label = Label {
