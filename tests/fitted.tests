@@ -101,6 +101,13 @@ test "the points after it then have their turns, until one finds no room" {
     == ["-64,40", "224,0", "-64,66", "224,82", "-64,0", "no_slot"]
 }
 
+test "an empty side doesn't let labels overhang in both directions if one is out of line" {
+  (tall, wide) = (point_at(0, 50, 2, height: 110), point_at(100, 0, 1, width: 210))
+  expect places(arranged([tall, wide, point_at(9, 9)], [:left, :top]))
+    == ["-64,-5", "-5,-44", "no_slot"]
+  expect places(arranged([tall, Point { ..wide, x: 101 }], [:left, :top])) == ["-64,-5", "no_slot"]
+}
+
 test "a right-angled leader that's out of line has one bend where there's room" {
   points = [point_at(110, 5, height: 30), point_at(150, 10), point_at(190, 15, height: 10)]
   options = Options { sides: [:right], leaders: :right_angled, slots: :fitted }
