@@ -1,17 +1,21 @@
 # Notes
 
 ## Open questions
-- **May two points share a number,** as two bolts that are both item 17 might? Today the later one
-  is refused, even if both would get labels. Each number is in the key once (rule 3), and an entry
-  names one point, so sharing would need a new kind of entry.
-- **May an automatic marker take the number of a point that has a label?** Today it doesn't, since a
-  reader would take marker 17 for the manual's item 17. So numbering a point that gets a label can
-  raise the automatic numbers, and leave a gap in the key.
+- **How large is a figure whose search may be cut short?** The owner allowed it for 20,000 points.
+  Today it's from 10,000, where sorted points start to take several seconds.
+- **Which total does an exchange have to shorten by a tenth?** Today it's that of the two leaders,
+  which also covers every exchange that would save a tenth of the whole figure's.
+- **May a label take an empty side if labels would then overhang in both directions?** Today only if
+  all are in line, since that was already a rule, though they wouldn't always collide.
 
 The owner has settled these:
+- **Two points may not share a number,** even if both would get labels.
+- **Automatic numbers skip a labeled point's number too.**
+- **Allowing another side may now and then mean fewer fitted labels.**
 - **`even` slots are one size.** All are as large as the largest label that's shown, so one tall
   label means fewer slots on the left and right, and one wide label means fewer at the top and
-  bottom. `fitted` slots are the answer for labels of mixed sizes.
+  bottom. Together they may close the top and bottom. `fitted` slots are the answer for labels of
+  mixed sizes.
 - **Uncrossed leaders come first.** Five right-angled leaders can't leave one spot without
   overlapping. A point whose leader can't be routed along with those of the points ranked above it
   becomes a marker, with the reason `crowded`, and a less important point elsewhere may still get a
@@ -47,6 +51,11 @@ The owner has settled these:
 12. `fitted` never labels fewer points than `even`, unless one of the two has a `crowded` point.
 13. A marker whose point was given a number never shows any other.
 14. Numbers never change which points get labels, or where labels, leaders and markers go.
+15. No point of a rough row or column, 40 apart and within 2 of a line, is `crowded`.
+16. With `fitted`, a point finds room if an allowed side is empty, and its label could go there with
+    a leader of at most one bend, breaking no rule and moving nothing else.
+17. Two right-angled leaders don't run together, or go the long way around, where exchanging their
+    labels' places would cure it.
 
 ## Other rules
 With `even` slots:
@@ -72,9 +81,8 @@ With `fitted` slots:
 - With one side, a point finds room exactly when the side holds its label along with those before
   it. With two opposite sides, it does at least when those would fit one side as long as both, with
   the longest counted twice. With other sides, mixed labels fill three quarters of them on average.
-- A point also finds room if an allowed side is empty, and its label could go there with a leader of
-  at most one bend, breaking no rule and moving nothing else. Each point after that needs a side
-  that holds its label, and a way to it past the leaders so far.
+- After a point that only found room by rule 16, each needs a side that holds its label, and a way
+  to it past the leaders so far. The first that has none is `no_slot`, and not `crowded`.
 - If every label can be in line on its nearest allowed side, that's the layout. Of equally near
   sides, the order is left, right, top, bottom.
 - Otherwise a label is out of line only as far as a neighbor, the side's end or another leader makes
@@ -90,7 +98,6 @@ With either:
 - If no two points share an x or a y, none is `crowded`. Nor is a point that, when its turn comes,
   has a straight way to a side with room for it, `leader_spacing` clear of the leaders so far,
   provided that their labels still fit on their sides.
-- No point of a rough row or column, 40 apart and within 2 of a line, is `crowded`.
 - Every point gets its turn while a slot is spare, even once the search is cut short. Where it's cut
   depends on the figure alone, and not on the clock.
 - Rather than leave a point `crowded`, leaders may be longer than the shortest, or closer than

@@ -98,6 +98,8 @@ want leaders without needless jogs.
   stays between its side's ends. One that's longer than its side is centered there, alone.
 - Points take turns from most to least important. Once one finds no room, it and all after it are
   markers. That never leaves fewer labels than `:even` does, unless a point is `:crowded`.
+- A point isn't refused while an allowed side is empty, if its label could go there with a leader of
+  at most one bend, breaking no rule and moving nothing else.
 - A label is in line with its point, unless a neighbor, the side's end or another leader is in the
   way. If all can be in line on their nearest sides, they are.
 
@@ -107,11 +109,14 @@ three in five are 20 high and the rest 34 or 76. Over 200 such figures, labels a
 between them **fill 93% of the sides' length** on average, with either style of leader. That's 33
 labels where `:even` has 16. If all the points are equally important, it's 94%, and 41 to 35.
 
+Allowing another side may now and then mean fewer fitted labels, since it changes the division.
+
 ## What you get
 - `callouts` has a label or a marker for each point, in the order that you gave them. A marker's
   `reason` is `:no_slot`, or `:crowded` if no right-angled leaders were found for its point and the
-  more important ones together. That takes a tight clump or a large grid, whose leaders may also
-  wall off a point outside it. Less important points may then still have labels.
+  more important ones together. That takes a tight clump, a dense strip or a large grid, whose
+  leaders may also wall off a point outside it, or else a search that was cut short. Less important
+  points may then still have labels.
 - A marker's `buried` is true if it overlaps another and had nowhere to go, so you may want to warn
   the figure's author. Draw markers after the leaders, which may pass behind them.
 - `key` has an entry for each marker, under the figure and in the order of their numbers, with a
@@ -128,10 +133,27 @@ Fitted slots take longer: up to 10 milliseconds for 100 labels, about a second f
 those, since that layout is tried as a start.
 
 Each `:crowded` point means routing again, so a dense clump with right-angled leaders is much
-slower: about 2 seconds for 300 points, and 30 to 90 for 1,000. Even with only 200 slots, a clump of
-10,000 can take 25 seconds. The time doubles if `gap` has to grow just for `:crowded` markers.
-Straight leaders don't have those costs. Fitted slots about double a clump's time, and are routed
-twice whenever `gap` has to grow.
+slower: 2 to 4 seconds for 300 points, and from half a minute to several for 1,000. A clump or a
+grid of several thousand is slow even with only 200 slots. The time doubles if `gap` has to grow
+just for `:crowded` markers. Straight leaders don't have those costs. Fitted slots about double a
+clump's time, and are routed twice whenever `gap` has to grow.
+
+## Limits of right-angled leaders
+**Spacing and length.** Two labels exchange places if their leaders are closer than `leader_spacing`
+or would be a tenth shorter between them, provided that both can then keep their spacing with
+nothing else moving. Leaders stay close or long where it would take more than that, such as moving
+three labels. They can be as little as 1 apart where one has to squeeze past others, and they're as
+close as their points, or their labels' middles.
+
+**Sorted points.** Equals take turns in the order that you gave. So if there are far more points
+than slots, and they're listed from top to bottom, all the labels go to one dense strip. 20,000 such
+points take 2 to 4 seconds with up to 1,200 slots, and some may be `:crowded`. Shuffled, they take
+under half a second, and the labeled ones are spread over the picture.
+
+**From 10,000 points, the search is cut short** after a few seconds' work, or a few layouts if those
+take longer. From then on a point only gets a label if it has a straight way to a side with room,
+past the leaders so far. Hundreds or thousands may be `:crowded` where a full search would have left
+a few, and their slots go to later points.
 
 ## Where markers go
 1. Markers are taken from most to least important, and equals in the order given. Each stays
@@ -195,7 +217,8 @@ call takes, or that it can't panic.
   with every number at its limit.
 - Who gets a fitted label: the order of equals, that one side takes just what it holds, that two
   opposite sides take what NOTES.md promises, and that there are no fewer labels than with `:even`.
-  Also that mixed labels fill over nine tenths of four sides.
+  Also that mixed labels fill over nine tenths of four sides, and that no point is refused an empty
+  side that it could reach. That's compared with a search of the places on that side.
 - That fitted labels are in line if all can be, and that any other can neither be put in line nor
   moved a unit nearer. Their leaders are no longer on average than with `:even`, for each choice of
   sides. 100 take under a tenth of a second, and 1,000 under 5 seconds.
@@ -204,20 +227,22 @@ call takes, or that it can't panic.
   if the points are `leader_spacing` apart in both x and y, and they're within a tenth of it for
   scattered points, a menu, a keypad or a toolbar. That leaves out any growth of `gap`, which can
   add nearly half as much again when many leaders go to one side. In a figure with a tight clump
-  their length isn't tested. A few points that nearly line up can also make right-angled leaders
-  half as long again as they need be (REVIEWS.md, bug 1).
+  their length isn't tested.
+- That no exchange of two labels would part right-angled leaders that run together, or shorten them
+  by a tenth. That's compared with a separate search, on figures of up to 21 points.
 - That few points are `:crowded` where some do line up. The proof allows any number, once two more
   important points share an x or a y. In the tests all 20 controls of a menu, a keypad, a toolbar or
-  a grid get labels, and with even slots a tight clump gets no fewer than today. A point also gets
-  one if it has a clear way to a spare slot when its turn comes. But a large grid can be as crowded
-  and as slow as a clump, even with its points 40 apart.
+  a grid get labels, and with even slots a tight clump gets no fewer than today. No point of a rough
+  row or column, 40 apart, is `:crowded`, whatever the labels' sizes. A point also gets a label if
+  it has a clear way to a spare slot when its turn comes, even once the search is cut short. But a
+  large grid can be as crowded and as slow as a clump, even with its points 40 apart.
+- That 20,000 sorted points fill every slot in under 10 seconds, in six figures with either kind of
+  slot.
 - That as many equally important points get even slots as any slot size allows, if none is
   `:crowded`. The proof would let one large label push out all of its equals.
 - That right-angled leaders keep `leader_spacing`, for points that are that far apart in both x and
-  y, and for a small menu, keypad or toolbar with a clump elsewhere. Where a leader has to squeeze
-  past others, they can be as little as 1 apart. They're also as close as their labels' middles.
-  With fitted slots, two points that nearly line up can have leaders 1 apart, though there's room
-  (REVIEWS.md, bug 2).
+  y, and for a small menu, keypad or toolbar with a clump elsewhere. Also for two points that nearly
+  line up in an empty frame.
 - That right-angled leaders have one bend where there's room, on a few examples.
 - Which markers stay centered, and that each of the others takes the nearest clear place in its
   turn, off the labeled points. That's compared with a search of every place, on small figures.
