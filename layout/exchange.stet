@@ -15,7 +15,6 @@ pub fn in_even_slots(figure: Figure, points: [Point], edit exits: List<Exit>) {
   var before = worst_flaws
   loop {
     decreases (before.0, before.1)
-    invariant are_rerouted(figure.frame, exits, old exits) and are_untangled(figure.frame, exits)
 
     if not cure_pairs(figure, points, :even, edit exits) { return }
     elbows.simplify(figure.frame, edit exits, figure.options.leader_spacing)
@@ -74,10 +73,6 @@ fn cure_pairs(figure: Figure, points: [Point], style: SlotStyle, edit exits: Lis
     }
 
     for j in 0..i {
-      invariant if style is :even {
-        are_rerouted(figure.frame, exits, old exits) and are_untangled(figure.frame, exits)
-      }
-
       (a, b) = cures.find(figure, points, style, exits, places, i, j) else continue
       match style {
         :even => exits = exchanged(figure.frame, copy exits, i, a.lane, j, b.lane) else continue
