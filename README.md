@@ -133,7 +133,7 @@ Fitted slots take longer: up to 10 milliseconds for 100 labels, about a second f
 those, since that layout is tried as a start.
 
 Each `:crowded` point means routing again, so a dense clump with right-angled leaders is much
-slower: 2 to 4 seconds for 300 points, and from half a minute to several for 1,000. A clump or a
+slower: 2 to 4 seconds for 300 points, and from half a minute to over 4 for 1,000. A clump or a
 grid of several thousand is slow even with only 200 slots. The time doubles if `gap` has to grow
 just for `:crowded` markers. Straight leaders don't have those costs. Fitted slots about double a
 clump's time, and are routed twice whenever `gap` has to grow.
