@@ -5,8 +5,8 @@
   Today it's from 10,000, where sorted points start to take several seconds.
 - **Which total does an exchange have to shorten by a tenth?** Today it's that of the two leaders,
   which also covers every exchange that would save a tenth of the whole figure's.
-- **Does rule 15 cover a row that other points hem in?** Today uncrossed leaders still come first, so
-  a clump's leaders can wall off a row's point, and so can others once the search is cut short.
+- **Does rule 15 cover a row that other points hem in?** Today uncrossed leaders still come first,
+  so a clump's leaders can wall off a row's point, and so can others once the search is cut short.
 - **May a label take an empty side if labels would then overhang in both directions?** Today only if
   all are in line, since that was already a rule, though they wouldn't always collide.
 

@@ -152,8 +152,8 @@ under half a second, and the labeled ones are spread over the picture.
 
 **From 10,000 points, the search is cut short** after a few seconds' work, or a few layouts if those
 take longer. From then on a point only gets a label if it has a straight way to a side with room,
-past the leaders so far. Hundreds or thousands may be `:crowded` where a full search would have left
-a few, and their slots go to later points.
+past the leaders so far, and their labels still fit on their sides. Hundreds or thousands may be
+`:crowded` where a full search would have left a few, and their slots go to later points.
 
 ## Where markers go
 1. Markers are taken from most to least important, and equals in the order given. Each stays
