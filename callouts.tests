@@ -79,6 +79,17 @@ test "a point outside the frame is refused" {
   expect arrange(frame, [point_at(5, 5), point_at(5, 51)]) fails :outside_frame(1)
 }
 
+test "of several faults, the first is named" {
+  small = Rect { x: 0, y: 0, width: 200, height: 100 }
+  inside = Point { ..point_at(50, 20), label_width: -1, number: 0 }
+  outside = Point { ..point_at(201, 50), label_width: -1 }
+  options = Options { gap: 0, marker_size: 0 }
+  expect arrange(Rect { ..small, width: 0 }, [inside, outside], options) fails :bad_frame
+  expect arrange(small, [inside, outside], options) fails :bad_option("gap")
+  expect arrange(small, [inside, outside]) fails :bad_label_size(0)
+  expect arrange(small, [outside, inside]) fails :outside_frame(0)
+}
+
 test "a point with no way out becomes a marker, and its slot goes to the next in line" {
   tall_frame = Rect { ..frame, height: 100 }  // This has four slots.
   stacked = [6, 5, 8, 7].map(importance => point_at(50, 50, importance))

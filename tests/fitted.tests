@@ -29,6 +29,25 @@ test "labels are in line on their nearest sides" {
   }
 }
 
+test "labels of odd sizes are in line at negative coordinates" {
+  points = [point_at(-190, -51, width: 41, height: 21), point_at(-101, -95, width: 41, height: 21)]
+  options = Options { leaders: each(LeaderStyle.all), slots: :fitted }
+  layout = callouts.arrange(Rect { ..frame, x: -200, y: -100 }, points, options)
+  expect places(layout) == ["-265,-61", "-121,-145"]
+  expect layout.bounds == Rect { x: -265, y: -145, width: 265, height: 145 }
+  for i, (x, y) in [(-224, -51), (-101, -124)] {
+    expect labels_of(layout)[i].leader == [points[i].position(), Position { x, y }]
+  }
+}
+
+test "the leaders' spacing doesn't hold short labels apart" {
+  points = [point_at(150, 50, height: 2), point_at(150, 52, height: 2)]
+  options = Options { sides: [:right], leaders: :right_angled, label_spacing: 0, slots: :fitted }
+  layout = callouts.arrange(frame, points, options)
+  expect places(layout) == ["224,49", "224,51"]
+  expect labels_of(layout).all(label => label.leader.size == 2)
+}
+
 test "labels of different lengths fill a side exactly" {
   points = [point_at(150, 20, 2, height: 48), point_at(150, 65, 1), point_at(150, 95)]
   expect places(arranged(points, [:right])) == ["224,0", "224,54", "224,80"]
@@ -79,6 +98,18 @@ test "labels overhang in both directions only if they're in line and apart" {
   expect places(arranged([tall, wide], [:left, :top])) == ["-64,-30", "-24,-44"]
   expect places(arranged([tall, Point { ..wide, label_width: 250 }], [:left, :top]))
     == ["-64,-30", "no_slot"]
+}
+
+test "a wide label and a tall one close the top and bottom to even slots, but not to fitted ones" {
+  points = [
+    point_at(100, 10, 2, width: 210),
+    point_at(10, 50, 1, height: 110),
+    point_at(190, 50),
+    point_at(100, 90),
+  ]
+
+  expect places(callouts.arrange(frame, points)) == ["224,40", "-64,-5", "no_slot", "no_slot"]
+  expect places(arranged(points)) == ["-5,-44", "-64,-5", "224,40", "80,124"]
 }
 
 const three_on_the_left: List<Point> = [

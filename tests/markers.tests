@@ -87,6 +87,23 @@ test "a marker doesn't move onto a labeled point, but may have one on its edge" 
   expect places(layout) == ["label at 224,5", "1 at 92,7", "2 at 108,-1"]
 }
 
+test "a centered marker may cover a labeled point" {
+  points = [point_at(100, 15, 1), point_at(103, 15)]
+  layout = callouts.arrange(strip, points, Options { sides: [:right] })
+  expect places(layout) == ["label at 224,5", "1 at 95,7"]
+  expect layout.callouts[1] is :marker(Marker { reason: :no_slot, .. })
+}
+
+test "a marker of odd size is centered at negative coordinates, and its badge on its entry" {
+  frame = Rect { x: -200, y: -100, width: 200, height: 100 }
+  point = Point { x: -200, y: -100, label_width: 41, label_height: 21 }
+  layout = callouts.arrange(frame, [point], Options { sides: [], marker_size: 15 })
+  expect places(layout) == ["1 at -207,-107"]
+  expect layout.key[0].badge == Rect { x: -207, y: 27, width: 15, height: 15 }
+  expect layout.key[0].rect == Rect { x: -186, y: 24, width: 41, height: 21 }
+  expect layout.bounds == Rect { x: -207, y: -107, width: 207, height: 152 }
+}
+
 data Sample { frame: Rect, points: List<Point>, options: Options }
 
 // The figure is small enough that markers often reach each other, labels and labeled points.
