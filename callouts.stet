@@ -11,6 +11,7 @@ import ./layout/key
 import ./layout/markers
 import ./layout/numbering
 import ./layout/results
+import ./layout/room
 import ./layout/rules
 import ./layout/selection
 
@@ -86,7 +87,10 @@ pub fn arrange(frame: Rect, points: [Point], options: Options = Options {}) -> L
   // Only a figure with markers makes room for them. A lack of even slots shows that beforehand,
   // which saves choosing twice, but it takes routing to find a crowded point.
   var checked = Figure(frame, points, options)
-  if options.slots is :even and selection.lacks_slots(checked) { checked.make_room_for_markers() }
+  if options.slots is :even and room.lacks_even_slots(checked, points) {
+    checked.make_room_for_markers()
+  }
+
   effort_limit = selection.effort_limit_for(checked)
   var outcomes = selection.choose(checked, effort_limit)
   if not checked.has_room_for_markers() and outcomes.any(outcome => outcome is :marker(_)) {

@@ -19,15 +19,6 @@ import ./sliding
 import ./slots { Slot }
 import ./straight
 
-// Returns how many of the points, from the front, find room.
-pub fn count_that_fit(figure: Figure, points: [Point]) -> Size {
-  proved require every point in points { is_valid_point(figure.frame, point) }
-  claim result <= points.size
-
-  if in_line(figure, points) is not none { return points.size }
-  division.divide(figure, points).size
-}
-
 // Returns the labels if all of them can be in line with their points, on their nearest sides.
 pub fn in_line(figure: Figure, points: [Point]) -> List<Label>? {
   proved require every point in points { is_valid_point(figure.frame, point) }

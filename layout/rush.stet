@@ -21,7 +21,7 @@ fn rush(figure: Figure, earlier: [Int], labels: [Label], waiting: [Int]) -> Rush
     rushed.turns <= waiting.size
       and are_drawn_from(rushed.admitted, earlier, waiting[..rushed.turns])
       and (rushed.turns == waiting.size
-        or is_full_for(figure, rushed.admitted, waiting[rushed.turns]))
+        or room.is_full_for(figure, rushed.admitted, waiting[rushed.turns]))
   }
 
   claim if result is some(rushed) {
@@ -41,9 +41,9 @@ fn rush(figure: Figure, earlier: [Int], labels: [Label], waiting: [Int]) -> Rush
 
     trial = (copy admitted + [index]).map(each => figure.points[each])
     open = division.nearest_first(figure, figure.points[index])
-      .filter(side => sides_hold(figure, trial, ways.map(way => way.side) + [side]))
+      .filter(side => room.sides_hold(figure, trial, ways.map(way => way.side) + [side]))
 
-    if open.is_empty() and count_that_fit(figure, admitted, [index]) == 0 {
+    if open.is_empty() and room.count_in_even_slots(figure, admitted, [index]) == 0 {
       turns = turn
       break
     }
@@ -58,18 +58,9 @@ fn rush(figure: Figure, earlier: [Int], labels: [Label], waiting: [Int]) -> Rush
   }
 
   points = admitted.map(index => figure.points[index])
-  if figure.options.slots is :even and slots.count(figure, slot_size_for(points)) < points.size {
-    return none
-  }
+  if figure.options.slots is :even and room.lacks_even_slots(figure, points) { return none }
 
   Rushed { admitted, labels: try place(figure, points, ways), turns }
-}
-
-// Whether every side has the slots or the room for the points that were chosen for it.
-fn sides_hold(figure: Figure, points: [Point], chosen: [Side]) -> Bool {
-  if figure.options.slots is :fitted { return division.has_room(figure, points, chosen) }
-  rows = slots.rows(figure, slot_size_for(points))
-  rows.sum(row => min(row.count, chosen.count(side => side == row.side))) == points.size
 }
 
 // Whether some two of the points share an x or a y. No later point may be crowded otherwise.

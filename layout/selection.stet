@@ -9,6 +9,7 @@ import ./lanes { Way }
 import ./matching
 import ./results { Callout, Label, MarkerReason }
 import ./right_angled
+import ./room
 import ./rules
 import ./sides
 import ./slots { Slot, SlotSize, capacity, holds }
@@ -104,10 +105,10 @@ pub fn choose(figure: Figure, effort_limit: Int?) -> List<Outcome> {
       if outcome is :marker(:crowded) { has_aligned_rivals(figure, admitted, i) }
     }
 
-    batch_size = count_with_room(figure, admitted, ranked[next..].first_items(batch_limit))
+    batch_size = room.count_admissible(figure, admitted, ranked[next..].first_items(batch_limit))
 
     // Stopping early means that the next point has no slot.
-    prove if batch_size == 0 { is_full_for(figure, admitted, ranked[next]) }
+    prove if batch_size == 0 { room.is_full_for(figure, admitted, ranked[next]) }
     if batch_size == 0 {
       if figure.options.slots is :even or not has_empty_side(figure, labels) { break }
       everyone = (copy admitted + ranked[next..]).map(index => figure.points[index])
@@ -158,7 +159,7 @@ pub fn choose(figure: Figure, effort_limit: Int?) -> List<Outcome> {
     }
   }
 
-  prove if next < ranked.size { is_full_for(figure, admitted, ranked[next]) }
+  prove if next < ranked.size { room.is_full_for(figure, admitted, ranked[next]) }
   spec unlabeled = outcomes
   for at, index in admitted {
     invariant every k in 0..at {
@@ -182,11 +183,6 @@ pub fn choose(figure: Figure, effort_limit: Int?) -> List<Outcome> {
 
 fn has_empty_side(figure: Figure, labels: [Label]) -> Bool {
   figure.options.sides.any(side => labels.all(label => label.side != side))
-}
-
-// Whether there are too few even slots to label every point.
-pub fn lacks_slots(figure: Figure) -> Bool {
-  slots.count(figure, slot_size_for(figure.points)) < figure.points.size
 }
 
 // A point only goes without a slot if one that's at least as important found none left.
@@ -239,8 +235,8 @@ fn ranking(figure: Figure) -> List<Int> {
     return ranked
   }
 
-  room = points.map(point => slots.count(figure, SlotSize {}.grown_for(point)))
-  ranked.sort_by_int(index => -room[index])
+  slot_counts = points.map(point => slots.count(figure, SlotSize {}.grown_for(point)))
+  ranked.sort_by_int(index => -slot_counts[index])
   ranked.sort_by_int(index => -1 - points[index].importance)  // Plain negation could overflow.
   if better_slot_size(figure, ranked) is some(size) {
     ranked.sort_by_int(index => if size.grown_for(points[index]) == size { 0 } else { 1 })
@@ -253,57 +249,12 @@ fn ranking(figure: Figure) -> List<Int> {
 // Returns a slot size that would label more points than this order does, by choosing differently
 // among the equals where the slots run out.
 fn better_slot_size(figure: Figure, ranked: [Int]) -> SlotSize? {
-  label_count = count_that_fit(figure, [], ranked)
+  label_count = room.count_in_even_slots(figure, [], ranked)
   cutoff = figure.points[try ranked.get(label_count)].importance
   above = figure.points.filter(point => point.importance > cutoff)
   tied = figure.points.filter(point => point.importance == cutoff)
-  best = ties.best_choice(figure, above.size, slot_size_for(above), tied)
+  best = ties.best_choice(figure, above.size, slots.size_for(above), tied)
   if best.label_count > label_count { best.size } else { none }
-}
-
-// Returns how many of the waiting points, from the front, have room beside the admitted.
-fn count_with_room(figure: Figure, admitted: [Int], waiting: [Int]) -> Size {
-  claim result <= waiting.size
-  claim if result > 0 and figure.options.slots is :even {
-    have_room(figure, admitted, waiting[..result])
-  }
-
-  claim if result == 0 and waiting.size > 0 { is_full_for(figure, admitted, waiting[0]) }
-
-  even_count = count_that_fit(figure, admitted, waiting)
-  if figure.options.slots is :even or even_count == waiting.size { return even_count }
-
-  points = (admitted + waiting).map(index => figure.points[index])
-  max(fitted.count_that_fit(figure, points) - admitted.size, even_count)
-}
-
-// The same, for even slots.
-fn count_that_fit(figure: Figure, admitted: [Int], waiting: [Int]) -> Size {
-  claim result <= waiting.size
-  claim if result > 0 { have_room(figure, admitted, waiting[..result]) }
-  claim if result == 0 and waiting.size > 0 { is_full_for(figure, admitted, waiting[0]) }
-
-  var size = slot_size_for(admitted.map(index => figure.points[index]))
-  for count, index in waiting {
-    invariant holds_all(figure, size, admitted) and holds_all(figure, size, waiting[..count])
-
-    size = size.grown_for(figure.points[index])
-    if slots.count(figure, size) <= admitted.size + count {
-      prove every other: SlotSize {
-        if count == 0
-            and holds_all(figure, other, admitted)
-            and holds(other, figure.points[index]) {
-          capacity(figure.frame, figure.options, other) <= admitted.size
-        }
-      } by {
-        slots.larger_slots_are_no_more(figure, size, other)
-      }
-
-      return count
-    }
-  }
-
-  waiting.size
 }
 
 // Returns a label for each of the points, or none if no way was found to route them all. The first
@@ -400,7 +351,7 @@ fn place_fitted(figure: Figure, points: [Point], ways: [Way]) -> List<Label>? {
   if fitted.in_line(figure, points) is some(labels) { return labels }
 
   divided = fitted.route(figure, points, ways)
-  if slots.count(figure, slot_size_for(points)) < points.size { return divided }
+  if room.lacks_even_slots(figure, points) { return divided }
   even = place_evenly(figure, points, ways) else return divided
   matched = fitted.refit(figure, points, even) else return divided
   if divided is some(labels) and total_length(labels) <= total_length(matched) { return labels }
@@ -436,7 +387,7 @@ fn place_evenly(figure: Figure, points: [Point], ways: [Way]) -> List<Label>? {
     are_all_spaced(figure, labels) and rules.are_uncrossed(labels)
   }
 
-  size = slot_size_for(points)
+  size = slots.size_for(points)
   prove every other: SlotSize {
     if points.size > 0 and every point in points { holds(other, point) } {
       capacity(figure.frame, figure.options, other) <= capacity(figure.frame, figure.options, size)
@@ -456,14 +407,4 @@ fn place_evenly(figure: Figure, points: [Point], ways: [Way]) -> List<Label>? {
 
   proof labels_in_slots_are_spaced(figure, points, size, matched, labels)
   labels
-}
-
-fn slot_size_for(points: [Point]) -> SlotSize {
-  claim every point in points { holds(result, point) }
-  claim result.width == 1 or any point in points { point.label_width == result.width }
-  claim result.height == 1 or any point in points { point.label_height == result.height }
-
-  var size = SlotSize {}
-  for point in points { size = size.grown_for(point) }
-  size
 }

@@ -60,7 +60,7 @@ test "a rush finds a layout, and labels a point that has a clear way to a side w
   figure = dense_figure(edit rng, style)
   indexes = List.filled_by(60, i => Int(i))
   for count in 1..20 {
-    if count_with_room(figure, [], indexes[..count]) < count { return }
+    if room.count_admissible(figure, [], indexes[..count]) < count { return }
     labels = admit(figure, figure.points[..count], []) else return
 
     rushed = rush(figure, indexes[..count], labels, indexes[count..])

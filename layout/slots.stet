@@ -13,6 +13,17 @@ pub fn SlotSize.grown_for(self, point: Point) -> SlotSize {
   SlotSize { width: max(@width, point.label_width), height: max(@height, point.label_height) }
 }
 
+// The smallest size that holds each of these points' labels.
+pub fn size_for(points: [Point]) -> SlotSize {
+  claim every point in points { holds(result, point) }
+  claim result.width == 1 or any point in points { point.label_width == result.width }
+  claim result.height == 1 or any point in points { point.label_height == result.height }
+
+  var size = SlotSize {}
+  for point in points { size = size.grown_for(point) }
+  size
+}
+
 pub fn SlotSize.along(self, side: Side) -> Int {
   if side.is_vertical { @height } else { @width }
 }

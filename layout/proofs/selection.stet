@@ -61,30 +61,6 @@ proof fn rushed_points_have_rivals(
   }
 }
 
-spec fn is_full_for(figure: Figure, admitted: [Int], index: Int) -> Bool {
-  every size: SlotSize {
-    if holds_all(figure, size, admitted) and holds_all(figure, size, [index]) {
-      capacity(figure.frame, figure.options, size) <= admitted.size
-    }
-  }
-}
-
-spec fn have_room(figure: Figure, admitted: [Int], batch: [Int]) -> Bool {
-  any size: SlotSize { has_room_in(figure, size, admitted, batch) }
-}
-
-spec fn has_room_in(figure: Figure, size: SlotSize, admitted: [Int], batch: [Int]) -> Bool {
-  holds_all(figure, size, admitted)
-    and holds_all(figure, size, batch)
-    and admitted.size + batch.size <= capacity(figure.frame, figure.options, size)
-}
-
-spec fn holds_all(figure: Figure, size: SlotSize, indexes: [Int]) -> Bool {
-  every index in indexes {
-    0 <= index < figure.points.size and holds(size, figure.points[index])
-  }
-}
-
 proof fn labels_in_slots_are_spaced(
   figure: Figure,
   points: [Point],
