@@ -3,6 +3,7 @@ part proofs/markers
 
 import ./figure { Figure, Point }
 import ./geometry { Position, Rect, are_apart }
+import ./ranking
 import ./region { is_in_reach }
 import ./results { Callout, Marker }
 import ./rules
@@ -112,7 +113,7 @@ fn by_importance(points: [Point], outcomes: [Outcome]) -> List<Int> {
 
   var turns = List.filled_by(outcomes.size, index => Int(index))
   turns.retain(index => outcomes[index] is :marker(_))
-  turns.sort_by_int(index => -1 - points[index].importance)  // Plain negation could overflow.
+  ranking.sort_by_importance(points, edit turns)
   turns
 }
 

@@ -7,6 +7,7 @@ import ./fitted
 import ./geometry { Segment, passes_by, stay_apart }
 import ./lanes { Way }
 import ./matching
+import ./ranking
 import ./results { Callout, Label, MarkerReason }
 import ./right_angled
 import ./room
@@ -15,7 +16,6 @@ import ./sides
 import ./slots { Slot, SlotSize, capacity, holds }
 import ./spare
 import ./straight
-import ./ties
 
 pub type Outcome = label(Label) | marker(MarkerReason)
 
@@ -74,7 +74,7 @@ pub fn choose(figure: Figure, effort_limit: Int?) -> List<Outcome> {
     }
   }
 
-  ranked = ranking(figure)
+  ranked = ranking.rank(figure)
   var outcomes = List<Outcome>.filled(ranked.size, :marker(:no_slot))
   var admitted = List<Int>(), labels = List<Label>()
 
@@ -210,51 +210,6 @@ spec fn finds_no_slot(figure: Figure, outcomes: [Outcome], index: Int) -> Bool {
         <= outcomes.count(outcome => outcome is :label(_))
     }
   }
-}
-
-// Returns the points' indexes, most important first. Of equals, those whose labels leave room for
-// more slots go first, so that one large label doesn't push out many small ones. But if some other
-// slot size would label more of them, those that fit it go first.
-//
-// Fitted slots keep that order, so that they label no fewer, unless each label has the same length
-// on every allowed side. Then the shortest go first.
-fn ranking(figure: Figure) -> List<Int> {
-  claim result.size == figure.points.size
-  claim every index in result { 0 <= index < result.size }
-  claim every index in 0..result.size { result.has(index) }
-  claim result.all_distinct(index => index)
-  claim result.sorted((a, b) => figure.points[a].importance > figure.points[b].importance)
-
-  points = figure.points
-  var ranked = List.filled_by(points.size, index => Int(index))
-  if figure.options.slots is :fitted
-      and figure.options.sides.first() is some(side)
-      and figure.options.sides.all(other => other.is_vertical == side.is_vertical) {
-    ranked.sort_by_int(index => sides.label_length(side, points[index]))
-    ranked.sort_by_int(index => -1 - points[index].importance)
-    return ranked
-  }
-
-  slot_counts = points.map(point => slots.count(figure, SlotSize {}.grown_for(point)))
-  ranked.sort_by_int(index => -slot_counts[index])
-  ranked.sort_by_int(index => -1 - points[index].importance)  // Plain negation could overflow.
-  if better_slot_size(figure, ranked) is some(size) {
-    ranked.sort_by_int(index => if size.grown_for(points[index]) == size { 0 } else { 1 })
-    ranked.sort_by_int(index => -1 - points[index].importance)
-  }
-
-  ranked
-}
-
-// Returns a slot size that would label more points than this order does, by choosing differently
-// among the equals where the slots run out.
-fn better_slot_size(figure: Figure, ranked: [Int]) -> SlotSize? {
-  label_count = room.count_in_even_slots(figure, [], ranked)
-  cutoff = figure.points[try ranked.get(label_count)].importance
-  above = figure.points.filter(point => point.importance > cutoff)
-  tied = figure.points.filter(point => point.importance == cutoff)
-  best = ties.best_choice(figure, above.size, slots.size_for(above), tied)
-  if best.label_count > label_count { best.size } else { none }
 }
 
 // Returns a label for each of the points, or none if no way was found to route them all. The first
