@@ -149,6 +149,16 @@ pub spec fn are_routed(frame: Rect, points: [Point], options: Options, labels: [
   }
 }
 
+pub spec fn are_all_spaced(spacing: Int, labels: [Label]) -> Bool {
+  every i, label in labels {
+    every j, other in labels { i == j or are_spaced(spacing, label, other) }
+  }
+}
+
+pub spec fn all_keep_to_sides(frame: Rect, labels: [Label]) -> Bool {
+  every label in labels { keeps_to_side(frame, label) }
+}
+
 pub spec fn are_uncrossed(labels: [Label]) -> Bool {
   every i, label in labels {
     every j, other in labels { i == j or stay_apart(label.leader, other.leader) }

@@ -27,9 +27,9 @@ fn rush(figure: Figure, earlier: [Int], labels: [Label], waiting: [Int]) -> Rush
   claim if result is some(rushed) {
     points = rushed.admitted.map(index => figure.points[index])
     rules.are_routed(figure.frame, points, figure.options, rushed.labels)
-      and are_all_spaced(figure, rushed.labels)
+      and rules.are_all_spaced(figure.options.label_spacing, rushed.labels)
       and rules.are_uncrossed(rushed.labels)
-      and (figure.options.slots is :even or all_keep_to_sides(figure, rushed.labels))
+      and (figure.options.slots is :even or rules.all_keep_to_sides(figure.frame, rushed.labels))
   }
 
   var admitted = copy earlier, turns = waiting.size
@@ -60,7 +60,7 @@ fn rush(figure: Figure, earlier: [Int], labels: [Label], waiting: [Int]) -> Rush
   points = admitted.map(index => figure.points[index])
   if figure.options.slots is :even and room.lacks_even_slots(figure, points) { return none }
 
-  Rushed { admitted, labels: try place(figure, points, ways), turns }
+  Rushed { admitted, labels: try placement.place(figure, points, ways), turns }
 }
 
 // Whether some two of the points share an x or a y. No later point may be crowded otherwise.

@@ -2,20 +2,18 @@
 part rush, proofs/selection
 
 import ./division
-import ./figure { Figure, Options, Point, Side, is_valid_point }
+import ./figure { Figure, Options }
 import ./fitted
 import ./geometry { Segment, passes_by, stay_apart }
 import ./lanes { Way }
-import ./matching
+import ./placement
 import ./ranking
 import ./results { Callout, Label, MarkerReason }
 import ./right_angled
 import ./room
 import ./rules
-import ./sides
-import ./slots { Slot, SlotSize, capacity, holds }
+import ./slots { SlotSize, capacity, holds }
 import ./spare
-import ./straight
 
 pub type Outcome = label(Label) | marker(MarkerReason)
 
@@ -91,8 +89,9 @@ pub fn choose(figure: Figure, effort_limit: Int?) -> List<Outcome> {
       labels,
     )
 
-    invariant are_all_spaced(figure, labels) and rules.are_uncrossed(labels)
-    invariant if figure.options.slots is :fitted { all_keep_to_sides(figure, labels) }
+    invariant rules.are_all_spaced(figure.options.label_spacing, labels)
+      and rules.are_uncrossed(labels)
+    invariant if figure.options.slots is :fitted { rules.all_keep_to_sides(figure.frame, labels) }
     invariant admitted.all_distinct(index => index)
     invariant batch_limit >= min(ranked.size, 1)
     invariant every rank in next..ranked.size { outcomes[ranked[rank]] is :marker(:no_slot) }
@@ -145,7 +144,7 @@ pub fn choose(figure: Figure, effort_limit: Int?) -> List<Outcome> {
 
     trial = admitted + ranked[next..next + batch_size]
     effort += trial.size * trial.size
-    if admit(figure, trial.map(index => figure.points[index]), labels) is some(placed) {
+    if placement.admit(figure, trial.map(index => figure.points[index]), labels) is some(placed) {
       admitted = trial
       labels = placed
       next += batch_size
@@ -210,156 +209,4 @@ spec fn finds_no_slot(figure: Figure, outcomes: [Outcome], index: Int) -> Bool {
         <= outcomes.count(outcome => outcome is :label(_))
     }
   }
-}
-
-// Returns a label for each of the points, or none if no way was found to route them all. The first
-// of them have already been given the `earlier` labels.
-fn admit(figure: Figure, points: [Point], earlier: [Label]) -> List<Label>? {
-  proved require every point in points { is_valid_point(figure.frame, point) }
-  proved require figure.options.slots is :fitted or any size: SlotSize {
-    points.size <= capacity(figure.frame, figure.options, size)
-      and every point in points { holds(size, point) }
-  }
-
-  claim if figure.options.slots is :fitted and result is some(labels) {
-    all_keep_to_sides(figure, labels)
-  }
-
-  claim if figure.options.leaders is :straight { result is not none }
-  claim if geometry.are_scattered(points.map(point => point.position())) { result is not none }
-  claim if result is some(labels) {
-    rules.are_routed(figure.frame, points, figure.options, labels)
-  }
-
-  claim if result is some(labels) {
-    are_all_spaced(figure, labels) and rules.are_uncrossed(labels)
-  }
-
-  if place(figure, points, []) is some(labels) { return labels }
-  if points.size != earlier.size + 1 { return none }
-
-  // Making room for one more may have sent a point of some clump to a side that it can't reach. So
-  // this time the others keep their sides.
-  kept = earlier.map(right_angled.way_of)
-  if place(figure, points, kept) is some(labels) { return labels }
-
-  // A point in the open tries every side. From a clump, that would be slow, and a leader to a far
-  // side would wall in other points.
-  spot = points[earlier.size].position()
-  is_in_clump = points[..earlier.size].any(other => {
-    other.position().distance_to(spot) < figure.options.leader_spacing
-  })
-
-  if is_in_clump { return none }
-  for side in Side.all.sorted_by(side => sides.depth(side, figure.frame, spot)) {
-    if not figure.options.sides.has(side) { continue }
-    way = Way { side, lane: sides.along(side, spot) }
-    if place(figure, points, copy kept + [way]) is some(labels) { return labels }
-  }
-
-  none
-}
-
-// Returns a label for each of the points, or none if their leaders can't all be routed. `ways` may
-// say how the first of them should leave the picture.
-fn place(figure: Figure, points: [Point], ways: [Way]) -> List<Label>? {
-  proved require every point in points { is_valid_point(figure.frame, point) }
-  proved require figure.options.slots is :fitted or any size: SlotSize {
-    points.size <= capacity(figure.frame, figure.options, size)
-      and every point in points { holds(size, point) }
-  }
-
-  claim if figure.options.slots is :fitted and result is some(labels) {
-    all_keep_to_sides(figure, labels)
-  }
-
-  claim if ways.is_empty() and figure.options.leaders is :straight { result is not none }
-  claim if ways.is_empty() and geometry.are_scattered(points.map(point => point.position())) {
-    result is not none
-  }
-
-  claim if result is some(labels) {
-    rules.are_routed(figure.frame, points, figure.options, labels)
-  }
-
-  claim if result is some(labels) {
-    are_all_spaced(figure, labels) and rules.are_uncrossed(labels)
-  }
-
-  match figure.options.slots {
-    :even => place_evenly(figure, points, ways)
-    :fitted => place_fitted(figure, points, ways)
-  }
-}
-
-// Where even slots would do, their matching is sometimes a better start than dividing the points by
-// lines. So this tries both, and keeps the shorter leaders.
-fn place_fitted(figure: Figure, points: [Point], ways: [Way]) -> List<Label>? {
-  proved require every point in points { is_valid_point(figure.frame, point) }
-  claim if ways.is_empty() and figure.options.leaders is :straight { result is not none }
-  claim if ways.is_empty() and geometry.are_scattered(points.map(point => point.position())) {
-    result is not none
-  }
-
-  claim if result is some(labels) { fitted.keep_rules(figure, points, labels) }
-
-  if fitted.in_line(figure, points) is some(labels) { return labels }
-
-  divided = fitted.route(figure, points, ways)
-  if room.lacks_even_slots(figure, points) { return divided }
-  even = place_evenly(figure, points, ways) else return divided
-  matched = fitted.refit(figure, points, even) else return divided
-  if divided is some(labels) and total_length(labels) <= total_length(matched) { return labels }
-  matched
-}
-
-fn total_length(labels: [Label]) -> F64 {
-  var total = 0.0
-  for label in labels {
-    for i in 1..label.leader.size {
-      (from, to) = (label.leader[i - 1], label.leader[i])
-      total += F64(to.x - from.x).hypot(F64(to.y - from.y))
-    }
-  }
-
-  total
-}
-
-fn place_evenly(figure: Figure, points: [Point], ways: [Way]) -> List<Label>? {
-  proved require every point in points { is_valid_point(figure.frame, point) }
-  proved require any size: SlotSize {
-    points.size <= capacity(figure.frame, figure.options, size)
-      and every point in points { holds(size, point) }
-  }
-
-  claim if figure.options.leaders is :straight { result is not none }
-  claim if geometry.are_scattered(points.map(point => point.position())) { result is not none }
-  claim if result is some(labels) {
-    rules.are_routed(figure.frame, points, figure.options, labels)
-  }
-
-  claim if result is some(labels) {
-    are_all_spaced(figure, labels) and rules.are_uncrossed(labels)
-  }
-
-  size = slots.size_for(points)
-  prove every other: SlotSize {
-    if points.size > 0 and every point in points { holds(other, point) } {
-      capacity(figure.frame, figure.options, other) <= capacity(figure.frame, figure.options, size)
-    }
-  } by {
-    slots.larger_slots_are_no_more(figure, size, other)
-  }
-
-  rows = slots.rows(figure, size)
-  wanted = ways.map(way => way.side)
-  assigned = matching.assign(figure, points.map(point => point.position()), rows, wanted)
-  spec matched = assigned
-  labels = match figure.options.leaders {
-    :straight => straight.route(figure, points, assigned)
-    :right_angled => try right_angled.route(figure, points, assigned, ways)
-  }
-
-  proof labels_in_slots_are_spaced(figure, points, size, matched, labels)
-  labels
 }

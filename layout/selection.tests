@@ -1,7 +1,8 @@
 // Tries rushing on small figures, which `arrange` would search in full.
 import random
-import ./figure { SlotStyle }
+import ./figure { Point, Side, SlotStyle }
 import ./geometry { Rect }
+import ./sides
 
 const frame = Rect { x: 0, y: 0, width: 30, height: 20 }
 
@@ -61,7 +62,7 @@ test "a rush finds a layout, and labels a point that has a clear way to a side w
   indexes = List.filled_by(60, i => Int(i))
   for count in 1..20 {
     if room.count_admissible(figure, [], indexes[..count]) < count { return }
-    labels = admit(figure, figure.points[..count], []) else return
+    labels = placement.admit(figure, figure.points[..count], []) else return
 
     rushed = rush(figure, indexes[..count], labels, indexes[count..])
       else panic("the ways that were found can be kept")
@@ -88,7 +89,7 @@ test "a rush passes over a point that's in the way, and goes on until the slots 
     slots: each(SlotStyle.all),
   })
 
-  labels = admit(figure, points[..1], []) else panic("one point has a way out")
+  labels = placement.admit(figure, points[..1], []) else panic("one point has a way out")
   expect rush(figure, [0], labels, [1, 2, 3, 4, 5, 6]) is some(rushed)
     and (rushed.admitted, rushed.turns) == ([0, 2, 4, 5], 5)
 }

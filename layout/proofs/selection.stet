@@ -61,35 +61,6 @@ proof fn rushed_points_have_rivals(
   }
 }
 
-proof fn labels_in_slots_are_spaced(
-  figure: Figure,
-  points: [Point],
-  size: SlotSize,
-  assigned: [Slot],
-  labels: [Label],
-) {
-  require rules.are_routed(figure.frame, points, figure.options, labels)
-  require rules.fill_slots(labels, assigned)
-  require every point in points { is_valid_point(figure.frame, point) and holds(size, point) }
-  require every a in assigned {
-    every b in assigned { a == b or slots.keep_apart(figure, size, a, b) }
-  }
-
-  claim are_all_spaced(figure, labels)
-}
-
-spec fn are_all_spaced(figure: Figure, labels: [Label]) -> Bool {
-  every i, label in labels {
-    every j, other in labels {
-      i == j or rules.are_spaced(figure.options.label_spacing, label, other)
-    }
-  }
-}
-
-spec fn all_keep_to_sides(figure: Figure, labels: [Label]) -> Bool {
-  every label in labels { rules.keeps_to_side(figure.frame, label) }
-}
-
 // The figure may have a wider gap than the one that was given, but it has the same slots.
 pub proof fn slots_run_out_at_any_gap(
   figure: Figure,
