@@ -91,11 +91,10 @@ pub fn arrange(frame: Rect, points: [Point], options: Options = Options {}) -> L
     checked.make_room_for_markers()
   }
 
-  effort_limit = selection.effort_limit_for(checked)
-  var outcomes = selection.choose(checked, effort_limit)
+  var outcomes = selection.choose(checked)
   if not checked.has_room_for_markers() and outcomes.any(outcome => outcome is :marker(_)) {
     checked.make_room_for_markers()
-    outcomes = selection.choose(checked, effort_limit)
+    outcomes = selection.choose(checked)
   }
 
   var marked = markers.unlabeled(points, outcomes)

@@ -109,6 +109,7 @@ fn settle(figure: Figure, outcomes: [Outcome]) -> List<Position?> {
 
 // Returns the indexes of the points that have no label, with equals in the order given.
 fn by_importance(points: [Point], outcomes: [Outcome]) -> List<Int> {
+  proved require outcomes.size == points.size
   claim lists_each_marker_once(result, outcomes)
 
   var turns = List.filled_by(outcomes.size, index => Int(index))

@@ -11,6 +11,14 @@ import ./rules
 import ./sides
 import ./slots { SlotSize, capacity, holds }
 
+// The rules for these points' labels, in either kind of slot.
+pub spec fn keep_rules(figure: Figure, points: [Point], labels: [Label]) -> Bool {
+  rules.are_routed(figure.frame, points, figure.options, labels)
+    and rules.are_all_spaced(figure.options.label_spacing, labels)
+    and rules.are_uncrossed(labels)
+    and (figure.options.slots is :even or rules.all_keep_to_sides(figure.frame, labels))
+}
+
 // Returns a label for each of the points, or none if no way was found to route them all. The first
 // of them have already been given the `earlier` labels.
 pub fn admit(figure: Figure, points: [Point], earlier: [Label]) -> List<Label>? {
@@ -20,19 +28,9 @@ pub fn admit(figure: Figure, points: [Point], earlier: [Label]) -> List<Label>? 
       and every point in points { holds(size, point) }
   }
 
-  claim if figure.options.slots is :fitted and result is some(labels) {
-    rules.all_keep_to_sides(figure.frame, labels)
-  }
-
+  claim if result is some(labels) { keep_rules(figure, points, labels) }
   claim if figure.options.leaders is :straight { result is not none }
   claim if geometry.are_scattered(points.map(point => point.position())) { result is not none }
-  claim if result is some(labels) {
-    rules.are_routed(figure.frame, points, figure.options, labels)
-  }
-
-  claim if result is some(labels) {
-    rules.are_all_spaced(figure.options.label_spacing, labels) and rules.are_uncrossed(labels)
-  }
 
   if place(figure, points, []) is some(labels) { return labels }
   if points.size != earlier.size + 1 { return none }
@@ -68,21 +66,10 @@ pub fn place(figure: Figure, points: [Point], ways: [Way]) -> List<Label>? {
       and every point in points { holds(size, point) }
   }
 
-  claim if figure.options.slots is :fitted and result is some(labels) {
-    rules.all_keep_to_sides(figure.frame, labels)
-  }
-
+  claim if result is some(labels) { keep_rules(figure, points, labels) }
   claim if ways.is_empty() and figure.options.leaders is :straight { result is not none }
   claim if ways.is_empty() and geometry.are_scattered(points.map(point => point.position())) {
     result is not none
-  }
-
-  claim if result is some(labels) {
-    rules.are_routed(figure.frame, points, figure.options, labels)
-  }
-
-  claim if result is some(labels) {
-    rules.are_all_spaced(figure.options.label_spacing, labels) and rules.are_uncrossed(labels)
   }
 
   match figure.options.slots {

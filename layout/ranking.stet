@@ -5,6 +5,15 @@ import ./sides
 import ./slots { SlotSize }
 import ./ties
 
+// The list has each point's index once, and the more important come first.
+pub spec fn is_ranking(figure: Figure, ranked: [Int]) -> Bool {
+  ranked.size == figure.points.size
+    and (every index in ranked { 0 <= index < ranked.size })
+    and (every index in 0..ranked.size { ranked.has(index) })
+    and ranked.all_distinct(index => index)
+    and ranked.sorted((a, b) => figure.points[a].importance > figure.points[b].importance)
+}
+
 // Returns the points' indexes, most important first. Of equals, those whose labels leave room for
 // more slots go first, so that one large label doesn't push out many small ones. But if some other
 // slot size would label more of them, those that fit it go first.
@@ -12,11 +21,7 @@ import ./ties
 // Fitted slots keep that order, so that they label no fewer, unless each label has the same length
 // on every allowed side. Then the shortest go first.
 pub fn rank(figure: Figure) -> List<Int> {
-  claim result.size == figure.points.size
-  claim every index in result { 0 <= index < result.size }
-  claim every index in 0..result.size { result.has(index) }
-  claim result.all_distinct(index => index)
-  claim result.sorted((a, b) => figure.points[a].importance > figure.points[b].importance)
+  claim is_ranking(figure, result)
 
   points = figure.points
   var ranked = List.filled_by(points.size, index => Int(index))
@@ -31,6 +36,7 @@ pub fn rank(figure: Figure) -> List<Int> {
   slot_counts = points.map(point => slots.count(figure, SlotSize {}.grown_for(point)))
   ranked.sort_by_int(index => -slot_counts[index])
   sort_by_importance(points, edit ranked)
+  prove is_ranking(figure, ranked)
   if better_slot_size(figure, ranked) is some(size) {
     ranked.sort_by_int(index => if size.grown_for(points[index]) == size { 0 } else { 1 })
     sort_by_importance(points, edit ranked)
@@ -41,6 +47,10 @@ pub fn rank(figure: Figure) -> List<Int> {
 
 // Puts the most important first, and keeps equals in their order.
 pub fn sort_by_importance(points: [Point], edit indexes: List<Int>) {
+  proved require every index in indexes { 0 <= index < points.size }
+  claim is_permutation(indexes, old indexes)
+  claim indexes.sorted((a, b) => points[a].importance > points[b].importance)
+
   indexes.sort_by_int(index => -1 - points[index].importance)  // Plain negation could overflow.
 }
 

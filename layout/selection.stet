@@ -1,26 +1,23 @@
 // Decides which points get labels.
-part rush, proofs/selection
+part proofs/selection
 
-import ./division
 import ./figure { Figure, Options }
-import ./fitted
-import ./geometry { Segment, passes_by, stay_apart }
-import ./lanes { Way }
+import ./geometry { passes_by, stay_apart }
 import ./placement
-import ./ranking
+import ./progress { Progress, may_be_crowded }
+import ./ranking { is_ranking }
 import ./results { Callout, Label, MarkerReason }
-import ./right_angled
 import ./room
 import ./rules
+import ./rush
 import ./slots { SlotSize, capacity, holds }
 import ./spare
 
 pub type Outcome = label(Label) | marker(MarkerReason)
 
 // Returns each point's outcome. Points are admitted in order of importance until the slots run out,
-// and one that can't be routed along with those before it is passed over. After `effort_limit`, the
-// rest are rushed.
-pub fn choose(figure: Figure, effort_limit: Int?) -> List<Outcome> {
+// and one that can't be routed along with those before it is passed over.
+pub fn choose(figure: Figure) -> List<Outcome> {
   claim result.size == figure.points.size
   claim every i, outcome in result {
     if outcome is :label(label) {
@@ -73,115 +70,103 @@ pub fn choose(figure: Figure, effort_limit: Int?) -> List<Outcome> {
   }
 
   ranked = ranking.rank(figure)
-  var outcomes = List<Outcome>.filled(ranked.size, :marker(:no_slot))
-  var admitted = List<Int>(), labels = List<Label>()
-
-  // The first batch is usually the only one. If it can't be routed, halving it finds the point at
-  // fault.
-  var next = 0, batch_limit = ranked.size, effort = 0
-  while next < ranked.size {
-    decreases (ranked.size - next, batch_limit)
-    invariant every index in admitted { ranked[..next].has(index) }
-    invariant rules.are_routed(
-      figure.frame,
-      admitted.map(index => figure.points[index]),
-      figure.options,
-      labels,
-    )
-
-    invariant rules.are_all_spaced(figure.options.label_spacing, labels)
-      and rules.are_uncrossed(labels)
-    invariant if figure.options.slots is :fitted { rules.all_keep_to_sides(figure.frame, labels) }
-    invariant admitted.all_distinct(index => index)
-    invariant batch_limit >= min(ranked.size, 1)
-    invariant every rank in next..ranked.size { outcomes[ranked[rank]] is :marker(:no_slot) }
-    invariant every outcome in outcomes { outcome is :marker(_) }
-    invariant every rank in 0..next {
-      admitted.has(ranked[rank]) or outcomes[ranked[rank]] is :marker(:crowded)
-    }
-
-    invariant every i, outcome in outcomes {
-      if outcome is :marker(:crowded) { has_aligned_rivals(figure, admitted, i) }
-    }
-
-    batch_size = room.count_admissible(figure, admitted, ranked[next..].first_items(batch_limit))
-
-    // Stopping early means that the next point has no slot.
-    prove if batch_size == 0 { room.is_full_for(figure, admitted, ranked[next]) }
-    if batch_size == 0 {
-      if figure.options.slots is :even or not has_empty_side(figure, labels) { break }
-      everyone = (copy admitted + ranked[next..]).map(index => figure.points[index])
-      labels = spare.extend(figure, everyone, labels) else break
-      added = labels.size - admitted.size
-      admitted.extend(ranked[next..next + added])
-      next += added
-      continue
-    }
-
-    if effort_limit is some(limit)
-        and effort > limit
-        and figure.options.leaders is :right_angled
-        and have_aligned_pair(figure, admitted)
-        and rush(figure, admitted, labels, ranked[next..]) is some(rushed) {
-      // Those that were admitted get their labels below.
-      mark_crowded(edit outcomes, ranked[next..next + rushed.turns])
-      proof rushed_points_have_rivals(figure, admitted, rushed.admitted, ranked[next..])
-      admitted = rushed.admitted
-      labels = rushed.labels
-      next += rushed.turns
-      prove every index in admitted { ranked[..next].has(index) }
-      prove every rank in next..ranked.size { outcomes[ranked[rank]] is :marker(:no_slot) }
-      prove every rank in 0..next {
-        admitted.has(ranked[rank]) or outcomes[ranked[rank]] is :marker(:crowded)
-      }
-
-      prove every i, outcome in outcomes {
-        if outcome is :marker(:crowded) { has_aligned_rivals(figure, admitted, i) }
-      }
-
-      break
-    }
-
-    trial = admitted + ranked[next..next + batch_size]
-    effort += trial.size * trial.size
-    if placement.admit(figure, trial.map(index => figure.points[index]), labels) is some(placed) {
-      admitted = trial
-      labels = placed
-      next += batch_size
-      batch_limit = 2 * batch_size
-    } else if batch_size > 1 {
-      batch_limit = batch_size / 2
-    } else {
-      proof unscattered_points_align(figure, admitted, ranked[next], trial)
-      outcomes[ranked[next]] = :marker(:crowded)
-      next += 1
-    }
-  }
-
-  prove if next < ranked.size { room.is_full_for(figure, admitted, ranked[next]) }
-  spec unlabeled = outcomes
-  for at, index in admitted {
-    invariant every k in 0..at {
-      outcomes[admitted[k]] is :label(label) and label == labels[k]
-    }
-
-    invariant outcomes.count(outcome => outcome is :label(_)) == at
-    invariant every i in 0..ranked.size {
-      if admitted[..at].has(i) { outcomes[i] is :label(_) } else { outcomes[i] == unlabeled[i] }
-    }
-
-    outcomes[index] = :label(labels[at])
-  }
-
-  prove if next < ranked.size {
-    outcomes[ranked[next]] is :marker(:no_slot) and finds_no_slot(figure, outcomes, ranked[next])
+  progress = take_turns(figure, ranked)
+  outcomes = outcomes_of(ranked, progress)
+  prove if ranked.get(progress.turns) is some(next) {
+    outcomes[next] is :marker(:no_slot) and finds_no_slot(figure, outcomes, next)
   }
 
   outcomes
 }
 
-fn has_empty_side(figure: Figure, labels: [Label]) -> Bool {
-  figure.options.sides.any(side => labels.all(label => label.side != side))
+// Takes as many points at a time as have room. The first batch is usually the only one.
+fn take_turns(figure: Figure, ranked: [Int]) -> Progress {
+  proved require is_ranking(figure, ranked)
+  claim result.is_sound(figure, ranked) and result.is_final(figure, ranked)
+
+  var progress = Progress {}, batch_limit = ranked.size, effort = 0
+  while progress.turns < ranked.size {
+    decreases (ranked.size - progress.turns, batch_limit)
+    invariant progress.is_sound(figure, ranked) and batch_limit >= min(ranked.size, 1)
+
+    waiting = ranked[progress.turns..].first_items(batch_limit)
+    batch_size = room.count_admissible(figure, progress.admitted, waiting)
+    if batch_size == 0 {
+      progress = spare.offer_empty_side(figure, ranked, progress) else break
+    } else if rush.is_due(figure, progress, effort)
+        and rush.finish(figure, ranked, progress) is some(rushed) {
+      return rushed
+    } else {
+      effort += rush.effort_for(progress.admitted.size + batch_size)
+      try_batch(figure, ranked, batch_size, edit progress, edit batch_limit)
+    }
+  }
+
+  progress
+}
+
+// Tries to admit the next `size` points together, and sets the `limit` for the next batch. One that
+// can't be routed is halved until the point at fault is alone, and that point is passed over.
+fn try_batch(figure: Figure, ranked: [Int], size: Size, edit progress: Progress, edit limit: Int) {
+  proved require is_ranking(figure, ranked) and progress.is_sound(figure, ranked)
+  proved require 1 <= size <= min(limit, ranked.size - progress.turns)
+  proved require figure.options.slots is :fitted
+    or room.have_room(figure, progress.admitted, ranked[progress.turns..progress.turns + size])
+  claim progress.is_sound(figure, ranked) and limit >= 1
+  claim progress.turns > old progress.turns
+    or (progress.turns == old progress.turns and limit < old limit)
+
+  turns = progress.turns + size
+  trial = progress.admitted + ranked[progress.turns..turns]
+  points = trial.map(index => figure.points[index])
+  if placement.admit(figure, points, progress.labels) is some(labels) {
+    progress = Progress { turns, admitted: trial, labels }
+    limit = 2 * size
+  } else if size > 1 {
+    limit = size / 2
+  } else {
+    proof unscattered_points_align(figure, progress.admitted, ranked[progress.turns], trial)
+    progress.turns = turns
+  }
+}
+
+// A point that wasn't admitted is crowded if it had its turn, and otherwise has no slot.
+fn outcomes_of(ranked: [Int], progress: Progress) -> List<Outcome> {
+  proved require progress.admitted.all_distinct(index => index)
+  claim result.size == ranked.size
+  claim result.count(outcome => outcome is :label(_)) == progress.admitted.size
+  claim every at, index in progress.admitted {
+    result[index] is :label(label) and label == progress.labels[at]
+  }
+
+  claim every index, outcome in result {
+    progress.admitted.has(index)
+      or (outcome is :marker(reason)
+        and (reason is :crowded) == ranked[..progress.turns].has(index))
+  }
+
+  var outcomes = List<Outcome>.filled(ranked.size, :marker(:no_slot))
+  for index in ranked[..progress.turns] { outcomes[index] = :marker(:crowded) }
+
+  spec unlabeled = outcomes
+  for at, index in progress.admitted {
+    invariant every k in 0..at {
+      outcomes[progress.admitted[k]] is :label(label) and label == progress.labels[k]
+    }
+
+    invariant outcomes.count(outcome => outcome is :label(_)) == at
+    invariant every i in 0..ranked.size {
+      if progress.admitted[..at].has(i) {
+        outcomes[i] is :label(_)
+      } else {
+        outcomes[i] == unlabeled[i]
+      }
+    }
+
+    outcomes[index] = :label(progress.labels[at])
+  }
+
+  outcomes
 }
 
 // A point only goes without a slot if one that's at least as important found none left.

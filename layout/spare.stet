@@ -5,13 +5,35 @@ import ./figure { Figure, Point, Side, is_valid_point }
 import ./fitted
 import ./lanes { Exit }
 import ./packing
+import ./progress { Progress }
+import ./ranking { is_ranking }
 import ./results { Label }
 import ./sliding
 import ./straight
 
+// Admits the next point, and perhaps a few after it, or returns none if it has no empty side to go
+// to.
+pub fn offer_empty_side(figure: Figure, ranked: [Int], progress: Progress) -> Progress? {
+  proved require is_ranking(figure, ranked) and progress.is_sound(figure, ranked)
+  claim if result is some(next) {
+    next.is_sound(figure, ranked) and next.turns > progress.turns
+  }
+
+  if figure.options.slots is :even or not has_empty_side(figure, progress.labels) { return none }
+
+  everyone = (copy progress.admitted + ranked[progress.turns..]).map(index => figure.points[index])
+  labels = try extend(figure, everyone, progress.labels)
+  turns = progress.turns + labels.size - progress.admitted.size
+  Progress { turns, admitted: copy progress.admitted + ranked[progress.turns..turns], labels }
+}
+
+fn has_empty_side(figure: Figure, labels: [Label]) -> Bool {
+  figure.options.sides.any(side => labels.all(label => label.side != side))
+}
+
 // Takes the labels of the first points, and returns those of a few more too. That's none unless the
 // next point can go to an empty side with nothing else moving. Those after it may go to any side.
-pub fn extend(figure: Figure, points: [Point], labels: [Label]) -> List<Label>? {
+fn extend(figure: Figure, points: [Point], labels: [Label]) -> List<Label>? {
   proved require every point in points { is_valid_point(figure.frame, point) }
   claim if result is some(more) {
     labels.size < more.size <= points.size and fitted.keep_rules(figure, points[..more.size], more)

@@ -1,7 +1,8 @@
 // Tries rushing on small figures, which `arrange` would search in full.
 import random
-import ./figure { Point, Side, SlotStyle }
+import ./figure { Options, Point, Side, SlotStyle }
 import ./geometry { Rect }
+import ./results { Label }
 import ./sides
 
 const frame = Rect { x: 0, y: 0, width: 30, height: 20 }
@@ -64,7 +65,7 @@ test "a rush finds a layout, and labels a point that has a clear way to a side w
     if room.count_admissible(figure, [], indexes[..count]) < count { return }
     labels = placement.admit(figure, figure.points[..count], []) else return
 
-    rushed = rush(figure, indexes[..count], labels, indexes[count..])
+    rushed = finish(figure, indexes, Progress { turns: count, admitted: indexes[..count], labels })
       else panic("the ways that were found can be kept")
     points = figure.points[..count + 1]
     if figure.options.sides.any(side => has_clear_way(figure, points, labels, side)) {
@@ -90,6 +91,7 @@ test "a rush passes over a point that's in the way, and goes on until the slots 
   })
 
   labels = placement.admit(figure, points[..1], []) else panic("one point has a way out")
-  expect rush(figure, [0], labels, [1, 2, 3, 4, 5, 6]) is some(rushed)
-    and (rushed.admitted, rushed.turns) == ([0, 2, 4, 5], 5)
+  progress = Progress { turns: 1, admitted: [0], labels }
+  expect finish(figure, [0, 1, 2, 3, 4, 5, 6], progress) is some(rushed)
+    and (rushed.admitted, rushed.turns) == ([0, 2, 4, 5], 6)
 }
