@@ -1,9 +1,9 @@
 // Looks for a way for two labels to exchange places, if their right-angled leaders run together or
 // go the long way around. Nothing else moves, and both new leaders keep `leader_spacing`.
 import ./division
+import ./exits { Exit, in_lane_order }
 import ./figure { Figure, Options, Point, Side, SlotStyle }
 import ./geometry { Segment }
-import ./lanes { Exit }
 import ./packing { Span, Wish }
 import ./sides
 import ./slots { Slot }
@@ -23,7 +23,7 @@ pub fn places_of(figure: Figure, points: [Point], exits: [Exit]) -> List<Place> 
   })
 
   for side in Side.all {
-    members = lanes.in_lane_order(exits, side)
+    members = in_lane_order(exits, side)
     for rank in 1..members.size {
       (i, j) = (members[rank - 1], members[rank])
       places[j].rank = rank
@@ -133,7 +133,7 @@ fn ways_out(figure: Figure, exits: [Exit], index: Int, partner: Int, move: Move)
     to: sides.position_at(side, frame, max(own, move.lanes.end), -1),
   }
 
-  var obstacles: List<Segment> = [lanes.dot(exits[partner].from)]
+  var obstacles: List<Segment> = [geometry.dot(exits[partner].from)]
   for k, other in exits {
     if k != index and k != partner and other.diagonal(frame).box_distance(reach) < spacing {
       other.add_segments(frame, edit obstacles)

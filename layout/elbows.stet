@@ -2,14 +2,17 @@
 // is easier to follow than a zigzag through the gutter.
 part proofs/elbows
 
+import ./exits {
+  Exit, are_rerouted, are_untangled, have_own_slots, in_lane_order, is_clear_of_others, is_in_order,
+  is_inside, keeps_spacing, slots_follow_lanes,
+}
 import ./figure { Side }
 import ./geometry { Rect }
-import ./lanes { Exit, are_rerouted, are_untangled, is_clear, is_clear_of_others, is_inside }
 
 // Moves lanes into line with their slots, wherever that keeps `spacing` from the other leaders.
 pub fn simplify(frame: Rect, edit exits: List<Exit>, spacing: Int) {
   proved require every exit in exits { is_inside(frame, exit) }
-  proved require lanes.have_own_slots(exits)
+  proved require have_own_slots(exits)
   proved require are_untangled(frame, exits) and spacing >= 1
   claim are_rerouted(frame, exits, old exits) and are_untangled(frame, exits)
 
@@ -25,7 +28,7 @@ pub fn simplify(frame: Rect, edit exits: List<Exit>, spacing: Int) {
       invariant are_rerouted(frame, exits, old exits) and are_untangled(frame, exits)
       invariant zigzag_count(exits) + (if is_settled { 0 } else { 1 }) <= before
 
-      members = lanes.in_lane_order(exits, side)
+      members = in_lane_order(exits, side)
       singles = members.map(i => List.filled(1, i))
       for group in bundles(exits, members) + singles {
         invariant are_rerouted(frame, exits, old exits) and are_untangled(frame, exits)
@@ -34,7 +37,8 @@ pub fn simplify(frame: Rect, edit exits: List<Exit>, spacing: Int) {
 
         if group.all(i => exits[i].lane == exits[i].slot.center) { continue }
         proposal = with_elbows(frame, exits, group)
-        if is_in_order(proposal, side) and group.all(i => is_clear(frame, proposal, i, spacing)) {
+        if is_in_order(proposal, side)
+            and group.all(i => keeps_spacing(frame, proposal, i, spacing)) {
           prove every i in group { is_clear_of_others(frame, proposal, i) }
           proof proposal_is_untangled(frame, exits, proposal, group, side)
           prove zigzag_count(proposal) < zigzag_count(exits)
@@ -77,7 +81,7 @@ fn are_interlocked(first: Exit, second: Exit) -> Bool {
 // a deeper point's leader, the two exchange slots.
 fn with_elbows(frame: Rect, take exits: List<Exit>, group: [Int]) -> List<Exit> {
   proved require every exit in exits { is_inside(frame, exit) }
-  proved require lanes.have_own_slots(exits)
+  proved require have_own_slots(exits)
   proved require every i in group {
     0 <= i < exits.size and exits[i].slot.side == exits[group[0]].slot.side
   }
@@ -107,11 +111,4 @@ fn with_elbows(frame: Rect, take exits: List<Exit>, group: [Int]) -> List<Exit> 
   }
 
   exits
-}
-
-// Leaders would cross in the gutter if their lanes and their slots were in different orders.
-pub fn is_in_order(exits: [Exit], side: Side) -> Bool {
-  claim if result { lanes.slots_follow_lanes(exits, side) }
-
-  lanes.in_lane_order(exits, side).map(i => exits[i].slot.center).is_sorted()
 }

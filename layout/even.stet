@@ -1,7 +1,7 @@
 // Lays out labels in even slots, which are all as large as the largest label.
+import ./exits { Way }
 import ./figure { Figure, Point, is_valid_point }
 import ./geometry
-import ./lanes { Way }
 import ./matching
 import ./results { Label }
 import ./right_angled

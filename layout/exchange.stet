@@ -2,9 +2,12 @@
 // They can need it because lanes are chosen one by one, after the sides, and the slots then follow.
 import ./cures
 import ./elbows
+import ./exits {
+  Exit, are_rerouted, are_untangled, have_own_slots, is_clear_of_others, is_in_order, is_inside,
+  keeps_spacing, slots_follow_lanes,
+}
 import ./figure { Figure, Point, SlotStyle }
 import ./geometry { Rect }
-import ./lanes { Exit, are_rerouted, are_untangled, have_own_slots, is_inside }
 import ./sides
 import ./sliding
 
@@ -114,12 +117,12 @@ fn leads_out(frame: Rect, exits: [Exit], index: Int) -> Bool {
   proved require 0 <= index < exits.size
   claim if result {
     sides.spans(exits[index].slot.side, frame, exits[index].lane)
-      and lanes.is_clear_of_others(frame, exits, index)
-      and lanes.slots_follow_lanes(exits, exits[index].slot.side)
+      and is_clear_of_others(frame, exits, index)
+      and slots_follow_lanes(exits, exits[index].slot.side)
   }
 
   Exit { slot, lane, .. } = exits[index]
   frame.contains(sides.position_at(slot.side, frame, lane, 0))
-    and lanes.is_clear(frame, exits, index, 1)
-    and elbows.is_in_order(exits, slot.side)
+    and keeps_spacing(frame, exits, index, 1)
+    and is_in_order(exits, slot.side)
 }

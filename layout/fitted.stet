@@ -5,11 +5,11 @@
 part proofs/fitted
 
 import ./division
-import ./elbows
 import ./exchange
+import ./exits { Exit, Way, are_untangled, in_lane_order, is_in_order, keeps_spacing }
 import ./figure { Figure, Point, Side, is_valid_point }
 import ./geometry { Rect }
-import ./lanes { Exit, Way }
+import ./lanes
 import ./packing { Wish }
 import ./results { Label }
 import ./right_angled
@@ -27,7 +27,7 @@ pub fn in_line(figure: Figure, points: [Point]) -> List<Label>? {
   var exits = List<Exit>()
   for point in points {
     side = try division.nearest_first(figure, point).first()
-    exits.push(exit_in_line(point, side))
+    exits.push(Exit.in_line(point, side))
   }
 
   draw(figure, points, exits)
@@ -65,7 +65,7 @@ pub fn refit(figure: Figure, points: [Point], even: [Label]) -> List<Label>? {
   proved require every point in points { is_valid_point(figure.frame, point) }
   claim if result is some(labels) { keep_rules(figure, points, labels) }
 
-  finish(figure, points, exits_of(even))
+  finish(figure, points, even.map(Exit.from_label))
 }
 
 // Tidies a draft and draws it.
@@ -79,14 +79,6 @@ pub fn finish(figure: Figure, points: [Point], take exits: List<Exit>) -> List<L
   }
 
   draw(figure, points, exits)
-}
-
-pub fn exits_of(labels: [Label]) -> List<Exit> {
-  labels.map(label => {
-    Label { side, leader, .. } = label
-    slot = Slot { side, center: sides.along(side, leader[leader.size - 1]) }
-    Exit { from: leader[0], slot, lane: right_angled.way_of(label).lane }
-  })
 }
 
 // Returns the sides of the ways, if those have room. A last point that has no way takes the nearest
@@ -116,15 +108,7 @@ fn woven(figure: Figure, points: [Point], chosen: [Side]) -> List<Exit> {
     }
   }
 
-  List.filled_by(points.size, i => exit_to(points[i], chosen[i], centers[i]))
-}
-
-fn exit_to(point: Point, side: Side, center: Int) -> Exit {
-  Exit { from: point.position(), slot: Slot { side, center }, lane: center }
-}
-
-pub fn exit_in_line(point: Point, side: Side) -> Exit {
-  exit_to(point, side, sides.along(side, point.position()))
+  List.filled_by(points.size, i => Exit.in_line(points[i], chosen[i]).aimed_at(centers[i]))
 }
 
 // Finds right-angled ways to the assigned sides, and puts each label as near to its lane as it can.
@@ -150,7 +134,7 @@ fn with_lanes(figure: Figure, points: [Point], assigned: [Slot], ways: [Way]) ->
 
 // Puts the labels of a side that holds them as near to their lanes as they can be.
 pub fn follow_lanes(figure: Figure, points: [Point], edit exits: [Exit], side: Side) {
-  members = lanes.in_lane_order(exits, side)
+  members = in_lane_order(exits, side)
   wishes =
     members.map(i => Wish { center: exits[i].lane, length: sides.label_length(side, points[i]) })
   first = wishes.first() else return
@@ -174,7 +158,7 @@ pub fn draw(figure: Figure, points: [Point], exits: [Exit]) -> List<Label>? {
       straight.draw(figure, points, assigned)
     }
     :right_angled => {
-      if not lead_clear(figure, points, exits) { return none }
+      if not can_draw_right_angled(figure, points, exits) { return none }
       right_angled.draw(figure, points, exits)
     }
   }
@@ -224,9 +208,9 @@ fn rect_in(figure: Figure, point: Point, slot: Slot) -> Rect {
 }
 
 // Whether the exits start at their points, and can be joined to their slots without crossing.
-fn lead_clear(figure: Figure, points: [Point], exits: [Exit]) -> Bool {
+fn can_draw_right_angled(figure: Figure, points: [Point], exits: [Exit]) -> Bool {
   require exits.size == points.size
-  claim if result { lanes.are_untangled(figure.frame, exits) }
+  claim if result { are_untangled(figure.frame, exits) }
   claim if result {
     every i, exit in exits {
       exit.from == points[i].position() and sides.spans(exit.slot.side, figure.frame, exit.lane)
@@ -237,8 +221,8 @@ fn lead_clear(figure: Figure, points: [Point], exits: [Exit]) -> Bool {
   for i, exit in exits {
     is_inside = frame.contains(sides.position_at(exit.slot.side, frame, exit.lane, 0))
     if exit.from != points[i].position() or not is_inside { return false }
-    if not lanes.is_clear(frame, exits, i, 1) { return false }
+    if not keeps_spacing(frame, exits, i, 1) { return false }
   }
 
-  Side.all.all(side => elbows.is_in_order(exits, side))
+  Side.all.all(side => is_in_order(exits, side))
 }

@@ -77,6 +77,9 @@ pub spec fn are_scattered(positions: [Position]) -> Bool {
 
 pub data Segment { from: Position, to: Position }
 
+// A segment of no length.
+pub fn dot(position: Position) -> Segment { Segment { from: position, to: position } }
+
 // The line between the positions is horizontal or vertical, and has some length.
 pub spec fn is_square(from: Position, to: Position) -> Bool { (from.x == to.x) != (from.y == to.y) }
 

@@ -1,206 +1,18 @@
-// Finds right-angled ways out of the picture that don't cross.
+// Searches for lanes by which right-angled leaders can leave the picture without crossing.
 //
-// A leader leaves by a lane, which is a line at right angles to its side. That's usually the line
-// through its point. But points in a row can't all use the same lane, so the deeper ones first step
-// sideways to a free one.
+// A leader usually leaves by its own lane. But points in a row can't all use the same lane, so the
+// deeper ones first step sideways to a free one.
 part proofs/lanes
 
+import ./exits {
+  Exit, Way, are_all_clear, are_clear, are_exits_for, are_rerouted, are_untangled, are_upright,
+  avoiding_segments_is_enough, have_own_slots, in_lane_order, is_inside, keeps_spacing,
+  slots_follow_lanes, take_slots_from,
+}
 import ./figure { Side }
-import ./geometry { Position, Rect, Segment, Spot, are_scattered, is_between, is_within, spot_of }
+import ./geometry { Position, Rect, Segment, are_scattered, dot, is_within }
 import ./sides
 import ./slots { Slot }
-
-// `lane` is a coordinate along the slot's side.
-pub data Exit { from: Position, slot: Slot, lane: Int }
-
-// How a leader left the picture in an earlier layout.
-pub data Way { side: Side, lane: Int }
-
-pub fn Exit.direct(from: Position, slot: Slot) -> Exit {
-  Exit { from, slot, lane: sides.along(slot.side, from) }
-}
-
-// The same exit, with its slot and its lane both at this center.
-pub fn Exit.aimed_at(self, center: Int) -> Exit {
-  Exit { from: @from, slot: Slot { ..@slot, center }, lane: center }
-}
-
-pub fn Exit.own_lane(self) -> Int { sides.along(@slot.side, @from) }
-pub fn Exit.depth(self, frame: Rect) -> Int { sides.depth(@slot.side, frame, @from) }
-
-// How far the leader goes along the side, inside the frame and in the gutter.
-pub fn Exit.sideways(self) -> Int { (@lane - @own_lane()).abs() + (@slot.center - @lane).abs() }
-
-// Each exit leaves from its own position, by a lane inside the frame, for one of the slots.
-pub spec fn lead_out(frame: Rect, positions: [Position], assigned: [Slot], exits: [Exit]) -> Bool {
-  exits.size == positions.size and have_own_slots(exits) and every i, exit in exits {
-    exit.from == positions[i] and is_inside(frame, exit) and assigned.has(exit.slot)
-  }
-}
-
-pub spec fn is_inside(frame: Rect, exit: Exit) -> Bool {
-  is_within(frame, exit.from)
-    and sides.spans(exit.slot.side, frame, exit.lane)
-    and sides.spans(exit.slot.side, frame, exit.slot.center)
-}
-
-// The spot is on the exit's sidestep, or on its lane as far as just outside the frame.
-pub spec fn Exit.covers(self, frame: Rect, spot: Spot) -> Bool {
-  (along, depth) = sides.seen_from(@slot.side, frame, spot)
-  own_depth = sides.depth_of(@slot.side, frame, @from)
-  (depth == own_depth and is_between(along, @own_lane(), @lane))
-    or (along == @lane and -1 <= depth <= own_depth)
-}
-
-// The exits have no spot in common, unless both start there.
-pub spec fn are_clear(frame: Rect, a: Exit, b: Exit) -> Bool {
-  opaque
-  every spot: Spot {
-    if a.covers(frame, spot) and b.covers(frame, spot) { spot.is_at(a.from) and spot.is_at(b.from) }
-  }
-}
-
-pub spec fn are_all_clear(frame: Rect, exits: [Exit]) -> Bool {
-  every i, exit in exits {
-    every j, other in exits { i == j or are_clear(frame, exit, other) }
-  }
-}
-
-pub spec fn is_clear_of_others(frame: Rect, exits: [Exit], index: Int) -> Bool {
-  0 <= index < exits.size and every i, other in exits {
-    i == index or (are_clear(frame, exits[index], other) and are_clear(frame, other, exits[index]))
-  }
-}
-
-// Exits like these can all be joined to their slots without crossing.
-pub spec fn are_untangled(frame: Rect, exits: [Exit]) -> Bool {
-  are_all_clear(frame, exits) and every side: Side { slots_follow_lanes(exits, side) }
-}
-
-// The same, for an exit and one segment.
-pub spec fn Exit.avoids(self, frame: Rect, obstacle: Segment) -> Bool {
-  opaque
-  every spot: Spot {
-    if @covers(frame, spot) and spot.is_in_box(obstacle) {
-      spot.is_at(@from) and obstacle.from == @from
-    }
-  }
-}
-
-pub spec fn are_upright(segments: [Segment]) -> Bool {
-  every segment in segments {
-    segment.from.x == segment.to.x or segment.from.y == segment.to.y
-  }
-}
-
-// Whatever avoids all of the segments is clear of this exit.
-pub spec fn Exit.is_among(self, frame: Rect, segments: [Segment]) -> Bool {
-  segments.has(@run(frame)) and (@lane == @own_lane() or segments.has(@sidestep(frame)))
-}
-
-// From the point to its lane. It has no length if the point uses its own.
-fn Exit.sidestep(self, frame: Rect) -> Segment {
-  Segment { from: @from, to: sides.position_at(@slot.side, frame, @lane, @depth(frame)) }
-}
-
-// Along the lane to just outside the frame, so that it has a direction even for a point on the
-// edge.
-fn Exit.run(self, frame: Rect) -> Segment {
-  Segment { from: @sidestep(frame).to, to: sides.position_at(@slot.side, frame, @lane, -1) }
-}
-
-// This has the same bounding box as the sidestep and the run together.
-pub fn Exit.diagonal(self, frame: Rect) -> Segment { Segment { ..@run(frame), from: @from } }
-
-// Whether two exits are anywhere less than this far apart, in both x and y.
-pub fn Exit.comes_within(self, frame: Rect, other: Exit, distance: Int) -> Bool {
-  if @diagonal(frame).box_distance(other.diagonal(frame)) >= distance { return false }
-  [@sidestep(frame), @run(frame)].any(piece => {
-    min(piece.box_distance(other.sidestep(frame)), piece.box_distance(other.run(frame))) < distance
-  })
-}
-
-pub fn Exit.add_segments(self, frame: Rect, edit segments: List<Segment>) {
-  claim @is_among(frame, segments) and every segment in old segments { segments.has(segment) }
-  claim if are_upright(old segments) { are_upright(segments) }
-  claim if @lane == @own_lane() {
-    every segment in segments { (old segments).has(segment) or segment == @run(frame) }
-  }
-
-  if @lane != @own_lane() { segments.push(@sidestep(frame)) }
-  segments.push(@run(frame))
-}
-
-// Whether this keeps its distance from a horizontal or vertical piece of another leader.
-pub fn Exit.is_clear_of(self, frame: Rect, obstacle: Segment, clearance: Int) -> Bool {
-  claim if result and clearance >= 1 and are_upright([obstacle]) { @avoids(frame, obstacle) }
-  claim if clearance == 1 and @goes_past(frame, spot_of(obstacle.from), spot_of(obstacle.to)) {
-    result
-  }
-
-  run = @run(frame)
-  shares_start = obstacle.from == @from
-  if shares_start and @lane == @own_lane() { return not run.crosses(obstacle) }
-  if run.box_distance(obstacle) < clearance { return false }
-
-  sidestep = @sidestep(frame)
-  if shares_start { return not sidestep.crosses(obstacle) }
-
-  // The point itself may be too close already. Then it's enough not to get closer.
-  start_distance = dot(@from).box_distance(obstacle)
-  start_distance > 0 and sidestep.box_distance(obstacle) >= min(clearance, start_distance)
-}
-
-// The exit uses its own lane, and that doesn't touch the box with these two corners.
-pub spec fn Exit.goes_past(self, frame: Rect, a: Spot, b: Spot) -> Bool {
-  (x, y) = (@from.x, @from.y)
-  mouth = @mouth(frame)
-  @lane == @own_lane()
-    and (max(x, mouth.x) < min(a.x, b.x)
-      or min(x, mouth.x) > max(a.x, b.x)
-      or max(y, mouth.y) < min(a.y, b.y)
-      or min(y, mouth.y) > max(a.y, b.y))
-}
-
-// Where the lane has just left the frame.
-spec fn Exit.mouth(self, frame: Rect) -> Spot { sides.spot_at(@slot.side, frame, @lane, -1) }
-
-pub fn dot(position: Position) -> Segment { Segment { from: position, to: position } }
-
-// Whether one exit keeps `spacing` from all the others.
-pub fn is_clear(frame: Rect, exits: [Exit], index: Int, spacing: Int) -> Bool {
-  proved require 0 <= index < exits.size and spacing >= 1
-  claim if result { is_clear_of_others(frame, exits, index) }
-
-  // Most exits are nowhere near, which is quick to see.
-  reach = exits[index].diagonal(frame)
-  var obstacles = List<Segment>()
-  for other, exit in exits {
-    invariant are_upright(obstacles)
-    invariant every i in 0..other {
-      i == index or exits[i].is_among(frame, obstacles) or are_remote(frame, exits[index], exits[i])
-    }
-
-    if other != index and reach.box_distance(exit.diagonal(frame)) < spacing {
-      exit.add_segments(frame, edit obstacles)
-    }
-  }
-
-  avoids_all = obstacles.all(obstacle => exits[index].is_clear_of(frame, obstacle, spacing))
-  prove every i, other in exits {
-    if avoids_all and i != index {
-      are_clear(frame, exits[index], other) and are_clear(frame, other, exits[index])
-    }
-  } by {
-    if are_remote(frame, exits[index], other) {
-      remote_exits_are_clear(frame, exits[index], other)
-    } else {
-      avoiding_segments_is_enough(frame, exits[index], other, obstacles)
-    }
-  }
-
-  avoids_all
-}
 
 // Returns an exit for each position, or none if one of them is boxed in. Between them they use the
 // assigned slots, and on each side the lanes are in the same order as the slots. `ways` may
@@ -216,7 +28,7 @@ pub fn find(
   proved require every position in positions { is_within(frame, position) }
   proved require every slot in assigned { sides.spans(slot.side, frame, slot.center) }
   proved require assigned.all_distinct(slot => slot)
-  claim if result is some(exits) { lead_out(frame, positions, assigned, exits) }
+  claim if result is some(exits) { are_exits_for(frame, positions, assigned, exits) }
   claim if result is some(exits) { are_untangled(frame, exits) }
   claim if are_scattered(positions) { result is not none }
 
@@ -229,7 +41,7 @@ pub fn find(
   var exits =
     try (space_lanes(frame, direct, spacing) else keep_lanes(frame, positions, assigned, ways))
   for done, side in Side.all {
-    invariant lead_out(frame, positions, assigned, exits) and are_all_clear(frame, exits)
+    invariant are_exits_for(frame, positions, assigned, exits) and are_all_clear(frame, exits)
     invariant every sorted: Side {
       if Int(sorted) < done { slots_follow_lanes(exits, sorted) }
     }
@@ -253,7 +65,7 @@ pub fn keep_lanes(
   proved require assigned.size == positions.size and assigned.all_distinct(slot => slot)
   proved require every position in positions { is_within(frame, position) }
   proved require every slot in assigned { sides.spans(slot.side, frame, slot.center) }
-  claim if result is some(exits) { lead_out(frame, positions, assigned, exits) }
+  claim if result is some(exits) { are_exits_for(frame, positions, assigned, exits) }
   claim if result is some(exits) { are_all_clear(frame, exits) }
 
   exits = List.filled_by(positions.size, i => {
@@ -266,7 +78,7 @@ pub fn keep_lanes(
   })
 
   for i in reverse 0..exits.size {
-    if not (frame.contains(exits[i].sidestep(frame).to) and is_clear(frame, exits, i, 1)) {
+    if not (frame.contains(exits[i].sidestep(frame).to) and keeps_spacing(frame, exits, i, 1)) {
       return none
     }
   }
@@ -298,51 +110,6 @@ fn sort_slots(edit exits: [Exit], side: Side) {
 
     exits[i].slot.center = centers[at]
   }
-}
-
-pub spec fn slots_follow_lanes(exits: [Exit], side: Side) -> Bool {
-  every a in exits {
-    every b in exits {
-      if a.slot.side == side and b.slot.side == side and a.lane < b.lane {
-        a.slot.center <= b.slot.center
-      }
-    }
-  }
-}
-
-pub spec fn have_own_slots(exits: [Exit]) -> Bool {
-  every i, exit in exits {
-    every j in 0..i { exit.slot != exits[j].slot }
-  }
-}
-
-pub spec fn take_slots_from(exits: [Exit], earlier: [Exit]) -> Bool {
-  every exit in exits {
-    any other in earlier { other.slot == exit.slot }
-  }
-}
-
-// The exits leave from the same positions as the earlier ones, for slots that those had.
-pub spec fn are_rerouted(frame: Rect, exits: [Exit], earlier: [Exit]) -> Bool {
-  exits.size == earlier.size
-    and take_slots_from(exits, earlier)
-    and have_own_slots(exits)
-    and every i, exit in exits { exit.from == earlier[i].from and is_inside(frame, exit) }
-}
-
-// Returns the indexes of one side's exits.
-pub fn in_lane_order(exits: [Exit], side: Side) -> List<Int> {
-  claim every i in result { 0 <= i < exits.size and exits[i].slot.side == side }
-  claim every i, exit in exits {
-    if exit.slot.side == side { result.has(i) }
-  }
-
-  claim result.all_distinct(i => i)
-  claim every b in 0..result.size {
-    every a in 0..b { exits[result[a]].lane <= exits[result[b]].lane }
-  }
-
-  indexes(exits).filter(i => exits[i].slot.side == side).sorted_by(i => exits[i].lane)
 }
 
 fn indexes(exits: [Exit]) -> List<Int> { List.filled_by(exits.size, i => Int(i)) }

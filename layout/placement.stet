@@ -1,11 +1,10 @@
 // Finds labels and leaders for points that have room, in the kind of slot that the figure asks for.
 import ./even
+import ./exits { Way }
 import ./figure { Figure, Point, Side, is_valid_point }
 import ./fitted
 import ./geometry
-import ./lanes { Way }
 import ./results { Label }
-import ./right_angled
 import ./room
 import ./rules
 import ./sides
@@ -37,7 +36,7 @@ pub fn admit(figure: Figure, points: [Point], earlier: [Label]) -> List<Label>? 
 
   // Making room for one more may have sent a point of some clump to a side that it can't reach. So
   // this time the others keep their sides.
-  kept = earlier.map(right_angled.way_of)
+  kept = earlier.map(Way.from_label)
   if place(figure, points, kept) is some(labels) { return labels }
 
   // A point in the open tries every side. From a clump, that would be slow, and a leader to a far

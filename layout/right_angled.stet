@@ -5,9 +5,13 @@ part proofs/right_angled
 import ./bands { Bands }
 import ./elbows
 import ./exchange
+import ./exits {
+  Exit, Way, are_all_clear, are_clear, are_exits_for, are_untangled, have_own_slots, in_lane_order,
+  is_inside,
+}
 import ./figure { Figure, Point, Side, is_valid_point }
 import ./geometry { Position, Rect, Spot, is_between, is_within }
-import ./lanes { Exit, Way }
+import ./lanes
 import ./results { Label }
 import ./rules
 import ./sides
@@ -36,8 +40,7 @@ pub fn route(figure: Figure, points: [Point], assigned: [Slot], ways: [Way] = []
   var found = lanes.find(figure.frame, positions, assigned, spacing, ways)
   for kind in Bands.all {
     invariant if found is some(exits) {
-      lanes.lead_out(figure.frame, positions, assigned, exits)
-        and lanes.are_untangled(figure.frame, exits)
+      are_exits_for(figure.frame, positions, assigned, exits) and are_untangled(figure.frame, exits)
     }
 
     if found is not none or not ways.is_empty() { break }
@@ -57,11 +60,11 @@ pub fn draw(figure: Figure, points: [Point], exits: [Exit]) -> List<Label> {
   proved require every point in points { is_valid_point(figure.frame, point) }
   proved require every i, exit in exits {
     exit.from == points[i].position()
-      and lanes.is_inside(figure.frame, exit)
+      and is_inside(figure.frame, exit)
       and figure.options.sides.has(exit.slot.side)
   }
 
-  proved require lanes.are_untangled(figure.frame, exits) and lanes.have_own_slots(exits)
+  proved require are_untangled(figure.frame, exits) and have_own_slots(exits)
   claim rules.are_routed(figure.frame, points, figure.options, result)
   claim rules.are_in_slots(result, exits.map(exit => exit.slot))
   claim rules.are_uncrossed(result)
@@ -77,11 +80,6 @@ pub fn draw(figure: Figure, points: [Point], exits: [Exit]) -> List<Label> {
   proof labels_are_routed(figure, points, exits, passages, labels)
   proof leaders_are_uncrossed(figure.frame, exits, passages, labels)
   labels
-}
-
-// A leader's second corner is in line with its lane, whether or not it starts with a sidestep.
-pub fn way_of(label: Label) -> Way {
-  Way { side: label.side, lane: sides.along(label.side, label.leader[1]) }
 }
 
 // Returns a passage for each exit.
@@ -114,7 +112,7 @@ fn plan_gutters(exits: [Exit], gap: Int, spacing: Int) -> List<Passage> {
       }
     }
 
-    members = lanes.in_lane_order(exits, side)
+    members = in_lane_order(exits, side)
     planned = plan_gutter(members.map(i => exits[i]), gap, spacing)
     spec earlier = passages
     for at, i in members {
@@ -207,7 +205,7 @@ fn assign_tracks(exits: [Exit], spacing: Int) -> List<Int> {
 }
 
 fn path(frame: Rect, exit: Exit, passage: Passage) -> List<Position> {
-  proved require lanes.is_inside(frame, exit) and suits(passage, exit)
+  proved require is_inside(frame, exit) and suits(passage, exit)
   claim is_drawn(frame, exit, passage, result) and crosses_gutter(frame, exit, passage, result)
 
   Passage { track, gutter } = passage

@@ -4,14 +4,12 @@
 part proofs/rush
 
 import ./division
+import ./exits { Exit, Way }
 import ./figure { Figure }
-import ./fitted
 import ./geometry { Segment }
-import ./lanes { Way }
 import ./placement
 import ./progress { Progress, may_be_crowded }
 import ./ranking { is_ranking }
-import ./right_angled
 import ./room
 
 const least_point_count = 10_000
@@ -54,8 +52,10 @@ pub fn finish(figure: Figure, ranked: [Int], progress: Progress) -> Progress? {
     rushed.is_sound(figure, ranked)
   }
 
-  var ways = progress.labels.map(right_angled.way_of), obstacles = List<Segment>()
-  for exit in fitted.exits_of(progress.labels) { exit.add_segments(figure.frame, edit obstacles) }
+  var ways = progress.labels.map(Way.from_label), obstacles = List<Segment>()
+  for exit in progress.labels.map(Exit.from_label) {
+    exit.add_segments(figure.frame, edit obstacles)
+  }
 
   var admitted = copy progress.admitted, turns = ranked.size
   for turn in progress.turns..ranked.size {
@@ -71,7 +71,7 @@ pub fn finish(figure: Figure, ranked: [Int], progress: Progress) -> Progress? {
       break
     }
 
-    exits = open.map(side => fitted.exit_in_line(figure.points[index], side))
+    exits = open.map(side => Exit.in_line(figure.points[index], side))
     exit = exits.first_where(
       each => obstacles.all(obstacle => each.is_clear_of(figure.frame, obstacle, 1))
     ) else continue

@@ -1,7 +1,7 @@
 // Slides fitted labels toward their points, until each is in line or something is in its way.
 import ./elbows
+import ./exits { Exit, in_lane_order, is_in_order, keeps_spacing }
 import ./figure { Figure, Point, Side }
-import ./lanes { Exit }
 import ./packing { Span }
 import ./sides
 import ./straight
@@ -13,12 +13,12 @@ pub fn settle(figure: Figure, points: [Point], edit exits: List<Exit>, may_rewea
     decreases (before.0, before.1)
 
     for side in Side.all {
-      for bundle in elbows.bundles(exits, lanes.in_lane_order(exits, side)) {
+      for bundle in elbows.bundles(exits, in_lane_order(exits, side)) {
         if may_reweave { reweave(figure, points, edit exits, bundle) }
       }
 
       // A label makes way for its neighbor on either hand, so this goes in both directions.
-      members = lanes.in_lane_order(exits, side)
+      members = in_lane_order(exits, side)
       for index in members + members.reversed() { slide(figure, points, edit exits, index) }
     }
 
@@ -109,7 +109,7 @@ pub fn openings(figure: Figure, points: [Point], exits: [Exit], index: Int) -> L
   span = packing.span_for(figure, side, length)
 
   var free = List<Span>(), start = span.start
-  for other in lanes.in_lane_order(exits, side) {
+  for other in in_lane_order(exits, side) {
     if other == index { continue }
     taken = packing.taken_by(points[other], exits[other].slot)
     free.push(Span { start, end: taken.start - spacing })
@@ -138,8 +138,8 @@ pub fn try_move(
 fn is_clear(figure: Figure, points: [Point], exits: [Exit], index: Int) -> Bool {
   slot = exits[index].slot
   if figure.options.leaders is :right_angled {
-    return lanes.is_clear(figure.frame, exits, index, figure.options.leader_spacing)
-      and elbows.is_in_order(exits, slot.side)
+    return keeps_spacing(figure.frame, exits, index, figure.options.leader_spacing)
+      and is_in_order(exits, slot.side)
   }
 
   line = straight.leader(figure, points[index], slot)

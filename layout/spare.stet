@@ -1,9 +1,10 @@
 // Finds room for more fitted labels when dividing the points by lines has left a side empty. A line
 // rules out every crossing, wherever the labels go, so it refuses some leaders that are clear.
 import ./division
+import ./exits { Exit, in_lane_order }
 import ./figure { Figure, Point, Side, is_valid_point }
 import ./fitted
-import ./lanes { Exit }
+import ./lanes
 import ./packing
 import ./progress { Progress }
 import ./ranking { is_ranking }
@@ -39,7 +40,7 @@ fn extend(figure: Figure, points: [Point], labels: [Label]) -> List<Label>? {
     labels.size < more.size <= points.size and fitted.keep_rules(figure, points[..more.size], more)
   }
 
-  var exits = fitted.exits_of(labels)
+  var exits = labels.map(Exit.from_label)
   for index in labels.size..points.size {
     choices = division.nearest_first(figure, points[index])
       .filter(side => index > labels.size or labels.all(label => label.side != side))
@@ -61,7 +62,7 @@ fn with_last(figure: Figure, points: [Point], exits: [Exit], choices: [Side]) ->
   while clearance >= 1 {
     for side in choices {
       var trial = copy exits
-      trial.push(fitted.exit_in_line(points[exits.size], side))
+      trial.push(Exit.in_line(points[exits.size], side))
       if place_last(figure, points, edit trial, clearance) { return trial }
     }
 
@@ -91,7 +92,7 @@ fn place_last(figure: Figure, points: [Point], edit exits: List<Exit>, clearance
     return true
   }
 
-  members = lanes.in_lane_order(exits, side)
+  members = in_lane_order(exits, side)
   span = packing.span_for(figure, side, 0)
   if members.size > 1 and sliding.try_weave(figure, points, edit exits, members, span) {
     return true

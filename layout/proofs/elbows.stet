@@ -10,7 +10,7 @@ proof fn proposal_is_untangled(
   group: [Int],
   side: Side,
 ) {
-  require are_untangled(frame, exits), lanes.slots_follow_lanes(proposal, side)
+  require are_untangled(frame, exits), slots_follow_lanes(proposal, side)
   require proposal.size == exits.size
   require every i, exit in proposal { group.has(i) or exit == exits[i] }
   require every i in group {

@@ -2,31 +2,6 @@
 // and that points which aren't in line can all use their own lanes.
 part of lanes
 
-pub proof fn avoiding_segments_is_enough(
-  frame: Rect,
-  exit: Exit,
-  other: Exit,
-  segments: [Segment],
-) {
-  require other.is_among(frame, segments)
-  require every segment in segments { exit.avoids(frame, segment) }
-  claim are_clear(frame, exit, other) and are_clear(frame, other, exit)
-}
-
-// The exits' bounding boxes don't meet.
-spec fn are_remote(frame: Rect, a: Exit, b: Exit) -> Bool {
-  (p, q) = (a.mouth(frame), b.mouth(frame))
-  max(a.from.x, p.x) < min(b.from.x, q.x)
-    or min(a.from.x, p.x) > max(b.from.x, q.x)
-    or max(a.from.y, p.y) < min(b.from.y, q.y)
-    or min(a.from.y, p.y) > max(b.from.y, q.y)
-}
-
-proof fn remote_exits_are_clear(frame: Rect, a: Exit, b: Exit) {
-  require are_remote(frame, a, b)
-  claim are_clear(frame, a, b) and are_clear(frame, b, a)
-}
-
 spec fn has_same_lane(a: Exit, b: Exit) -> Bool {
   a.from == b.from and a.slot.side == b.slot.side and a.lane == b.lane
 }
@@ -46,10 +21,6 @@ spec fn is_parted_from_first(frame: Rect, exits: [Exit], i: Int, count: Int) -> 
 
 spec fn are_parted(frame: Rect, a: Exit, b: Exit) -> Bool {
   geometry.are_aligned(a.from, b.from) or (a.passes(frame, b) and b.passes(frame, a))
-}
-
-spec fn Exit.passes(self, frame: Rect, other: Exit) -> Bool {
-  @goes_past(frame, spot_of(other.from), other.mouth(frame))
 }
 
 spec fn all_go_straight(frame: Rect, exits: [Exit]) -> Bool {
@@ -74,12 +45,6 @@ proof fn exchange_lowers_depth(frame: Rect, a: Exit, b: Exit) {
 
 spec fn total_depth(frame: Rect, exits: [Exit]) -> Int {
   exits.sum(exit => sides.depth_of(exit.slot.side, frame, exit.from))
-}
-
-spec fn Exit.passes_all(self, frame: Rect, obstacles: [Segment]) -> Bool {
-  every obstacle in obstacles {
-    @goes_past(frame, spot_of(obstacle.from), spot_of(obstacle.to))
-  }
 }
 
 spec fn differ_in_lanes(frame: Rect, exits: [Exit], earlier: [Exit]) -> Bool {

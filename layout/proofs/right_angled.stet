@@ -62,8 +62,8 @@ spec fn are_sorted(exits: [Exit]) -> Bool {
 }
 
 proof fn untangled_exits_are_in_order(frame: Rect, exits: [Exit]) {
-  require frame.width >= 1, frame.height >= 1, every exit in exits { lanes.is_inside(frame, exit) }
-  require lanes.are_untangled(frame, exits), lanes.have_own_slots(exits)
+  require frame.width >= 1, frame.height >= 1, every exit in exits { is_inside(frame, exit) }
+  require are_untangled(frame, exits), have_own_slots(exits)
   claim are_in_order(exits)
 
   prove every i, a in exits {
@@ -76,7 +76,7 @@ proof fn untangled_exits_are_in_order(frame: Rect, exits: [Exit]) {
 }
 
 proof fn clear_exits_have_own_lanes(frame: Rect, a: Exit, b: Exit) {
-  require lanes.is_inside(frame, a), lanes.is_inside(frame, b), lanes.are_clear(frame, a, b)
+  require is_inside(frame, a), is_inside(frame, b), are_clear(frame, a, b)
   claim a.slot.side != b.slot.side or a.lane != b.lane
 
   mouth = sides.spot_at(a.slot.side, frame, a.lane, -1)
@@ -85,9 +85,9 @@ proof fn clear_exits_have_own_lanes(frame: Rect, a: Exit, b: Exit) {
 
 proof fn leaders_are_uncrossed(frame: Rect, exits: [Exit], passages: [Passage], labels: [Label]) {
   require all_nest(exits, passages), labels.size == exits.size
-  require lanes.are_all_clear(frame, exits), are_in_order(exits)
+  require are_all_clear(frame, exits), are_in_order(exits)
   require every i, exit in exits {
-    lanes.is_inside(frame, exit)
+    is_inside(frame, exit)
       and suits(passages[i], exit)
       and is_drawn(frame, exit, passages[i], labels[i].leader)
   }
@@ -118,7 +118,7 @@ proof fn paths_stay_apart(
   b_passage: Passage,
   b_path: [Position],
 ) {
-  require lanes.is_inside(frame, a), lanes.is_inside(frame, b), lanes.are_clear(frame, a, b)
+  require is_inside(frame, a), is_inside(frame, b), are_clear(frame, a, b)
   require suits(a_passage, a), suits(b_passage, b)
   require a.slot.side != b.slot.side or is_before(a, b) or is_before(b, a)
   require nest(a, a_passage.track, b, b_passage.track), nest(b, b_passage.track, a, a_passage.track)
