@@ -36,7 +36,7 @@ pub fn in_fitted_slots(figure: Figure, points: [Point], edit exits: List<Exit>) 
     if not cure_pairs(figure, points, :fitted, edit exits) { return }
 
     // Weaving saves bends at any length, so it could undo a cure.
-    sliding.settle(figure, points, edit exits, may_reweave: false)
+    sliding.settle_without_weaving(figure, points, edit exits)
     after = flaws(figure, exits)
     if after >= before { return }
     before = after

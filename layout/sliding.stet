@@ -6,22 +6,29 @@ import ./packing { Span }
 import ./sides
 import ./straight
 
-// Takes exits whose labels and leaders are clear of each other, and keeps them so.
-pub fn settle(figure: Figure, points: [Point], edit exits: List<Exit>, may_reweave: Bool = true) {
+// Weaves and slides each side's labels. Takes exits whose labels and leaders are clear of each
+// other, and keeps them so.
+pub fn settle(figure: Figure, points: [Point], edit exits: List<Exit>) {
+  until_tidy(edit exits, (edit draft, side) => {
+    for bundle in elbows.bundles(draft, in_lane_order(draft, side)) {
+      reweave(figure, points, edit draft, bundle)
+    }
+
+    slide_side(figure, points, edit draft, side)
+  })
+}
+
+pub fn settle_without_weaving(figure: Figure, points: [Point], edit exits: List<Exit>) {
+  until_tidy(edit exits, (edit draft, side) => slide_side(figure, points, edit draft, side))
+}
+
+// Goes around the sides for as long as that makes the exits tidier.
+fn until_tidy(edit exits: List<Exit>, tidy: fn(edit List<Exit>, Side)) {
   var before = untidiness(exits)
   loop {
     decreases (before.0, before.1)
 
-    for side in Side.all {
-      for bundle in elbows.bundles(exits, in_lane_order(exits, side)) {
-        if may_reweave { reweave(figure, points, edit exits, bundle) }
-      }
-
-      // A label makes way for its neighbor on either hand, so this goes in both directions.
-      members = in_lane_order(exits, side)
-      for index in members + members.reversed() { slide(figure, points, edit exits, index) }
-    }
-
+    for side in Side.all { tidy(edit exits, side) }
     after = untidiness(exits)
     if after >= before { return }
     before = after
@@ -63,6 +70,12 @@ pub fn try_weave(
   if not members.all(i => is_clear(figure, points, proposal, i)) { return false }
   exits = proposal
   true
+}
+
+// A label makes way for its neighbor on either hand, so this goes in both directions.
+fn slide_side(figure: Figure, points: [Point], edit exits: List<Exit>, side: Side) {
+  members = in_lane_order(exits, side)
+  for index in members + members.reversed() { slide(figure, points, edit exits, index) }
 }
 
 fn slide(figure: Figure, points: [Point], edit exits: List<Exit>, index: Int) {
