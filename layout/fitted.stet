@@ -75,7 +75,7 @@ pub fn finish(figure: Figure, points: [Point], take exits: List<Exit>) -> List<L
 
   sliding.settle(figure, points, edit exits)
   if figure.options.leaders is :right_angled {
-    exchange.in_fitted_slots(figure, points, edit exits)
+    exchange.improve(figure, points, :fitted, edit exits)
   }
 
   draw(figure, points, exits)

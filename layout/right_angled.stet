@@ -50,7 +50,7 @@ pub fn route(figure: Figure, points: [Point], assigned: [Slot], ways: [Way] = []
 
   var exits = try found
   elbows.simplify(figure.frame, edit exits, spacing)
-  exchange.in_even_slots(figure, points, edit exits)
+  exchange.improve(figure, points, :even, edit exits)
   draw(figure, points, exits)
 }
 
