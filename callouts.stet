@@ -33,7 +33,8 @@ pub type MarkerReason = results.MarkerReason
 pub type KeyEntry = results.KeyEntry
 
 // Lays out a label or a numbered marker for each point in the frame. It fails if a point is outside
-// the frame, a number is out of range, or two points have the same number.
+// the frame, if a coordinate, a size, an option or a point's `number` is out of range, or if two
+// points have the same `number`. Of several faults, it names the first.
 pub fn arrange(frame: Rect, points: [Point], options: Options = Options {}) -> Layout
     fails Problem {
   claim if succeeds { result.callouts.size == points.size }

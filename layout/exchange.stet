@@ -144,7 +144,7 @@ fn places_of(figure: Figure, points: [Point], exits: [Exit]) -> List<Place> {
   var places = exits.map(exit => Place {
     rank: 0,
     room: Span { start: Int.min_value(), end: Int.max_value() },
-    lanes: packing.span_for(figure, exit.slot.side, 0),
+    lanes: packing.whole_side(figure, exit.slot.side),
   })
 
   for side in Side.all {
@@ -279,7 +279,7 @@ fn share(figure: Figure, room: Span, p: Point, a: Exit, q: Point, b: Exit) -> (E
     .map(((point, exit)) => Wish { center: exit.lane, length: sides.label_length(side, point) })
     .sorted_by(wish => wish.center)
 
-  span = room.intersection(packing.span_for(figure, side, 0))
+  span = room.intersection(packing.whole_side(figure, side))
   var centers = packing.spread(span, figure.options.label_spacing, wishes)
   if a.lane > b.lane { centers.reverse() }
   (

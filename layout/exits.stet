@@ -105,7 +105,7 @@ pub fn Exit.is_clear_of(self, frame: Rect, obstacle: Segment, clearance: Int) ->
   start_distance > 0 and sidestep.box_distance(obstacle) >= min(clearance, start_distance)
 }
 
-// Whether one exit keeps `spacing` from all the others.
+// Whether one exit keeps `spacing` from all the others. A spacing of 1 only rules out touching.
 pub fn keeps_spacing(frame: Rect, exits: [Exit], index: Int, spacing: Int) -> Bool {
   proved require 0 <= index < exits.size and spacing >= 1
   claim if result { is_clear_of_others(frame, exits, index) }
@@ -209,6 +209,7 @@ pub spec fn Exit.goes_past(self, frame: Rect, a: Spot, b: Spot) -> Bool {
       or min(y, mouth.y) > max(a.y, b.y))
 }
 
+// The exit goes past the whole of another.
 pub spec fn Exit.passes(self, frame: Rect, other: Exit) -> Bool {
   @goes_past(frame, spot_of(other.from), other.mouth(frame))
 }

@@ -1,8 +1,8 @@
 // What the caller gives: a frame, the points in it, and the options.
 import ./geometry { Position, Rect }
 
-// With numbers of up to this size, a leader's length fits the 32-bit costs that slots are matched
-// by.
+// With coordinates and sizes of up to this, a leader's length fits the 32-bit costs that slots are
+// matched by. A point's `number` has the same limit.
 pub const max_units = 1_000_000_000
 
 // A spot in the picture, and the size of its label.

@@ -1,5 +1,5 @@
-// Gives each point a slot, so that the leaders' total length is least. One matching covers all the
-// sides, so it also divides the points among them.
+// Gives each point an even slot, so that the leaders' total length is least. One matching covers
+// all the sides, so it also divides the points among them.
 import graph
 import ./figure { Figure, Side }
 import ./geometry { Position }

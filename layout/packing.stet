@@ -29,7 +29,12 @@ pub fn taken_by(point: Point, slot: Slot) -> Span {
   Span { start, end: start + length }
 }
 
-// The side's own span, unless a label of this length is longer. Then it's where that's centered.
+pub fn whole_side(figure: Figure, side: Side) -> Span {
+  start = sides.start(side, figure.frame)
+  Span { start, end: start + sides.length(side, figure.frame) }
+}
+
+// The whole side, unless a label of this length is longer. Then it's where that's centered.
 pub fn span_for(figure: Figure, side: Side, label_length: Int) -> Span {
   length = sides.length(side, figure.frame)
   start = sides.start(side, figure.frame) + min(length - label_length, 0) / 2

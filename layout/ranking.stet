@@ -23,6 +23,7 @@ pub spec fn is_ranking(figure: Figure, ranked: [Int]) -> Bool {
 pub fn rank(figure: Figure) -> List<Int> {
   claim is_ranking(figure, result)
 
+  // Each sort keeps the order of equals, so an earlier one breaks a later one's ties.
   points = figure.points
   var ranked = List.filled_by(points.size, index => Int(index))
   if figure.options.slots is :fitted

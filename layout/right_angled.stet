@@ -38,6 +38,8 @@ pub fn route(figure: Figure, points: [Point], assigned: [Slot], ways: [Way] = []
   spacing = figure.options.leader_spacing
   positions = points.map(point => point.position())
   var found = lanes.find(figure.frame, positions, assigned, spacing, ways)
+
+  // If a point is boxed in, the slots are dealt out again, unless `ways` has settled the sides.
   for kind in Bands.all {
     invariant if found is some(exits) {
       are_exits_for(figure.frame, positions, assigned, exits) and are_untangled(figure.frame, exits)

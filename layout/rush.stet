@@ -66,6 +66,7 @@ pub fn finish(figure: Figure, ranked: [Int], progress: Progress) -> Progress? {
     open = division.nearest_first(figure, figure.points[index])
       .filter(side => room.sides_hold(figure, trial, ways.map(way => way.side) + [side]))
 
+    // While an even slot is spare, a point with no open side is only crowded.
     if open.is_empty() and room.count_in_even_slots(figure, admitted, [index]) == 0 {
       turns = turn
       break

@@ -1,12 +1,13 @@
-// Divides the allowed sides into slots. Every slot holds the largest label, so any two labels can
-// exchange theirs.
+// Defines a slot of either kind, and divides the allowed sides into even ones. Each even slot holds
+// the largest label, so any two labels can exchange theirs.
 import ./figure { Figure, Options, Point, Side }
 import ./geometry { Rect }
 import ./sides
 
-// `center` is the coordinate along the side.
+// Where a label goes. `center` is the coordinate of its middle, along the side.
 pub data Slot { side: Side, center: Int }
 
+// The size that all of a layout's even slots have.
 pub data SlotSize { width: Int = 1, height: Int = 1 }
 
 pub fn SlotSize.grown_for(self, point: Point) -> SlotSize {

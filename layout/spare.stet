@@ -93,7 +93,7 @@ fn place_last(figure: Figure, points: [Point], edit exits: List<Exit>, clearance
   }
 
   members = in_lane_order(exits, side)
-  span = packing.span_for(figure, side, 0)
+  span = packing.whole_side(figure, side)
   if members.size > 1 and sliding.try_weave(figure, points, edit exits, members, span) {
     return true
   }
