@@ -2,7 +2,10 @@
 // that would cure them shares no code with the package's.
 import callouts { Label, Options, Point, Position, Rect, SlotStyle }
 import random
-import ./rules { distance_between, expect_rules, extent, labels_of, length_of, length_on, sides_in }
+import ./helpers/figures { sides_in }
+import ./helpers/geometry { distance_between }
+import ./helpers/layouts { extent, labels_of, length_of, length_on }
+import ./rules { expect_rules }
 
 const small = Rect { x: 0, y: 0, width: 200, height: 100 }
 const picture = Rect { x: 0, y: 0, width: 600, height: 400 }

@@ -1,6 +1,8 @@
 // Who gets a label with fitted slots, and where it sits.
 import callouts { Label, Layout, LeaderStyle, Marker, Options, Point, Position, Rect, Side }
 import random
+import ./helpers/figures { SideSet, sides_in }
+import ./helpers/layouts { labels_of }
 
 const frame = Rect { x: 0, y: 0, width: 200, height: 100 }
 
@@ -155,10 +157,6 @@ fn mixed_point(edit rng: random.Rng) -> Point {
   point_at(x, y, importance, 40 + rng.below(91), [20, 20, 20, 34, 76][rng.below(5)])
 }
 
-fn labels_of(layout: Layout) -> List<Label> {
-  layout.callouts.filter_map(callout => if callout is :label(label) { label } else { none })
-}
-
 // The ticket asks for three quarters, and README.md gives what's measured here.
 test "mixed labels and the spacing between them fill over nine tenths of four sides" {
   options = Options { leaders: each(LeaderStyle.all), slots: :fitted }
@@ -183,11 +181,6 @@ fn total_length(layout: Layout) -> F64 {
 
   total
 }
-
-// Each bit stands for a side.
-type SideSet = Int where 1 <= it <= 15
-
-fn sides_in(set: SideSet) -> List<Side> { Side.all.filter(side => ((set >> Int(side)) & 1) == 1) }
 
 // Labels of one size that take every even slot leave the least to gain.
 test "leaders are no longer on average than with even slots" {

@@ -2,6 +2,8 @@
 // ordinary size. The slots, the lengths and the matching are all worked out again here.
 import callouts { Label, LeaderStyle, Options, Point, Position, Rect, Side }
 import random
+import ./helpers/figures { SideSet, sides_in }
+import ./helpers/layouts { labels_of }
 
 // With the default options, labels of 60 by 16 fill these sides exactly: 12 across and 27 down.
 const frame = Rect { x: -100, y: 50, width: 786, height: 588 }
@@ -82,20 +84,15 @@ fn widening(label: Label, labels: [Label]) -> Int {
   extra
 }
 
-// Each bit stands for a side.
-type SideSet = Int where 1 <= it <= 15
-
 // Labels as many of the spots as there are slots for. Returns the leaders' total length, leaving
 // out any widening, as a multiple of the least possible.
 fn stretch(spots: [(Int, Int)], set: SideSet, style: LeaderStyle) -> F64 {
-  sides = Side.all.filter(side => ((set >> Int(side)) & 1) == 1)
+  sides = sides_in(set)
   all_ports = sides.flat_map(ports)
   points = spots.first_items(all_ports.size)
     .map(((x, y)) => Point { x: frame.x + x, y: frame.y + y, label_width: 60, label_height: 16 })
 
-  layout = callouts.arrange(frame, points, Options { sides, leaders: style })
-  labels =
-    layout.callouts.filter_map(callout => if callout is :label(label) { label } else { none })
+  labels = labels_of(callouts.arrange(frame, points, Options { sides, leaders: style }))
   expect labels.size == points.size
 
   var total = 0.0

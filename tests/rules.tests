@@ -3,67 +3,9 @@ import callouts {
   Label, Layout, LeaderStyle, Marker, Options, Point, Position, Rect, Side, SlotStyle,
 }
 import random
-
-// Solves a + s(b - a) = c + t(d - c) by Cramer's rule. Neither segment may be a single point.
-fn segments_touch(a: Position, b: Position, c: Position, d: Position) -> Bool {
-  whole = cross(a, b, c, d)
-  if whole == 0 { return is_on(a, c, d) or is_on(b, c, d) or is_on(c, a, b) }
-  s = cross(a, c, c, d) * whole.sign()
-  t = cross(a, c, a, b) * whole.sign()
-  0 <= s <= whole.abs() and 0 <= t <= whole.abs()
-}
-
-fn cross(a: Position, b: Position, c: Position, d: Position) -> i128 {
-  i128(b.x - a.x) * (d.y - c.y) - i128(b.y - a.y) * (d.x - c.x)
-}
-
-fn is_on(p: Position, a: Position, b: Position) -> Bool {
-  cross(p, a, p, b) == 0 and i128(a.x - p.x) * (b.x - p.x) + i128(a.y - p.y) * (b.y - p.y) <= 0
-}
-
-fn paths_cross(a: [Position], b: [Position]) -> Bool {
-  for i in 1..a.size {
-    for j in 1..b.size {
-      is_crossing = if i == 1 and j == 1 and a[0] == b[0] {
-        is_on(a[1], b[0], b[1]) or is_on(b[1], a[0], a[1])
-      } else {
-        segments_touch(a[i - 1], a[i], b[j - 1], b[j])
-      }
-
-      if is_crossing { return true }
-    }
-  }
-
-  false
-}
-
-fn path(corners: [(Int, Int)]) -> List<Position> { corners.map(((x, y)) => Position { x, y }) }
-
-test "paths cross if they so much as touch" {
-  elbow = path([(0, 0), (0, 10), (10, 10)])
-  expect paths_cross(elbow, path([(5, 5), (5, 15)]))
-  expect paths_cross(elbow, path([(5, 10), (5, 15)]))
-  expect paths_cross(elbow, path([(20, 10), (8, 10)]))
-  expect not paths_cross(elbow, path([(20, 10), (11, 10)]))
-  expect not paths_cross(elbow, path([(1, 0), (1, 9), (10, 9)]))
-}
-
-test "paths may share their start, and nothing more" {
-  elbow = path([(0, 0), (0, 10), (10, 10)])
-  expect not paths_cross(elbow, path([(0, 0), (10, 0)]))
-  expect not paths_cross(elbow, path([(0, 0), (0, -10)]))
-  expect paths_cross(elbow, path([(0, 0), (0, 3)]))
-  expect paths_cross(elbow, path([(0, 0), (5, 0), (5, 10)]))
-}
-
-fn share_area(a: Rect, b: Rect) -> Bool {
-  max(a.x, b.x) < min(a.x + a.width, b.x + b.width)
-    and max(a.y, b.y) < min(a.y + a.height, b.y + b.height)
-}
-
-fn holds(rect: Rect, x: Int, y: Int) -> Bool {
-  0 <= x - rect.x <= rect.width and 0 <= y - rect.y <= rect.height
-}
+import ./helpers/figures { SideSet, clump_at, control_at, screen, sides_in }
+import ./helpers/geometry { distance_between, holds, path, paths_cross, share_area }
+import ./helpers/layouts { extent, has_crowded, labels_of, length_of, length_on }
 
 // How far a position is in front of the label's edge that faces the picture.
 fn in_front(label: Label, x: Int, y: Int) -> Int {
@@ -183,10 +125,6 @@ fn expect_no_way_to_room(frame: Rect, point: Point, options: Options, labels: [L
   }
 }
 
-pub fn labels_of(layout: Layout) -> List<Label> {
-  layout.callouts.filter_map(callout => if callout is :label(label) { label } else { none })
-}
-
 // The straight line from a point to one side of the frame.
 fn way_out(frame: Rect, point: Point, side: Side) -> List<Position> {
   end = match side {
@@ -197,24 +135,6 @@ fn way_out(frame: Rect, point: Point, side: Side) -> List<Position> {
   }
 
   path([(point.x, point.y), end])
-}
-
-// How near two right-angled paths come, in x or in y, whichever is greater.
-pub fn distance_between(a: [Position], b: [Position]) -> Int {
-  var least = Int.max_value()
-  for i in 1..a.size {
-    for j in 1..b.size {
-      across = range_distance(a[i - 1].x, a[i].x, b[j - 1].x, b[j].x)
-      down = range_distance(a[i - 1].y, a[i].y, b[j - 1].y, b[j].y)
-      least = min(least, max(across, down))
-    }
-  }
-
-  least
-}
-
-fn range_distance(a: Int, b: Int, c: Int, d: Int) -> Int {
-  max(min(a, b) - max(c, d), min(c, d) - max(a, b))
 }
 
 // The order in which the points get their turns, as NOTES.md describes it.
@@ -268,17 +188,6 @@ fn labels_in(frame: Rect, points: [Point], options: Options, slot: Point) -> Int
 
 fn fits(point: Point, slot: Point) -> Bool {
   point.label_width <= max(slot.label_width, 1) and point.label_height <= max(slot.label_height, 1)
-}
-
-// Where a rectangle starts along a side, and how long it is there.
-pub fn extent(side: Side, rect: Rect) -> (Int, Int) {
-  if side.is_vertical { (rect.y, rect.height) } else { (rect.x, rect.width) }
-}
-
-pub fn length_of(label: Label) -> Int { max(extent(label.side, label.rect).1, 1) }
-
-pub fn length_on(side: Side, point: Point) -> Int {
-  max(if side.is_vertical { point.label_height } else { point.label_width }, 1)
 }
 
 fn needed(lengths: [Int], options: Options) -> Int {
@@ -439,10 +348,6 @@ fn expect_no_needless_offset(frame: Rect, options: Options, labels: [Label]) {
   }
 }
 
-fn has_crowded(layout: Layout) -> Bool {
-  layout.callouts.any(callout => callout is :marker(Marker { reason: :crowded, .. }))
-}
-
 pub fn expect_rules(frame: Rect, points: [Point], options: Options) -> Layout {
   layout = callouts.arrange(frame, points, options)
   expect layout.callouts.size == points.size
@@ -593,17 +498,6 @@ test "the rules hold with every number at its limit" {
   })
 }
 
-const screen = Rect { x: 0, y: 0, width: 800, height: 600 }
-
-fn control_at(x: Int, y: Int) -> Point { Point { x, y, label_width: 24, label_height: 16 } }
-
-// Each bit stands for a side.
-pub type SideSet = Int where 1 <= it <= 15
-
-pub fn sides_in(set: SideSet) -> List<Side> {
-  Side.all.filter(side => ((set >> Int(side)) & 1) == 1)
-}
-
 fn expect_all_labeled(points: [Point], set: SideSet) {
   sides = sides_in(set)
   for leaders in LeaderStyle.all {
@@ -702,10 +596,6 @@ test "controls on any cells of a grid all get labels" (seed: u32, set: SideSet) 
   var rng = random.new(seed)
   cells = List.filled_by(36, i => control_at(60 + i % 6 * 24, 40 + i / 6 * 24))
   expect_all_labeled(rng.sample(cells, 20), set)
-}
-
-fn clump_at(edit rng: random.Rng, x: Int, y: Int, count: Size, spread: Int) -> List<Point> {
-  List.filled_by(count, _ => control_at(x + rng.below(spread), y + rng.below(spread)))
 }
 
 test "the rules hold for a clump among scattered points" (seed: u32, set: SideSet) {
