@@ -5,7 +5,7 @@ import random
 import ./helpers/figures { sides_in }
 import ./helpers/geometry { distance_between }
 import ./helpers/layouts { extent, labels_of, length_of, length_on }
-import ./rules { expect_rules }
+import ./models/rules { expect_rules }
 
 const small = Rect { x: 0, y: 0, width: 200, height: 100 }
 const picture = Rect { x: 0, y: 0, width: 600, height: 400 }

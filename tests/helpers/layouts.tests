@@ -1,5 +1,5 @@
 // Reads and measures what `arrange` returns.
-import callouts { Label, Layout, Marker, Point, Rect, Side }
+import callouts { Label, Layout, Marker, Options, Point, Rect, Side }
 
 pub fn labels_of(layout: Layout) -> List<Label> {
   layout.callouts.filter_map(callout => if callout is :label(label) { label } else { none })
@@ -18,4 +18,8 @@ pub fn length_of(label: Label) -> Int { max(extent(label.side, label.rect).1, 1)
 
 pub fn length_on(side: Side, point: Point) -> Int {
   max(if side.is_vertical { point.label_height } else { point.label_width }, 1)
+}
+
+pub fn gap_with_markers(options: Options) -> Int {
+  max(options.gap, options.marker_size.ceil_div(2))
 }
