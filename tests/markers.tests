@@ -1,6 +1,7 @@
-// Where markers go, with or without their points' own numbers, and the room that's made for them.
-import callouts { Layout, LeaderStyle, Marker, Options, Point, Rect, Side }
+// Where markers go, and the room that's made for them.
+import callouts { Layout, Marker, Options, Point, Rect }
 import random
+import ./helpers/figures { Sample, small_figure }
 
 // This has one slot on the right.
 const strip = Rect { x: 0, y: 0, width: 200, height: 30 }
@@ -104,39 +105,6 @@ test "a marker of odd size is centered at negative coordinates, and its badge on
   expect layout.bounds == Rect { x: -207, y: -107, width: 207, height: 152 }
 }
 
-data Sample { frame: Rect, points: List<Point>, options: Options }
-
-// The figure is small enough that markers often reach each other, labels and labeled points.
-fn small_figure(edit rng: random.Rng) -> Sample {
-  frame = Rect {
-    x: rng.between(-20, 20),
-    y: rng.between(-20, 20),
-    width: 1 + rng.below(24),
-    height: 1 + rng.below(24),
-  }
-
-  label_limit = 1 + rng.below(12)
-  points = List.filled_by(rng.below(30), _ => Point {
-    x: frame.x + rng.below(frame.width + 1),
-    y: frame.y + rng.below(frame.height + 1),
-    label_width: rng.below(label_limit),
-    label_height: rng.below(label_limit),
-    importance: rng.below(3),
-  })
-
-  options = Options {
-    sides: Side.all.filter(_ => rng.chance(0.5)),
-    leaders: if rng.chance(0.5) { :straight } else { :right_angled },
-    gap: 1 + rng.below(6),
-    label_spacing: rng.below(8),
-    leader_spacing: 1,
-    marker_size: 1 + rng.below(9),
-    slots: if rng.chance(0.5) { :even } else { :fitted },
-  }
-
-  Sample { frame, points, options }
-}
-
 test "the gap is at least half of a marker in just the figures that have one" (seed: u32) {
   var rng = random.new(seed)
   for _ in 0..20 {
@@ -214,58 +182,5 @@ test "each marker stays, moves or is buried as a search of every place says" (se
     Sample { frame, points, options } = small_figure(edit rng)
     layout = callouts.arrange(frame, points, options)
     expect_markers_match_model(points, options.marker_size, layout)
-  }
-}
-
-// Gives none, some or all of the points a number. Most are low enough to meet the automatic ones.
-fn with_numbers(edit rng: random.Rng, points: [Point]) -> List<Point> {
-  var numbers = List.filled_by(points.size + 3, i => i + 1) + [999_999_999, 1_000_000_000]
-  rng.shuffle(edit numbers)
-  share = F64(rng.below(5)) / 4.0
-  List.filled_by(points.size, i => {
-    Point { ..points[i], number: if rng.chance(share) { numbers[i] } else { none } }
-  })
-}
-
-// A slow model of README.md's rules for numbers. `plain` is the layout that has none given.
-fn expect_numbers_match_model(points: [Point], plain: Layout, layout: Layout) {
-  var expected = plain.callouts, listed = List<(Int, Int)>()
-  var free = List.filled_by(points.size, i => i + 1)
-  free.retain(number => not points.any(point => point.number == number))
-  for entry in plain.key {
-    number = points[entry.point].number else free.remove(0)
-    :marker(marker) = plain.callouts[entry.point] else panic("the key lists only markers")
-    expected[entry.point] = :marker(Marker { ..marker, number })
-    listed.push((number, entry.point))
-  }
-
-  expect layout.callouts == expected
-  expect layout.key.map(entry => (entry.number, entry.point)) == listed.sorted()
-}
-
-test "numbers change what markers show, and never where anything in the figure goes" (seed: u32) {
-  var rng = random.new(seed)
-  for _ in 0..20 {
-    Sample { frame, points, options } = small_figure(edit rng)
-    numbered = with_numbers(edit rng, points)
-    plain = callouts.arrange(frame, points, options)
-    expect_numbers_match_model(numbered, plain, callouts.arrange(frame, numbered, options))
-  }
-}
-
-test "gaps in the numbers take no room in the key" (seed: u32) {
-  var rng = random.new(seed)
-  for _ in 0..10 {
-    Sample { frame, points, options } = small_figure(edit rng)
-    layout = callouts.arrange(frame, with_numbers(edit rng, points), options)
-
-    var gapless = copy points, expected = copy layout.key
-    for at, entry in layout.key {
-      gapless[entry.point].number = at + 1
-      expected[at].number = at + 1
-    }
-
-    closed_up = callouts.arrange(frame, gapless, options)
-    expect closed_up.key == expected and closed_up.bounds == layout.bounds
   }
 }

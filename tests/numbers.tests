@@ -1,14 +1,14 @@
 // Which numbers the markers and the key show, when points have their own.
 import callouts { Layout, Marker, Options, Point, Rect, SlotStyle }
-
-const frame = Rect { x: 0, y: 0, width: 200, height: 100 }
+import random
+import ./helpers/figures { Sample, small_figure, thumbnail }
 
 fn point_at(x: Int, y: Int, number: Int? = none) -> Point {
   Point { x, y, label_width: 40, label_height: 20, number }
 }
 
 fn with_no_sides(points: [Point]) -> Layout {
-  callouts.arrange(frame, points, Options { sides: [] })
+  callouts.arrange(thumbnail, points, Options { sides: [] })
 }
 
 // Says where each point's label or marker has its top left corner.
@@ -61,14 +61,14 @@ test "automatic numbers pass over the given ones, even those further down" {
 test "a numbered point that gets a label has no entry in the key" {
   tall = Point { ..point_at(150, 20, 5), label_height: 120, importance: 1 }
   options = Options { sides: [:right], slots: each(SlotStyle.all) }
-  layout = callouts.arrange(frame, [tall, point_at(150, 80, 9)], options)
+  layout = callouts.arrange(thumbnail, [tall, point_at(150, 80, 9)], options)
   expect places(layout) == ["label at 224,-10", "9 at 142,72"]
   expect key_places(layout) == ["9 at 22,134"]
 }
 
 test "an automatic marker doesn't take the number of a point with a label" {
   tall = Point { ..point_at(150, 20, 1), label_height: 120, importance: 1 }
-  layout = callouts.arrange(frame, [tall, point_at(150, 80)], Options { sides: [:right] })
+  layout = callouts.arrange(thumbnail, [tall, point_at(150, 80)], Options { sides: [:right] })
   expect places(layout) == ["label at 224,-10", "2 at 142,72"]
 }
 
@@ -81,7 +81,7 @@ test "the earlier of two markers at one spot stays, whatever their numbers" {
 test "a crowded point's marker shows its number" {
   points = List.filled_by(5, i => Point { ..point_at(100, 50, 21 + i), importance: 5 - i })
   options = Options { leaders: :right_angled, slots: each(SlotStyle.all) }
-  layout = callouts.arrange(frame, points, options)
+  layout = callouts.arrange(thumbnail, points, options)
   expect layout.callouts[..4].all(callout => callout is :label(_))
   expect layout.callouts[4] is :marker(Marker { number: 25, reason: :crowded, .. })
   expect key_of(layout) == [(25, 4)]
@@ -89,14 +89,67 @@ test "a crowded point's marker shows its number" {
 
 test "a number that can't be used is refused, though its point would get a label" {
   bad = point_at(150, 80, each(0, -3, 1_000_000_001))
-  expect callouts.arrange(frame, [point_at(50, 20), bad]) fails :bad_number(1)
-  expect callouts.arrange(frame, [
+  expect callouts.arrange(thumbnail, [point_at(50, 20), bad]) fails :bad_number(1)
+  expect callouts.arrange(thumbnail, [
     point_at(50, 20, 4),
     point_at(150, 80, 4),
   ]) fails :repeated_number(1)
 }
 
 test "a number makes no difference to a figure with no markers" {
-  expect callouts.arrange(frame, [point_at(50, 20), point_at(150, 80, 1_000_000_000)])
-    == callouts.arrange(frame, [point_at(50, 20), point_at(150, 80)])
+  expect callouts.arrange(thumbnail, [point_at(50, 20), point_at(150, 80, 1_000_000_000)])
+    == callouts.arrange(thumbnail, [point_at(50, 20), point_at(150, 80)])
+}
+
+// Gives none, some or all of the points a number. Most are low enough to meet the automatic ones.
+fn with_numbers(edit rng: random.Rng, points: [Point]) -> List<Point> {
+  var numbers = List.filled_by(points.size + 3, i => i + 1) + [999_999_999, 1_000_000_000]
+  rng.shuffle(edit numbers)
+  share = F64(rng.below(5)) / 4.0
+  List.filled_by(points.size, i => {
+    Point { ..points[i], number: if rng.chance(share) { numbers[i] } else { none } }
+  })
+}
+
+// A slow model of README.md's rules for numbers. `plain` is the layout that has none given.
+fn expect_numbers_match_model(points: [Point], plain: Layout, layout: Layout) {
+  var expected = plain.callouts, listed = List<(Int, Int)>()
+  var free = List.filled_by(points.size, i => i + 1)
+  free.retain(number => not points.any(point => point.number == number))
+  for entry in plain.key {
+    number = points[entry.point].number else free.remove(0)
+    :marker(marker) = plain.callouts[entry.point] else panic("the key lists only markers")
+    expected[entry.point] = :marker(Marker { ..marker, number })
+    listed.push((number, entry.point))
+  }
+
+  expect layout.callouts == expected
+  expect layout.key.map(entry => (entry.number, entry.point)) == listed.sorted()
+}
+
+test "numbers change what markers show, and never where anything in the figure goes" (seed: u32) {
+  var rng = random.new(seed)
+  for _ in 0..20 {
+    Sample { frame, points, options } = small_figure(edit rng)
+    numbered = with_numbers(edit rng, points)
+    plain = callouts.arrange(frame, points, options)
+    expect_numbers_match_model(numbered, plain, callouts.arrange(frame, numbered, options))
+  }
+}
+
+test "gaps in the numbers take no room in the key" (seed: u32) {
+  var rng = random.new(seed)
+  for _ in 0..10 {
+    Sample { frame, points, options } = small_figure(edit rng)
+    layout = callouts.arrange(frame, with_numbers(edit rng, points), options)
+
+    var gapless = copy points, expected = copy layout.key
+    for at, entry in layout.key {
+      gapless[entry.point].number = at + 1
+      expected[at].number = at + 1
+    }
+
+    closed_up = callouts.arrange(frame, gapless, options)
+    expect closed_up.key == expected and closed_up.bounds == layout.bounds
+  }
 }

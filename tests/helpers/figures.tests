@@ -1,7 +1,8 @@
 // Makes the frames, points and sides that tests lay out.
-import callouts { Point, Rect, Side }
+import callouts { Options, Point, Rect, Side }
 import random
 
+pub const thumbnail = Rect { x: 0, y: 0, width: 200, height: 100 }
 pub const screen = Rect { x: 0, y: 0, width: 800, height: 600 }
 
 pub fn control_at(x: Int, y: Int) -> Point { Point { x, y, label_width: 24, label_height: 16 } }
@@ -15,4 +16,37 @@ pub type SideSet = Int where 1 <= it <= 15
 
 pub fn sides_in(set: SideSet) -> List<Side> {
   Side.all.filter(side => ((set >> Int(side)) & 1) == 1)
+}
+
+pub data Sample { frame: Rect, points: List<Point>, options: Options }
+
+// The figure is small enough that markers often reach each other, labels and labeled points.
+pub fn small_figure(edit rng: random.Rng) -> Sample {
+  frame = Rect {
+    x: rng.between(-20, 20),
+    y: rng.between(-20, 20),
+    width: 1 + rng.below(24),
+    height: 1 + rng.below(24),
+  }
+
+  label_limit = 1 + rng.below(12)
+  points = List.filled_by(rng.below(30), _ => Point {
+    x: frame.x + rng.below(frame.width + 1),
+    y: frame.y + rng.below(frame.height + 1),
+    label_width: rng.below(label_limit),
+    label_height: rng.below(label_limit),
+    importance: rng.below(3),
+  })
+
+  options = Options {
+    sides: Side.all.filter(_ => rng.chance(0.5)),
+    leaders: if rng.chance(0.5) { :straight } else { :right_angled },
+    gap: 1 + rng.below(6),
+    label_spacing: rng.below(8),
+    leader_spacing: 1,
+    marker_size: 1 + rng.below(9),
+    slots: if rng.chance(0.5) { :even } else { :fitted },
+  }
+
+  Sample { frame, points, options }
 }
