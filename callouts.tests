@@ -1,9 +1,7 @@
+import ./tests/helpers/figures { point_at, thumbnail }
+
 // With the default spacing, this has two slots on each side for labels of 40 by 20.
 const frame = Rect { x: 0, y: 0, width: 100, height: 50 }
-
-fn point_at(x: Int, y: Int, importance: Int = 0) -> Point {
-  Point { x, y, label_width: 40, label_height: 20, importance }
-}
 
 // Lists each point's side, or its marker's number.
 fn summary(layout: Layout) -> Text {
@@ -25,11 +23,11 @@ test "a point is joined to the nearest slot" {
 
 test "the least important points become markers, numbered in reading order" {
   points = [
-    point_at(1, 40, Int.min_value()),
-    point_at(99, 10, Int.max_value()),
-    point_at(9, 5, 2),
-    point_at(90, 40, 3),
-    point_at(2, 5, 1),
+    point_at(1, 40, importance: Int.min_value()),
+    point_at(99, 10, importance: Int.max_value()),
+    point_at(9, 5, importance: 2),
+    point_at(90, 40, importance: 3),
+    point_at(2, 5, importance: 1),
   ]
 
   expect summary(arrange(frame, points, Options { sides: [:left] })) == "3 left 2 left 1"
@@ -66,7 +64,12 @@ test "a figure may have no points" {
 }
 
 test "the key explains each marker, below the figure and within the bounds" {
-  points = [point_at(50, 50), point_at(5, 5, 1), point_at(5, 45, 1), point_at(50, 20)]
+  points = [
+    point_at(50, 50),
+    point_at(5, 5, importance: 1),
+    point_at(5, 45, importance: 1),
+    point_at(50, 20),
+  ]
   layout = arrange(frame, points, Options { sides: [:left] })
   expect layout.key.map(entry => (entry.number, entry.point)) == [(1, 3), (2, 0)]
 
@@ -80,20 +83,19 @@ test "a point outside the frame is refused" {
 }
 
 test "of several faults, the first is named" {
-  small = Rect { x: 0, y: 0, width: 200, height: 100 }
   inside = Point { ..point_at(50, 20), label_width: -1, number: 0 }
   outside = Point { ..point_at(201, 50), label_width: -1 }
   options = Options { gap: 0, marker_size: 0 }
-  expect arrange(Rect { ..small, width: 0 }, [inside, outside], options) fails :bad_frame
-  expect arrange(small, [inside, outside], options) fails :bad_option("gap")
-  expect arrange(small, [inside, outside]) fails :bad_label_size(0)
-  expect arrange(small, [outside, inside]) fails :outside_frame(0)
+  expect arrange(Rect { ..thumbnail, width: 0 }, [inside, outside], options) fails :bad_frame
+  expect arrange(thumbnail, [inside, outside], options) fails :bad_option("gap")
+  expect arrange(thumbnail, [inside, outside]) fails :bad_label_size(0)
+  expect arrange(thumbnail, [outside, inside]) fails :outside_frame(0)
 }
 
 test "a point with no way out becomes a marker, and its slot goes to the next in line" {
   tall_frame = Rect { ..frame, height: 100 }  // This has four slots.
-  stacked = [6, 5, 8, 7].map(importance => point_at(50, 50, importance))
-  points = stacked + [point_at(10, 95, 2), point_at(10, 99, 1)]
+  stacked = [6, 5, 8, 7].map(importance => point_at(50, 50, importance: importance))
+  points = stacked + [point_at(10, 95, importance: 2), point_at(10, 99, importance: 1)]
 
   layout = arrange(tall_frame, points, Options { sides: [:left], leaders: :right_angled })
   expect summary(layout) == "left 1 left left left 2"
@@ -107,7 +109,7 @@ test "a point with no way out becomes a marker, and its slot goes to the next in
 test "a point in the open gets a label, even if its nearest slot is one that a clump needs" {
   tall_frame = Rect { ..frame, height: 100 }
   options = Options { sides: [:left, :right], leaders: :right_angled }
-  stacked = List.filled(4, point_at(20, 10, 1))
+  stacked = List.filled(4, point_at(20, 10, importance: 1))
   expect arrange(tall_frame, stacked, options).key.is_empty()
 
   // Only three leaders can leave one spot for the left, so the fourth needs a slot on the right.

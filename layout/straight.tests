@@ -2,11 +2,10 @@ import random
 import ./figure { Options }
 import ./geometry { Position, Rect }
 import ./slots { SlotSize }
-
-fn point_at(x: Int, y: Int) -> Point { Point { x, y, label_width: 30, label_height: 10 } }
+import ../tests/helpers/figures { point_at }
 
 test "crossed leaders exchange their slots" {
-  points = [point_at(10, 20), point_at(10, 80)]
+  points = [20, 80].map(y => point_at(10, y, width: 30, height: 10))
   figure = Figure(Rect { x: 0, y: 0, width: 100, height: 100 }, points, Options {})
   crossed: List<Slot> = [Slot { side: :left, center: 70 }, Slot { side: :left, center: 30 }]
 
@@ -20,7 +19,7 @@ test "crossed leaders exchange their slots" {
 // On so small a grid, many points coincide or lie on each other's leaders.
 test "any tangle comes apart" (seed: u32) {
   var rng = random.new(seed)
-  points = List.filled_by(12, _ => point_at(rng.below(5), rng.below(5)))
+  points = List.filled_by(12, _ => point_at(rng.below(5), rng.below(5), width: 30, height: 10))
   options = Options { gap: 1, label_spacing: 0 }
   figure = Figure(Rect { x: 0, y: 0, width: 4, height: 4 }, points, options)
   every_slot = slots.rows(figure, SlotSize {})

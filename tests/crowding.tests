@@ -1,7 +1,7 @@
 // Points that line up, or nearly do, and that still mustn't be crowded.
 import callouts { LeaderStyle, Options, Point, Rect, SlotStyle }
 import random
-import ./helpers/figures { SideSet, clump_at, control_at, screen, sides_in }
+import ./helpers/figures { SideSet, clump_at, control_at, picture, screen, sides_in, thumbnail }
 import ./helpers/layouts { has_crowded }
 import ./models/rules { expect_rules }
 
@@ -39,9 +39,8 @@ test "four buttons that are nearly level all get wide labels" {
     ((x, y, importance)) => Point { x, y, label_width: 130, label_height: 20, importance }
   )
 
-  frame = Rect { x: 0, y: 0, width: 200, height: 100 }
   options = Options { sides: [:left, :top, :bottom], leaders: :right_angled }
-  expect expect_rules(frame, buttons[..each(4, 5)], options).key.is_empty()
+  expect expect_rules(thumbnail, buttons[..each(4, 5)], options).key.is_empty()
 }
 
 // Spots that are 40 apart along a line and within 2 of it, in any order. Each is a distance along
@@ -57,7 +56,6 @@ fn rough_line(edit rng: random.Rng, length: Int, breadth: Int) -> List<(Int, Int
 
 test "no point of a rough row or column is crowded, whatever its label's size" (seed: u32) {
   var rng = random.new(seed)
-  frame = Rect { x: 0, y: 0, width: 600, height: 400 }
   row = rough_line(edit rng, 600, 400)
   column = rough_line(edit rng, 400, 600).map(((y, x)) => (x, y))
   for spots in [row, column] {
@@ -72,7 +70,7 @@ test "no point of a rough row or column is crowded, whatever its label's size" (
       for set in 1..=15 {
         for slots in SlotStyle.all {
           options = Options { sides: sides_in(set), leaders: :right_angled, slots }
-          expect not has_crowded(callouts.arrange(frame, points, options))
+          expect not has_crowded(callouts.arrange(picture, points, options))
         }
       }
     }

@@ -1,26 +1,19 @@
 // Right-angled leaders that run together or go the long way around. The search for an exchange
-// that would cure them shares no code with the package's.
+// that would help them shares no code with the package's.
 import callouts { Label, Options, Point, Position, Rect, SlotStyle }
 import random
-import ./helpers/figures { sides_in }
+import ./helpers/figures { picture, point_at, sides_in, thumbnail }
 import ./helpers/geometry { distance_between }
 import ./helpers/layouts { extent, labels_of, length_of, length_on }
 import ./models/rules { expect_rules }
-
-const small = Rect { x: 0, y: 0, width: 200, height: 100 }
-const picture = Rect { x: 0, y: 0, width: 600, height: 400 }
-
-fn point_at(x: Int, y: Int, label_width: Int = 100, label_height: Int = 20) -> Point {
-  Point { x, y, label_width, label_height }
-}
 
 fn labels_for(frame: Rect, points: [Point], options: Options) -> List<Label> {
   labels_of(expect_rules(frame, points, Options { ..options, leaders: :right_angled }))
 }
 
 test "two fitted leaders don't brush each other's points" {
-  points = [point_at(136, 40, 50), point_at(167, 41, 130)]
-  expect labels_for(small, points, Options { sides: [:top], slots: :fitted }) is [a, b]
+  points = [point_at(136, 40, width: 50), point_at(167, 41, width: 130)]
+  expect labels_for(thumbnail, points, Options { sides: [:top], slots: :fitted }) is [a, b]
     and distance_between(a.leader, b.leader) >= 6
 }
 
@@ -92,7 +85,7 @@ fn exchanged_length(frame: Rect, slots: SlotStyle, labels: [Label], a: Label, b:
 }
 
 fn point_of(label: Label) -> Point {
-  point_at(label.leader[0].x, label.leader[0].y, label.rect.width, label.rect.height)
+  point_at(label.leader[0].x, label.leader[0].y, width: label.rect.width, height: label.rect.height)
 }
 
 // Points that are within 4 of a few rows and columns, as when they're marked by hand.
@@ -103,14 +96,14 @@ fn hand_marked(edit rng: random.Rng, frame: Rect) -> List<Point> {
   variety = [1, 60][rng.below(2)]
   rng.sample(cells, min(cells.size, 2 + rng.below(9))).map(((x, y)) => {
     (width, height) = (100 - rng.below(variety), 20 + rng.below(variety) / 3)
-    point_at(x + rng.below(5), y + rng.below(5), width, height)
+    point_at(x + rng.below(5), y + rng.below(5), width: width, height: height)
   })
 }
 
 fn scattered(edit rng: random.Rng, frame: Rect) -> List<Point> {
   List.filled_by(2 + rng.below(20), _ => {
     (x, y) = (rng.below(frame.width + 1), rng.below(frame.height + 1))
-    point_at(x, y, 30 + rng.below(60), 10 + rng.below(20))
+    point_at(x, y, width: 30 + rng.below(60), height: 10 + rng.below(20))
   })
 }
 
@@ -119,7 +112,7 @@ fn scattered(edit rng: random.Rng, frame: Rect) -> List<Point> {
 fn for_each_layout(seed: u32, check: fn(Rect, SlotStyle, [Label])) {
   var rng = random.new(seed)
   for set in 1..=15 {
-    for frame in [small, picture] {
+    for frame in [thumbnail, picture] {
       figures = [hand_marked(edit rng, frame), scattered(edit rng, frame)]
       for points in figures {
         for slots in SlotStyle.all {
@@ -145,11 +138,12 @@ test "two points that nearly line up in an empty frame have leaders that keep ap
   var rng = random.new(seed)
   for _ in 0..100 {
     (x, y) = (rng.below(150), rng.below(96))
-    points =
-      [x, x + 6 + rng.below(44)].map(own => point_at(own, y + rng.below(5), 20 + rng.below(140)))
+    points = [x, x + 6 + rng.below(44)].map(
+      own => point_at(own, y + rng.below(5), width: 20 + rng.below(140))
+    )
 
     options = Options { sides: sides_in(1 + rng.below(15)), slots: SlotStyle.all[rng.below(2)] }
-    if labels_for(small, points, options) is [a, b] {
+    if labels_for(thumbnail, points, options) is [a, b] {
       expect distance_between(a.leader, b.leader) >= 6
     }
   }
@@ -157,7 +151,10 @@ test "two points that nearly line up in an empty frame have leaders that keep ap
 
 fn in_each_order(spots: [(Int, Int)]) -> List<Point> {
   var points = List<Point>()
-  for (x, y) in spots { points.insert(each(0..=points.size), point_at(x, y)) }
+  for (x, y) in spots {
+    points.insert(each(0..=points.size), point_at(x, y, width: 100))
+  }
+
   points
 }
 
@@ -173,7 +170,7 @@ test "nor do four with fitted slots" {
 }
 
 test "nor do two that keep their spacing" {
-  points = [point_at(41, 66, 74), point_at(41, 9, 131)]
+  points = [point_at(41, 66, width: 74), point_at(41, 9, width: 131)]
   labels = labels_for(picture, points, Options { sides: [:top], slots: :fitted })
   expect labels.size == 2 and labels.sum(leader_length) <= 235
 }

@@ -1,18 +1,16 @@
 // Who gets a label with fitted slots, and where it sits.
-import callouts { Label, Layout, LeaderStyle, Marker, Options, Point, Position, Rect, Side }
+import callouts { Layout, LeaderStyle, Options, Point, Position, Rect, Side }
 import random
-import ./helpers/figures { SideSet, sides_in }
+import ./helpers/figures { SideSet, picture, point_at, sides_in, thumbnail }
 import ./helpers/layouts { labels_of }
-
-const frame = Rect { x: 0, y: 0, width: 200, height: 100 }
-
-fn point_at(x: Int, y: Int, importance: Int = 0, width: Int = 40, height: Int = 20) -> Point {
-  Point { x, y, label_width: width, label_height: height, importance }
-}
 
 // Lays the points out with each style of leader in turn.
 fn arranged(points: [Point], sides: [Side] = Side.all) -> Layout {
-  callouts.arrange(frame, points, Options { sides, leaders: each(LeaderStyle.all), slots: :fitted })
+  callouts.arrange(thumbnail, points, Options {
+    sides,
+    leaders: each(LeaderStyle.all),
+    slots: :fitted,
+  })
 }
 
 // Lists the top left corner of each point's label, or else why it has none.
@@ -34,7 +32,7 @@ test "labels are in line on their nearest sides" {
 test "labels of odd sizes are in line at negative coordinates" {
   points = [point_at(-190, -51, width: 41, height: 21), point_at(-101, -95, width: 41, height: 21)]
   options = Options { leaders: each(LeaderStyle.all), slots: :fitted }
-  layout = callouts.arrange(Rect { ..frame, x: -200, y: -100 }, points, options)
+  layout = callouts.arrange(Rect { ..thumbnail, x: -200, y: -100 }, points, options)
   expect places(layout) == ["-265,-61", "-121,-145"]
   expect layout.bounds == Rect { x: -265, y: -145, width: 265, height: 145 }
   for i, (x, y) in [(-224, -51), (-101, -124)] {
@@ -45,20 +43,28 @@ test "labels of odd sizes are in line at negative coordinates" {
 test "the leaders' spacing doesn't hold short labels apart" {
   points = [point_at(150, 50, height: 2), point_at(150, 52, height: 2)]
   options = Options { sides: [:right], leaders: :right_angled, label_spacing: 0, slots: :fitted }
-  layout = callouts.arrange(frame, points, options)
+  layout = callouts.arrange(thumbnail, points, options)
   expect places(layout) == ["224,49", "224,51"]
   expect labels_of(layout).all(label => label.leader.size == 2)
 }
 
 test "labels of different lengths fill a side exactly" {
-  points = [point_at(150, 20, 2, height: 48), point_at(150, 65, 1), point_at(150, 95)]
+  points = [
+    point_at(150, 20, importance: 2, height: 48),
+    point_at(150, 65, importance: 1),
+    point_at(150, 95),
+  ]
   expect places(arranged(points, [:right])) == ["224,0", "224,54", "224,80"]
-  expect places(callouts.arrange(frame, points, Options { sides: [:right] }))
+  expect places(callouts.arrange(thumbnail, points, Options { sides: [:right] }))
     == ["224,26", "no_slot", "no_slot"]
 }
 
 test "one unit more leaves no room for the last" {
-  points = [point_at(150, 20, 2, height: 49), point_at(150, 65, 1), point_at(150, 95)]
+  points = [
+    point_at(150, 20, importance: 2, height: 49),
+    point_at(150, 65, importance: 1),
+    point_at(150, 95),
+  ]
   layout = arranged(points, [:right])
   expect places(layout) == ["224,0", "224,55", "no_slot"]
   expect layout.callouts[2].rect() == Rect { x: 142, y: 87, width: 16, height: 16 }
@@ -66,8 +72,8 @@ test "one unit more leaves no room for the last" {
 
 test "all the points after one that finds no room are markers" {
   points = [
-    point_at(150, 30, 2, height: 60),
-    point_at(150, 70, 1, height: 40),
+    point_at(150, 30, importance: 2, height: 60),
+    point_at(150, 70, importance: 1, height: 40),
     point_at(150, 90, height: 10),
   ]
 
@@ -85,18 +91,18 @@ test "at the top, a label's length is its width" {
 }
 
 test "a label that's longer than its side has it to itself, and is centered" {
-  points = [point_at(150, 20, 1, height: 120), point_at(150, 80)]
+  points = [point_at(150, 20, importance: 1, height: 120), point_at(150, 80)]
   expect places(arranged(points, [:right])) == ["224,-10", "no_slot"]
 }
 
 test "a length of 0 counts as 1" {
-  points = [point_at(150, 90, 1, height: 93), point_at(150, 0, height: 1)]
+  points = [point_at(150, 90, importance: 1, height: 93), point_at(150, 0, height: 1)]
   expect places(arranged(points + [point_at(150, 5, height: 0)], [:right]))
     == ["224,7", "224,0", "no_slot"]
 }
 
 test "labels overhang in both directions only if they're in line and apart" {
-  (tall, wide) = (point_at(0, 50, 1, height: 160), point_at(100, 0, width: 248))
+  (tall, wide) = (point_at(0, 50, importance: 1, height: 160), point_at(100, 0, width: 248))
   expect places(arranged([tall, wide], [:left, :top])) == ["-64,-30", "-24,-44"]
   expect places(arranged([tall, Point { ..wide, label_width: 250 }], [:left, :top]))
     == ["-64,-30", "no_slot"]
@@ -104,13 +110,13 @@ test "labels overhang in both directions only if they're in line and apart" {
 
 test "a wide label and a tall one close the top and bottom to even slots, but not to fitted ones" {
   points = [
-    point_at(100, 10, 2, width: 210),
-    point_at(10, 50, 1, height: 110),
+    point_at(100, 10, importance: 2, width: 210),
+    point_at(10, 50, importance: 1, height: 110),
     point_at(190, 50),
     point_at(100, 90),
   ]
 
-  expect places(callouts.arrange(frame, points)) == ["224,40", "-64,-5", "no_slot", "no_slot"]
+  expect places(callouts.arrange(thumbnail, points)) == ["224,40", "-64,-5", "no_slot", "no_slot"]
   expect places(arranged(points)) == ["-5,-44", "-64,-5", "224,40", "80,124"]
 }
 
@@ -126,16 +132,17 @@ test "a label that finds no room goes to an empty side" {
 
 test "the points after it then have their turns, until one finds no room" {
   later = [
-    point_at(190, 95, -1, height: 18),
-    point_at(10, 10, -2, height: 34),
-    point_at(10, 30, -3, height: 1),
+    point_at(190, 95, importance: -1, height: 18),
+    point_at(10, 10, importance: -2, height: 34),
+    point_at(10, 30, importance: -3, height: 1),
   ]
   expect places(arranged(three_on_the_left + later, [:left, :right]))
     == ["-64,40", "224,0", "-64,66", "224,82", "-64,0", "no_slot"]
 }
 
 test "an empty side doesn't let labels overhang in both directions if one is out of line" {
-  (tall, wide) = (point_at(0, 50, 2, height: 110), point_at(100, 0, 1, width: 210))
+  (tall, wide) =
+    (point_at(0, 50, importance: 2, height: 110), point_at(100, 0, importance: 1, width: 210))
   expect places(arranged([tall, wide, point_at(9, 9)], [:left, :top]))
     == ["-64,-5", "-5,-44", "no_slot"]
   expect places(arranged([tall, Point { ..wide, x: 101 }], [:left, :top])) == ["-64,-5", "no_slot"]
@@ -144,20 +151,24 @@ test "an empty side doesn't let labels overhang in both directions if one is out
 test "a right-angled leader that's out of line has one bend where there's room" {
   points = [point_at(110, 5, height: 30), point_at(150, 10), point_at(190, 15, height: 10)]
   options = Options { sides: [:right], leaders: :right_angled, slots: :fitted }
-  layout = callouts.arrange(frame, points, options)
+  layout = callouts.arrange(thumbnail, points, options)
   expect places(layout) == ["224,42", "224,16", "224,0"]
   expect layout.callouts.all(callout => callout is :label(label) and label.leader.size == 3)
 }
 
-const picture = Rect { x: 0, y: 0, width: 600, height: 400 }
-
 // Three labels in five are one line high.
 fn mixed_point(edit rng: random.Rng) -> Point {
   (x, y, importance) = (rng.below(601), rng.below(401), rng.below(5))
-  point_at(x, y, importance, 40 + rng.below(91), [20, 20, 20, 34, 76][rng.below(5)])
+  point_at(
+    x,
+    y,
+    importance: importance,
+    width: 40 + rng.below(91),
+    height: [20, 20, 20, 34, 76][rng.below(5)],
+  )
 }
 
-// The ticket asks for three quarters, and README.md gives what's measured here.
+// NOTES.md only promises three quarters, but README.md tells users to expect this much.
 test "mixed labels and the spacing between them fill over nine tenths of four sides" {
   options = Options { leaders: each(LeaderStyle.all), slots: :fitted }
   var rng = random.new(1), filled = 0
@@ -211,7 +222,13 @@ test "if every label can be in line on its nearest side, that's the layout" (
   sides = sides_in(set)
   var rng = random.new(seed), points = List<Point>(), spans = List<(Side, Int, Int)>()
   for _ in 0..40 {
-    point = point_at(rng.below(31), rng.below(21), rng.below(3), rng.below(8), rng.below(8))
+    point = point_at(
+      rng.below(31),
+      rng.below(21),
+      importance: rng.below(3),
+      width: rng.below(8),
+      height: rng.below(8),
+    )
     depths = [point.x, 30 - point.x, point.y, 20 - point.y]
     side = sides.min_by(each => depths[Int(each)]) else panic("a side is allowed")
     (along, length, end) = if side.is_vertical {

@@ -1,14 +1,10 @@
 // Where markers go, and the room that's made for them.
 import callouts { Layout, Marker, Options, Point, Rect }
 import random
-import ./helpers/figures { Sample, small_figure }
+import ./helpers/figures { Sample, point_at, small_figure, with_no_sides }
 
 // This has one slot on the right.
 const strip = Rect { x: 0, y: 0, width: 200, height: 30 }
-
-fn point_at(x: Int, y: Int, importance: Int = 0) -> Point {
-  Point { x, y, label_width: 40, label_height: 20, importance }
-}
 
 // Says where each point's label or marker has its top left corner.
 fn places(layout: Layout) -> List<Text> {
@@ -22,7 +18,7 @@ fn places(layout: Layout) -> List<Text> {
 }
 
 test "a narrow gap grows, so that a marker on the frame's edge doesn't cover a label" {
-  points = [point_at(100, 15, 1), point_at(200, 10)]
+  points = [point_at(100, 15, importance: 1), point_at(200, 10)]
   layout = callouts.arrange(strip, points, Options { sides: [:right], gap: 4 })
   expect places(layout) == ["label at 208,5", "1 at 192,2"]
   expect layout.key[0].badge == Rect { x: 0, y: 40, width: 16, height: 16 }
@@ -41,22 +37,22 @@ test "a narrow gap grows for a crowded point's marker too, to half of its size r
   expect layout.callouts[4] is :marker(Marker { reason: :crowded, .. })
 }
 
-fn with_no_sides(points: [Point]) -> Layout {
-  callouts.arrange(Rect { x: 0, y: 0, width: 200, height: 100 }, points, Options { sides: [] })
-}
-
 test "a marker that would hide an earlier one moves to the nearest clear place" {
   layout = with_no_sides([point_at(100, 50), point_at(105, 52)])
   expect places(layout) == ["1 at 92,42", "2 at 108,44"]
 }
 
 test "the more important marker stays, and the numbers still follow the points" {
-  layout = with_no_sides([point_at(100, 50), point_at(105, 52, 1)])
+  layout = with_no_sides([point_at(100, 50), point_at(105, 52, importance: 1)])
   expect places(layout) == ["1 at 81,42", "2 at 97,44"]
 }
 
 test "the markers that stay are settled before any moves" {
-  layout = with_no_sides([point_at(100, 50, 2), point_at(108, 50, 1), point_at(116, 50)])
+  layout = with_no_sides([
+    point_at(100, 50, importance: 2),
+    point_at(108, 50, importance: 1),
+    point_at(116, 50),
+  ])
   expect places(layout) == ["1 at 92,42", "2 at 100,26", "3 at 108,42"]
 }
 
@@ -76,20 +72,20 @@ test "nine markers fit around one spot, and a tenth is buried" {
 }
 
 test "a marker leaves the frame rather than move onto a label, and the bounds hold it" {
-  points = [point_at(100, 15, 1), point_at(195, 15), point_at(200, 15)]
+  points = [point_at(100, 15, importance: 1), point_at(195, 15), point_at(200, 15)]
   layout = callouts.arrange(strip, points, Options { sides: [:right], gap: 8 })
   expect places(layout) == ["label at 208,5", "1 at 187,7", "2 at 192,-9"]
   expect layout.bounds.y == -9
 }
 
 test "a marker doesn't move onto a labeled point, but may have one on its edge" {
-  points = [point_at(120, 15, 1), point_at(100, 15), point_at(105, 15)]
+  points = [point_at(120, 15, importance: 1), point_at(100, 15), point_at(105, 15)]
   layout = callouts.arrange(strip, points, Options { sides: [:right] })
   expect places(layout) == ["label at 224,5", "1 at 92,7", "2 at 108,-1"]
 }
 
 test "a centered marker may cover a labeled point" {
-  points = [point_at(100, 15, 1), point_at(103, 15)]
+  points = [point_at(100, 15, importance: 1), point_at(103, 15)]
   layout = callouts.arrange(strip, points, Options { sides: [:right] })
   expect places(layout) == ["label at 224,5", "1 at 95,7"]
   expect layout.callouts[1] is :marker(Marker { reason: :no_slot, .. })

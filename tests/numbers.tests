@@ -1,15 +1,7 @@
 // Which numbers the markers and the key show, when points have their own.
 import callouts { Layout, Marker, Options, Point, Rect, SlotStyle }
 import random
-import ./helpers/figures { Sample, small_figure, thumbnail }
-
-fn point_at(x: Int, y: Int, number: Int? = none) -> Point {
-  Point { x, y, label_width: 40, label_height: 20, number }
-}
-
-fn with_no_sides(points: [Point]) -> Layout {
-  callouts.arrange(thumbnail, points, Options { sides: [] })
-}
+import ./helpers/figures { Sample, point_at, small_figure, thumbnail, with_no_sides }
 
 // Says where each point's label or marker has its top left corner.
 fn places(layout: Layout) -> List<Text> {
@@ -30,16 +22,20 @@ fn key_of(layout: Layout) -> List<(Int, Int)> {
 }
 
 test "markers show their points' numbers, and the key lists them from the lowest" {
-  layout = with_no_sides([point_at(50, 20, 12), point_at(100, 50, 7), point_at(150, 80, 30)])
+  layout = with_no_sides([
+    point_at(50, 20, number: 12),
+    point_at(100, 50, number: 7),
+    point_at(150, 80, number: 30),
+  ])
   expect places(layout) == ["12 at 42,12", "7 at 92,42", "30 at 142,72"]
   expect key_places(layout) == ["7 at 22,124", "12 at 22,150", "30 at 96,124"]
 }
 
 test "each entry in the key has the size of its own point's label" {
   layout = with_no_sides([
-    Point { ..point_at(50, 20, 12), label_width: 30 },
-    Point { ..point_at(100, 50, 7), label_width: 60 },
-    point_at(150, 80, 30),
+    Point { ..point_at(50, 20, number: 12), label_width: 30 },
+    Point { ..point_at(100, 50, number: 7), label_width: 60 },
+    point_at(150, 80, number: 30),
   ])
 
   expect key_places(layout) == ["7 at 22,124", "12 at 22,150", "30 at 116,124"]
@@ -48,38 +44,43 @@ test "each entry in the key has the size of its own point's label" {
 }
 
 test "markers without a number are still numbered automatically" {
-  layout = with_no_sides([point_at(50, 20), point_at(100, 50, 40), point_at(150, 80)])
+  layout = with_no_sides([point_at(50, 20), point_at(100, 50, number: 40), point_at(150, 80)])
   expect places(layout) == ["1 at 42,12", "40 at 92,42", "2 at 142,72"]
   expect key_of(layout) == [(1, 0), (2, 2), (40, 1)]
 }
 
 test "automatic numbers pass over the given ones, even those further down" {
-  points = [point_at(50, 30), point_at(50, 10), point_at(50, 50, 3), point_at(50, 70, 2)]
+  points = [
+    point_at(50, 30),
+    point_at(50, 10),
+    point_at(50, 50, number: 3),
+    point_at(50, 70, number: 2),
+  ]
   expect key_of(with_no_sides(points)) == [(1, 1), (2, 3), (3, 2), (4, 0)]
 }
 
 test "a numbered point that gets a label has no entry in the key" {
-  tall = Point { ..point_at(150, 20, 5), label_height: 120, importance: 1 }
+  tall = Point { ..point_at(150, 20, number: 5), label_height: 120, importance: 1 }
   options = Options { sides: [:right], slots: each(SlotStyle.all) }
-  layout = callouts.arrange(thumbnail, [tall, point_at(150, 80, 9)], options)
+  layout = callouts.arrange(thumbnail, [tall, point_at(150, 80, number: 9)], options)
   expect places(layout) == ["label at 224,-10", "9 at 142,72"]
   expect key_places(layout) == ["9 at 22,134"]
 }
 
 test "an automatic marker doesn't take the number of a point with a label" {
-  tall = Point { ..point_at(150, 20, 1), label_height: 120, importance: 1 }
+  tall = Point { ..point_at(150, 20, number: 1), label_height: 120, importance: 1 }
   layout = callouts.arrange(thumbnail, [tall, point_at(150, 80)], Options { sides: [:right] })
   expect places(layout) == ["label at 224,-10", "2 at 142,72"]
 }
 
 test "the earlier of two markers at one spot stays, whatever their numbers" {
-  layout = with_no_sides([point_at(100, 50, 8), point_at(100, 50, 3)])
+  layout = with_no_sides([point_at(100, 50, number: 8), point_at(100, 50, number: 3)])
   expect places(layout) == ["8 at 92,42", "3 at 92,26"]
   expect key_of(layout) == [(3, 1), (8, 0)]
 }
 
 test "a crowded point's marker shows its number" {
-  points = List.filled_by(5, i => Point { ..point_at(100, 50, 21 + i), importance: 5 - i })
+  points = List.filled_by(5, i => Point { ..point_at(100, 50, number: 21 + i), importance: 5 - i })
   options = Options { leaders: :right_angled, slots: each(SlotStyle.all) }
   layout = callouts.arrange(thumbnail, points, options)
   expect layout.callouts[..4].all(callout => callout is :label(_))
@@ -88,16 +89,16 @@ test "a crowded point's marker shows its number" {
 }
 
 test "a number that can't be used is refused, though its point would get a label" {
-  bad = point_at(150, 80, each(0, -3, 1_000_000_001))
+  bad = point_at(150, 80, number: each(0, -3, 1_000_000_001))
   expect callouts.arrange(thumbnail, [point_at(50, 20), bad]) fails :bad_number(1)
   expect callouts.arrange(thumbnail, [
-    point_at(50, 20, 4),
-    point_at(150, 80, 4),
+    point_at(50, 20, number: 4),
+    point_at(150, 80, number: 4),
   ]) fails :repeated_number(1)
 }
 
 test "a number makes no difference to a figure with no markers" {
-  expect callouts.arrange(thumbnail, [point_at(50, 20), point_at(150, 80, 1_000_000_000)])
+  expect callouts.arrange(thumbnail, [point_at(50, 20), point_at(150, 80, number: 1_000_000_000)])
     == callouts.arrange(thumbnail, [point_at(50, 20), point_at(150, 80)])
 }
 

@@ -1,11 +1,25 @@
 // Makes the frames, points and sides that tests lay out.
-import callouts { Options, Point, Rect, Side }
+import callouts { Layout, Options, Point, Rect, Side }
 import random
 
 pub const thumbnail = Rect { x: 0, y: 0, width: 200, height: 100 }
+pub const picture = Rect { x: 0, y: 0, width: 600, height: 400 }
 pub const screen = Rect { x: 0, y: 0, width: 800, height: 600 }
 
-pub fn control_at(x: Int, y: Int) -> Point { Point { x, y, label_width: 24, label_height: 16 } }
+// Pass everything after x and y by its label.
+pub fn point_at(
+  x: Int,
+  y: Int,
+  importance: Int = 0,
+  width: Int = 40,
+  height: Int = 20,
+  number: Int? = none,
+) -> Point {
+  Point { x, y, label_width: width, label_height: height, importance, number }
+}
+
+// Any one side of the screen has room for twenty of these.
+pub fn control_at(x: Int, y: Int) -> Point { point_at(x, y, width: 24, height: 16) }
 
 pub fn clump_at(edit rng: random.Rng, x: Int, y: Int, count: Size, spread: Int) -> List<Point> {
   List.filled_by(count, _ => control_at(x + rng.below(spread), y + rng.below(spread)))
@@ -16,6 +30,11 @@ pub type SideSet = Int where 1 <= it <= 15
 
 pub fn sides_in(set: SideSet) -> List<Side> {
   Side.all.filter(side => ((set >> Int(side)) & 1) == 1)
+}
+
+// Lays the points out so that each gets a marker.
+pub fn with_no_sides(points: [Point]) -> Layout {
+  callouts.arrange(thumbnail, points, Options { sides: [] })
 }
 
 pub data Sample { frame: Rect, points: List<Point>, options: Options }
