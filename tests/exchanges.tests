@@ -4,7 +4,7 @@ import callouts { Label, Options, Point, Position, Rect, SlotStyle }
 import random
 import ./helpers/figures { picture, point_at, sides_in, thumbnail }
 import ./helpers/geometry { distance_between }
-import ./helpers/layouts { extent, labels_of, length_of, length_on }
+import ./helpers/layouts { center_of, extent, labels_of, length_of, length_on }
 import ./models/rules { expect_rules }
 
 fn labels_for(frame: Rect, points: [Point], options: Options) -> List<Label> {
@@ -16,9 +16,6 @@ test "two fitted leaders don't brush each other's points" {
   expect labels_for(thumbnail, points, Options { sides: [:top], slots: :fitted }) is [a, b]
     and distance_between(a.leader, b.leader) >= 6
 }
-
-// Where a label's leader ends, along its side.
-fn center_of(label: Label) -> Int { extent(label.side, label.rect).0 + length_of(label) / 2 }
 
 // A leader that steps to a lane, follows it out, and crosses over halfway to its label.
 fn label_by(frame: Rect, point: Point, place: Label, center: Int, lane: Int) -> Label {

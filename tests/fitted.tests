@@ -2,7 +2,7 @@
 import callouts { Layout, LeaderStyle, Options, Point, Position, Rect, Side }
 import random
 import ./helpers/figures { SideSet, picture, point_at, sides_in, thumbnail }
-import ./helpers/layouts { labels_of }
+import ./helpers/layouts { labels_of, places }
 
 // Lays the points out with each style of leader in turn.
 fn arranged(points: [Point], sides: [Side] = Side.all) -> Layout {
@@ -13,17 +13,9 @@ fn arranged(points: [Point], sides: [Side] = Side.all) -> Layout {
   })
 }
 
-// Lists the top left corner of each point's label, or else why it has none.
-fn places(layout: Layout) -> List<Text> {
-  layout.callouts.map(callout => match callout {
-    :label(label) => "{label.rect.x},{label.rect.y}"
-    :marker(marker) => "{marker.reason.name}"
-  })
-}
-
 test "labels are in line on their nearest sides" {
   layout = arranged([point_at(30, 37), point_at(170, 61), point_at(100, 10)])
-  expect places(layout) == ["-64,27", "224,51", "80,-44"]
+  expect places(layout) == ["label at -64,27", "label at 224,51", "label at 80,-44"]
   for i, (x, y) in [(-24, 37), (224, 61), (100, -24)] {
     expect layout.callouts[i] is :label(label) and label.leader[1..] == [Position { x, y }]
   }
@@ -33,7 +25,7 @@ test "labels of odd sizes are in line at negative coordinates" {
   points = [point_at(-190, -51, width: 41, height: 21), point_at(-101, -95, width: 41, height: 21)]
   options = Options { leaders: each(LeaderStyle.all), slots: :fitted }
   layout = callouts.arrange(Rect { ..thumbnail, x: -200, y: -100 }, points, options)
-  expect places(layout) == ["-265,-61", "-121,-145"]
+  expect places(layout) == ["label at -265,-61", "label at -121,-145"]
   expect layout.bounds == Rect { x: -265, y: -145, width: 265, height: 145 }
   for i, (x, y) in [(-224, -51), (-101, -124)] {
     expect labels_of(layout)[i].leader == [points[i].position(), Position { x, y }]
@@ -44,7 +36,7 @@ test "the leaders' spacing doesn't hold short labels apart" {
   points = [point_at(150, 50, height: 2), point_at(150, 52, height: 2)]
   options = Options { sides: [:right], leaders: :right_angled, label_spacing: 0, slots: :fitted }
   layout = callouts.arrange(thumbnail, points, options)
-  expect places(layout) == ["224,49", "224,51"]
+  expect places(layout) == ["label at 224,49", "label at 224,51"]
   expect labels_of(layout).all(label => label.leader.size == 2)
 }
 
@@ -54,9 +46,11 @@ test "labels of different lengths fill a side exactly" {
     point_at(150, 65, importance: 1),
     point_at(150, 95),
   ]
-  expect places(arranged(points, [:right])) == ["224,0", "224,54", "224,80"]
+
+  expect places(arranged(points, [:right]))
+    == ["label at 224,0", "label at 224,54", "label at 224,80"]
   expect places(callouts.arrange(thumbnail, points, Options { sides: [:right] }))
-    == ["224,26", "no_slot", "no_slot"]
+    == ["label at 224,26", "1 at 142,57", "2 at 142,87"]
 }
 
 test "one unit more leaves no room for the last" {
@@ -65,8 +59,9 @@ test "one unit more leaves no room for the last" {
     point_at(150, 65, importance: 1),
     point_at(150, 95),
   ]
+
   layout = arranged(points, [:right])
-  expect places(layout) == ["224,0", "224,55", "no_slot"]
+  expect places(layout) == ["label at 224,0", "label at 224,55", "1 at 142,87"]
   expect layout.callouts[2].rect() == Rect { x: 142, y: 87, width: 16, height: 16 }
 }
 
@@ -77,35 +72,36 @@ test "all the points after one that finds no room are markers" {
     point_at(150, 90, height: 10),
   ]
 
-  expect places(arranged(points, [:right])) == ["224,0", "no_slot", "no_slot"]
+  expect places(arranged(points, [:right])) == ["label at 224,0", "1 at 142,62", "2 at 142,82"]
 }
 
 test "of equals, the shortest labels go first" {
   points = [point_at(150, 50, height: 70), point_at(150, 15), point_at(150, 85, height: 30)]
-  expect places(arranged(points, [:right])) == ["no_slot", "224,5", "224,70"]
+  expect places(arranged(points, [:right])) == ["1 at 142,42", "label at 224,5", "label at 224,70"]
 }
 
 test "at the top, a label's length is its width" {
   points = [point_at(20, 10, width: 30), point_at(90, 10, width: 120), point_at(185, 10, width: 38)]
-  expect places(arranged(points, [:top])) == ["0,-44", "36,-44", "162,-44"]
+  expect places(arranged(points, [:top]))
+    == ["label at 0,-44", "label at 36,-44", "label at 162,-44"]
 }
 
 test "a label that's longer than its side has it to itself, and is centered" {
   points = [point_at(150, 20, importance: 1, height: 120), point_at(150, 80)]
-  expect places(arranged(points, [:right])) == ["224,-10", "no_slot"]
+  expect places(arranged(points, [:right])) == ["label at 224,-10", "1 at 142,72"]
 }
 
 test "a length of 0 counts as 1" {
   points = [point_at(150, 90, importance: 1, height: 93), point_at(150, 0, height: 1)]
   expect places(arranged(points + [point_at(150, 5, height: 0)], [:right]))
-    == ["224,7", "224,0", "no_slot"]
+    == ["label at 224,7", "label at 224,0", "1 at 142,-3"]
 }
 
 test "labels overhang in both directions only if they're in line and apart" {
   (tall, wide) = (point_at(0, 50, importance: 1, height: 160), point_at(100, 0, width: 248))
-  expect places(arranged([tall, wide], [:left, :top])) == ["-64,-30", "-24,-44"]
+  expect places(arranged([tall, wide], [:left, :top])) == ["label at -64,-30", "label at -24,-44"]
   expect places(arranged([tall, Point { ..wide, label_width: 250 }], [:left, :top]))
-    == ["-64,-30", "no_slot"]
+    == ["label at -64,-30", "1 at 92,-8"]
 }
 
 test "a wide label and a tall one close the top and bottom to even slots, but not to fitted ones" {
@@ -116,8 +112,10 @@ test "a wide label and a tall one close the top and bottom to even slots, but no
     point_at(100, 90),
   ]
 
-  expect places(callouts.arrange(thumbnail, points)) == ["224,40", "-64,-5", "no_slot", "no_slot"]
-  expect places(arranged(points)) == ["-5,-44", "-64,-5", "224,40", "80,124"]
+  expect places(callouts.arrange(thumbnail, points))
+    == ["label at 224,40", "label at -64,-5", "1 at 182,42", "2 at 92,82"]
+  expect places(arranged(points))
+    == ["label at -5,-44", "label at -64,-5", "label at 224,40", "label at 80,124"]
 }
 
 const three_on_the_left: List<Point> = [
@@ -127,7 +125,8 @@ const three_on_the_left: List<Point> = [
 ]
 
 test "a label that finds no room goes to an empty side" {
-  expect places(arranged(three_on_the_left, [:left, :right])) == ["-64,40", "224,24", "-64,66"]
+  expect places(arranged(three_on_the_left, [:left, :right]))
+    == ["label at -64,40", "label at 224,24", "label at -64,66"]
 }
 
 test "the points after it then have their turns, until one finds no room" {
@@ -136,36 +135,35 @@ test "the points after it then have their turns, until one finds no room" {
     point_at(10, 10, importance: -2, height: 34),
     point_at(10, 30, importance: -3, height: 1),
   ]
-  expect places(arranged(three_on_the_left + later, [:left, :right]))
-    == ["-64,40", "224,0", "-64,66", "224,82", "-64,0", "no_slot"]
+
+  expect places(arranged(three_on_the_left + later, [:left, :right])) == [
+    "label at -64,40", "label at 224,0", "label at -64,66", "label at 224,82", "label at -64,0",
+    "1 at 2,22",
+  ]
 }
 
 test "an empty side doesn't let labels overhang in both directions if one is out of line" {
   (tall, wide) =
     (point_at(0, 50, importance: 2, height: 110), point_at(100, 0, importance: 1, width: 210))
   expect places(arranged([tall, wide, point_at(9, 9)], [:left, :top]))
-    == ["-64,-5", "-5,-44", "no_slot"]
-  expect places(arranged([tall, Point { ..wide, x: 101 }], [:left, :top])) == ["-64,-5", "no_slot"]
+    == ["label at -64,-5", "label at -5,-44", "1 at 1,1"]
+  expect places(arranged([tall, Point { ..wide, x: 101 }], [:left, :top]))
+    == ["label at -64,-5", "1 at 93,-8"]
 }
 
 test "a right-angled leader that's out of line has one bend where there's room" {
   points = [point_at(110, 5, height: 30), point_at(150, 10), point_at(190, 15, height: 10)]
   options = Options { sides: [:right], leaders: :right_angled, slots: :fitted }
   layout = callouts.arrange(thumbnail, points, options)
-  expect places(layout) == ["224,42", "224,16", "224,0"]
+  expect places(layout) == ["label at 224,42", "label at 224,16", "label at 224,0"]
   expect layout.callouts.all(callout => callout is :label(label) and label.leader.size == 3)
 }
 
 // Three labels in five are one line high.
 fn mixed_point(edit rng: random.Rng) -> Point {
   (x, y, importance) = (rng.below(601), rng.below(401), rng.below(5))
-  point_at(
-    x,
-    y,
-    importance: importance,
-    width: 40 + rng.below(91),
-    height: [20, 20, 20, 34, 76][rng.below(5)],
-  )
+  (label_width, label_height) = (40 + rng.below(91), [20, 20, 20, 34, 76][rng.below(5)])
+  Point { x, y, label_width, label_height, importance }
 }
 
 // NOTES.md only promises three quarters, but README.md tells users to expect this much.

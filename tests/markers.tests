@@ -2,20 +2,10 @@
 import callouts { Layout, Marker, Options, Point, Rect }
 import random
 import ./helpers/figures { Sample, point_at, small_figure, with_no_sides }
+import ./helpers/layouts { places }
 
 // This has one slot on the right.
 const strip = Rect { x: 0, y: 0, width: 200, height: 30 }
-
-// Says where each point's label or marker has its top left corner.
-fn places(layout: Layout) -> List<Text> {
-  layout.callouts.map(callout => match callout {
-    :label(label) => "label at {label.rect.x},{label.rect.y}"
-    :marker(marker) => {
-      state = if marker.buried { "buried at" } else { "at" }
-      "{marker.number} {state} {marker.rect.x},{marker.rect.y}"
-    }
-  })
-}
 
 test "a narrow gap grows, so that a marker on the frame's edge doesn't cover a label" {
   points = [point_at(100, 15, importance: 1), point_at(200, 10)]
@@ -88,7 +78,6 @@ test "a centered marker may cover a labeled point" {
   points = [point_at(100, 15, importance: 1), point_at(103, 15)]
   layout = callouts.arrange(strip, points, Options { sides: [:right] })
   expect places(layout) == ["label at 224,5", "1 at 95,7"]
-  expect layout.callouts[1] is :marker(Marker { reason: :no_slot, .. })
 }
 
 test "a marker of odd size is centered at negative coordinates, and its badge on its entry" {

@@ -2,16 +2,9 @@
 import callouts { Layout, Marker, Options, Point, Rect, SlotStyle }
 import random
 import ./helpers/figures { Sample, point_at, small_figure, thumbnail, with_no_sides }
+import ./helpers/layouts { places }
 
-// Says where each point's label or marker has its top left corner.
-fn places(layout: Layout) -> List<Text> {
-  layout.callouts.map(callout => match callout {
-    :label(label) => "label at {label.rect.x},{label.rect.y}"
-    :marker(marker) => "{marker.number} at {marker.rect.x},{marker.rect.y}"
-  })
-}
-
-// The same, for the labels in the key.
+// Says where each entry's label has its top left corner.
 fn key_places(layout: Layout) -> List<Text> {
   layout.key.map(entry => "{entry.number} at {entry.rect.x},{entry.rect.y}")
 }

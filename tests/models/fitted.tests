@@ -1,7 +1,7 @@
 // Where a fitted label may be, and the other places that it could have had.
 import callouts { Label, LeaderStyle, Options, Point, Position, Rect, Side }
 import ../helpers/geometry { distance_between, path, paths_cross }
-import ../helpers/layouts { extent, gap_with_markers, length_of, length_on }
+import ../helpers/layouts { center_of, extent, gap_with_markers, length_of, length_on }
 
 // Each fitted label is between its side's ends and spaced from its neighbors, or else is alone.
 pub fn expect_within_sides(frame: Rect, options: Options, labels: [Label]) {
@@ -26,7 +26,7 @@ pub fn expect_within_sides(frame: Rect, options: Options, labels: [Label]) {
 pub fn expect_no_needless_offset(frame: Rect, options: Options, labels: [Label]) {
   for i, label in labels {
     own = if label.side.is_vertical { label.leader[0].y } else { label.leader[0].x }
-    center = extent(label.side, label.rect).0 + length_of(label) / 2
+    center = center_of(label)
     if center == own { continue }
     others = labels[..i] + labels[i + 1..]
     for nearer in [own, center + (own - center).sign()] {
