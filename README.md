@@ -1,9 +1,14 @@
 # callouts
-A Stet package that puts labels in slots around a picture, and joins each to its point with a short
-leader line that crosses no other. When slots run short, the least important points get numbered
-markers and a key instead. You measure the text and do the drawing, and it works out the geometry.
+This Stet package lays out the labels of a parts diagram or an annotated screenshot. It puts each
+label in a *slot* outside the picture, so that nothing is covered, and joins it to its point with a
+short line, a *leader*, that crosses no other. When slots run short, the least important points get
+numbered *markers* instead, and a *key* under the figure says what each number stands for.
 
-Add it to your project with `stet add PATH/TO/THIS/FOLDER figures/callouts`.
+You measure the text and do the drawing, and the package works out the geometry.
+
+## Laying out a figure
+Add the package to your project with `stet add PATH/TO/THIS/FOLDER figures/callouts`. Then call
+`arrange` with the picture's frame, the points to label and any options.
 
 ```stet
 import figures/callouts { Options, Point, Rect }
@@ -34,6 +39,9 @@ fn main() {
   }
 }
 ```
+
+The right side has room for only two labels, so the least important point gets a marker:
+
 ```text
 Lid: label at 224,3, leader 100,8 100,13 224,13
 Spout: label at 224,36, leader 180,30 180,46 224,46
@@ -49,25 +57,91 @@ demo/main.stet draws a labeled bicycle, and shows how to turn a layout into SVG:
     tmp/demo fitted left right > tmp/fitted.svg
     tmp/demo numbered right > tmp/numbered.svg
 
-## What you give
-Coordinates are whole numbers of up to a billion, in any unit, and y grows downward. For finer
-positions, work in tenths of a pixel, say, and scale the options too. `arrange` fails with a
-`Problem` if a point is outside the frame, a number is out of range, or two points have the same
-`number`.
+### What you give
+The frame is the rectangle that the picture fills. Each point has a position in that frame and the
+size of its label. Points take turns for a slot, starting with the highest `importance`, which is 0
+unless you give it.
 
-One valid input is known to overflow, and so panic: about 100,000 right-angled leaders that each
-need a track of their own between the frame and one side's labels, with the largest
-`leader_spacing`.
+Coordinates and sizes are whole numbers of up to a billion, in any unit, and y grows downward. For
+finer positions, work in tenths of a pixel, say, and scale the options too.
 
-| Option | Default | Least | Meaning |
+| Option | Default | Least | What it sets |
 |-|-|-|-|
-| `sides` | all four | | Any of `:left`, `:right`, `:top` and `:bottom` |
-| `leaders` | `:straight` | | Or `:right_angled`, with one bend where there's room, and at most three |
-| `gap` | 24 | 1 | From the frame to the labels. It grows on a side where right-angled leaders need more |
-| `label_spacing` | 6 | 0 | Between neighboring labels on a side, and in the key |
-| `leader_spacing` | 6 | 1 | Between right-angled leaders, where the points leave room |
+| `sides` | all four | | Which of `:left`, `:right`, `:top` and `:bottom` may have labels |
+| `leaders` | `:straight` | | Whether leaders are `:straight` or `:right_angled` |
+| `slots` | `:even` | | Whether slots are `:even`, all one size, or `:fitted` to each label |
+| `gap` | 24 | 1 | The distance from the frame to the labels |
+| `label_spacing` | 6 | 0 | The distance between neighboring labels, on a side or in the key |
+| `leader_spacing` | 6 | 1 | The distance between right-angled leaders, where there's room |
 | `marker_size` | 16 | 1 | A marker's width and height |
-| `slots` | `:even` | | Or `:fitted`, so that each label takes only the room that it needs |
+
+`arrange` fails with a `Problem` if a point is outside the frame, or if a coordinate, a size or an
+option is out of range. It also fails if a point has a `number` that can't be used (see
+[Your own numbers](#your-own-numbers)). If there are several faults, it names the first, taking the
+frame, then the options and then each point in order.
+
+### What you get
+`arrange` returns a `Layout`, which has three fields.
+- `callouts` has a label or a marker for each point, in the order that you gave them.
+- `key` has an entry for each marker, from the lowest number to the highest. An entry gives its
+  `point`'s position in your list, a `badge` to draw the `number` in and a `rect` for the text.
+- `bounds` holds the frame and all of that, so it says how large a canvas you need.
+
+A label has a `side`, a `rect` and a `leader`. The leader is a list of positions, which runs from
+the point to the middle of the label's near edge.
+
+A marker has a `number`, a `rect` and a `reason`. The reason is `:no_slot` if the slots ran out.
+It's `:crowded` if there was a slot, but no way was found to get a right-angled leader to it. A
+marker's `buried` is true if it overlaps another and had nowhere to go, so you may want to warn the
+figure's author. Draw markers after the leaders, which may pass behind them.
+
+## Even or fitted slots
+`:even` slots are all as large as the largest label that's shown, and are spread evenly along each
+side. So one tall label means fewer slots on the left and right, and one wide label means fewer at
+the top and bottom. Choose them for labels of similar sizes in tidy rows, or when speed matters
+most.
+
+Choose `:fitted` when sizes are mixed, such as short names and a note of several lines, or when you
+want leaders without needless jogs.
+- A label takes its own height on the left or right, and its own width at the top or bottom, and
+  stays between its side's ends. One that's longer than its side is centered there, alone.
+- There are never fewer labels than with `:even`, unless a point is `:crowded`.
+- A label is out of line with its point only as far as a neighbor, the side's end or another leader
+  makes it. If all can be in line on their nearest sides, they are. For scattered points that get
+  labels either way, leaders are no longer on average than with `:even`.
+
+A single side is filled until the next label doesn't fit. With more sides the points aren't divided
+perfectly, and allowing another side may now and then even mean fewer labels.
+
+As an example, take 60 scattered points in a 600 by 400 frame with all four sides, and labels 40 to
+130 wide, of which three in five are 20 high and the rest 34 or 76. On average, fitted labels and
+the spacing between them fill 93% of the sides' length. That's 33 labels where `:even` has 16. If
+all the points are equally important, they fill 94%, with 41 labels where `:even` has 35.
+
+## Right-angled leaders
+A right-angled leader has one bend where there's room, and at most three. `gap` grows on a side
+where the leaders need more room to pass each other.
+
+Uncrossed leaders come first. If a point's leader can't be routed along with those of the points
+that had their turns before it, the point is `:crowded`, and less important points may still get
+labels. That takes a tight clump, a dense strip or a large grid, whose leaders may also wall off a
+point outside it, or else a search that was [cut short](#times-and-limits). For example, five
+leaders can't leave one spot.
+
+Two labels exchange places where that parts their leaders or makes them much shorter. Leaders stay
+close or long where it would take more than that, such as moving three labels. They can be as little
+as 1 apart where one has to squeeze past others, or where their points are that close.
+
+## Where markers go
+1. Markers are taken from most to least important, and equals in the order given. Each stays
+   centered on its point, unless it would overlap an earlier one that stays.
+2. The others then move, in the same order. Each goes to the clear place that's nearest in a
+   straight line, **moving at most `marker_size` in x and at most `marker_size` in y.** Of equally
+   near places it takes the highest, and then the leftmost.
+3. A marker with no clear place remains centered, and is `buried`. It's in no other's way.
+
+A place is clear if a marker there overlaps no label and no marker that has stayed or moved, and has
+no labeled point strictly inside it. Edges may touch, and it may be outside the frame.
 
 A figure that would have any marker is laid out, key included, as if `gap` were at least half of
 `marker_size`, rounded up. A figure that would have none keeps your `gap`.
@@ -88,89 +162,51 @@ depends on the layout. To match a manual's "item 17", give its point `number: 17
 - Numbers don't change which points get labels, or where labels, leaders and markers go. A marker
   doesn't grow, so choose a `marker_size` that holds your longest number.
 
-## Even or fitted slots
-`:even` slots are all as large as the largest label that's shown, and are spread evenly along each
-side. Choose them for labels of similar sizes in tidy rows, or when speed matters most.
+## Times and limits
+These are rough times, from one machine.
 
-Choose `:fitted` when sizes are mixed, such as short names and a note of several lines, or when you
-want leaders without needless jogs.
-- A label takes its own height on the left or right, and its own width at the top or bottom, and
-  stays between its side's ends. One that's longer than its side is centered there, alone.
-- Points take turns from most to least important. Once one finds no room, it and all after it are
-  markers. That never leaves fewer labels than `:even` does, unless a point is `:crowded`.
-- A point isn't refused while an allowed side is empty, if its label could go there with a leader of
-  at most one bend, breaking no rule and moving nothing else.
-- A label is in line with its point, unless a neighbor, the side's end or another leader is in the
-  way. If all can be in line on their nearest sides, they are.
+| Figure | Even slots | Fitted slots |
+|-|-|-|
+| 100 labels for scattered points | 1 ms | up to 10 ms |
+| 1,000 labels for scattered points | 0.1 to 0.3 s | 1 s |
+| 10,000 labels for scattered points | over a minute, and 450 MB | 25 to 50 s, for mixed sizes |
+| A dense clump of 300 points, with right-angled leaders | 2 to 4 s | twice as long |
+| A dense clump of 1,000 points, with right-angled leaders | 30 s to over 4 minutes | twice as long |
 
-One side is filled until the next label doesn't fit. With more, the division isn't perfect. Take 60
-scattered points in a 600 by 400 frame with all four sides, and labels 40 to 130 wide, of which
-three in five are 20 high and the rest 34 or 76. Over 200 such figures, labels and the spacing
-between them **fill 93% of the sides' length** on average, with either style of leader. That's 33
-labels where `:even` has 16. If all the points are equally important, it's 94%, and 41 to 35.
+If even slots would hold your fitted labels too, add the time for those, since that layout is tried
+as a start. If `gap` has to grow for markers, the time doubles with fitted slots, and it does with
+even ones if the only markers are `:crowded`.
 
-Allowing another side may now and then mean fewer fitted labels, since it changes the division.
+**Markers are cheap.** 100,000 `:no_slot` markers add about a fifth of a second if many have to
+move. A million add up to 4 seconds and 900 MB. Your own numbers add under a tenth of a second for
+100,000, and half a second for a million.
 
-## What you get
-- `callouts` has a label or a marker for each point, in the order that you gave them. A marker's
-  `reason` is `:no_slot`, or `:crowded` if no right-angled leaders were found for its point and the
-  more important ones together. That takes a tight clump, a dense strip or a large grid, whose
-  leaders may also wall off a point outside it, or else a search that was cut short. Less important
-  points may then still have labels.
-- A marker's `buried` is true if it overlaps another and had nowhere to go, so you may want to warn
-  the figure's author. Draw markers after the leaders, which may pass behind them.
-- `key` has an entry for each marker, under the figure and in the order of their numbers, with a
-  `badge` for the number and a `rect` for the label.
-- `bounds` holds all of it, and so says how large a canvas you need.
+**Crowded points are slow,** since each means routing again. A clump or a grid of several thousand
+points can take minutes, even with only 200 slots or with the grid's points 40 apart, and many of
+them may be `:crowded`. Straight leaders don't have that cost.
 
-With scattered points, 100 labels take about a millisecond, 1,000 a tenth of a second, and 10,000
-over a minute and 450 MB. 100,000 `:no_slot` markers add about a fifth of a second if many have to
-move, and less if they're all at one spot. A million add up to 3 seconds and 900 MB. Giving
-them your own numbers adds under a tenth of a second for 100,000, and half a second for a million.
+**Sorted points can crowd each other.** Points that are otherwise equal take turns in the order that
+you gave. So if there are far more points than slots, and they're listed from top to bottom, all the
+labels go to one dense strip. With right-angled leaders and up to 1,200 slots, 20,000 such points
+take up to 5 seconds, and some may be `:crowded`. Shuffled, they take under half a second, and the
+labeled ones are spread over the picture.
 
-Fitted slots take longer: up to 10 milliseconds for 100 labels, about a second for 1,000, and 25 to
-50 seconds for 10,000 of mixed sizes. If even slots would hold the labels too, add the time for
-those, since that layout is tried as a start.
+**The search may be cut short from 10,000 points,** after a few seconds' work, or a few layouts if
+those take longer. Every point still gets its turn while a slot is spare. But from then on it only
+gets a label if it has a straight way to a side with room, past the leaders so far, and their labels
+still fit on their sides. Hundreds or thousands may be `:crowded` where a full search would have
+left a few, and their slots go to later points.
 
-Each `:crowded` point means routing again, so a dense clump with right-angled leaders is much
-slower: 2 to 4 seconds for 300 points, and from half a minute to over 4 for 1,000. A clump or a
-grid of several thousand is slow even with only 200 slots. The time doubles if `gap` has to grow
-just for `:crowded` markers. Straight leaders don't have those costs. Fitted slots about double a
-clump's time, and are routed twice whenever `gap` has to grow.
+**One valid input is known to overflow,** and so panic. It takes about 100,000 right-angled leaders
+that each need a track of their own between the frame and one side's labels, with the largest
+`leader_spacing`.
 
-## Limits of right-angled leaders
-**Spacing and length.** Two labels exchange places if their leaders are closer than `leader_spacing`
-or would be a tenth shorter between them, provided that both can then keep their spacing with
-nothing else moving. Leaders stay close or long where it would take more than that, such as moving
-three labels. They can be as little as 1 apart where one has to squeeze past others, and they're as
-close as their points, or their labels' middles.
-
-**Sorted points.** Equals take turns in the order that you gave. So if there are far more points
-than slots, and they're listed from top to bottom, all the labels go to one dense strip. 20,000 such
-points take 2 to 4 seconds with up to 1,200 slots, and some may be `:crowded`. Shuffled, they take
-under half a second, and the labeled ones are spread over the picture.
-
-**From 10,000 points, the search is cut short** after a few seconds' work, or a few layouts if those
-take longer. From then on a point only gets a label if it has a straight way to a side with room,
-past the leaders so far, and their labels still fit on their sides. Hundreds or thousands may be
-`:crowded` where a full search would have left a few, and their slots go to later points.
-
-## Where markers go
-1. Markers are taken from most to least important, and equals in the order given. Each stays
-   centered on its point, unless it would overlap an earlier one that stays.
-2. The others then move, in the same order. Each goes to the clear place that's nearest in a
-   straight line, **moving at most `marker_size` in x and at most `marker_size` in y.** Of equally
-   near places it takes the highest, and then the leftmost.
-3. A marker with no clear place remains centered, and is `buried`. It's in no other's way.
-
-A place is clear if a marker there overlaps no label and no marker that has stayed or moved, and has
-no labeled point strictly inside it. Edges may touch, and it may be outside the frame.
-
-## How sure you can be
-**Proved,** for both styles of leader and both kinds of slot. With fitted slots, the rules on where
-labels and leaders go hold because they're checked on every call, as the next list says. The claims
-are on `arrange`, and layout/rules.stet defines their terms. No call runs forever, and unless it
-panics:
+## What's proved, and what's only tested
+### Proved
+These rules are proved for both styles of leader and both kinds of slot. With fitted slots, those on
+where labels and leaders go hold because they're checked on every call, as the next list says. The
+claims are on `arrange`, and layout/rules.stet defines their terms. No call runs forever, and unless
+it panics:
 - Input is refused just when a point is outside the frame, two points have the same `number`, or a
   coordinate, size, option or `number` is out of range.
 - Every point gets exactly one label or one marker. Each marker has one entry in the key, which has
@@ -200,7 +236,8 @@ panics:
 The proofs assume the claims of `std` and `graph`, which come with Stet. They don't say how long a
 call takes, or that it can't panic.
 
-**Checked on every call,** which would panic rather than return a bad layout:
+### Checked on every call
+If one of these checks failed, `arrange` would panic rather than return a bad layout.
 - The `graph` library's matching gives each point a slot of its own. The library doesn't claim that,
   and the proofs rely on it.
 - Fitted labels are on allowed sides, stay between the ends or are centered, keep `label_spacing`
@@ -212,45 +249,55 @@ call takes, or that it can't panic.
 - No arithmetic overflows, no index is out of range, and a leader's route that was found once is
   found again.
 
-**Only tested:**
-- That valid input passes those checks. The tests have random figures at five scales, and figures
-  with every number at its limit.
-- Who gets a fitted label: the order of equals, that one side takes just what it holds, that two
-  opposite sides take what NOTES.md promises, and that there are no fewer labels than with `:even`.
-  Also that mixed labels fill over nine tenths of four sides, and that no point is refused an empty
-  side that it could reach. That's compared with a search of the places on that side.
-- That fitted labels are in line if all can be, and that any other can neither be put in line nor
-  moved a unit nearer. Their leaders are no longer on average than with `:even`, for each choice of
-  sides. 100 take under a tenth of a second, and 1,000 under 5 seconds.
-- That leaders to even slots are short, compared with a separate search for the best matching, on
-  figures of up to 40 points. Straight leaders have the least total length. So do right-angled ones,
-  if the points are `leader_spacing` apart in both x and y, and they're within a tenth of it for
-  scattered points, a menu, a keypad or a toolbar. That leaves out any growth of `gap`, which can
-  add nearly half as much again when many leaders go to one side. In a figure with a tight clump
-  their length isn't tested.
-- That no exchange of two labels would part right-angled leaders that run together, or shorten them
-  by a tenth. That's compared with a separate search, on figures of up to 21 points.
-- That few points are `:crowded` where some do line up. The proof allows any number, once two more
-  important points share an x or a y. In the tests all 20 controls of a menu, a keypad, a toolbar or
-  a grid get labels, and with even slots a tight clump gets no fewer than today. No point of a rough
-  row or column, 40 apart, is `:crowded`, whatever the labels' sizes. A point also gets a label if
-  it has a clear way to a spare slot when its turn comes, even once the search is cut short. But a
-  large grid can be as crowded and as slow as a clump, even with its points 40 apart.
-- That 20,000 sorted points fill every slot in under 10 seconds, in six figures with either kind of
-  slot.
-- That as many equally important points get even slots as any slot size allows, if none is
-  `:crowded`. The proof would let one large label push out all of its equals.
-- That right-angled leaders keep `leader_spacing`, for points that are that far apart in both x and
-  y, and for a small menu, keypad or toolbar with a clump elsewhere. Also for two points that nearly
-  line up in an empty frame.
-- That right-angled leaders have one bend where there's room, on a few examples.
-- Which markers stay centered, and that each of the others takes the nearest clear place in its
-  turn, off the labeled points. That's compared with a search of every place, on small figures.
-- That 100,000 `:no_slot` markers take under 5 seconds with straight leaders, in six patterns and
-  four sizes, and at one size with fitted slots or with numbers of their own.
-- That numbers change no label, leader or marker's place, and that gaps in them take no room in the
-  key. That's compared with the same random figures without numbers, or without gaps. Also which
-  point a `Problem` names.
-- That a narrow `gap` grows no more than it has to, and only in a figure that would have a marker.
-- Which of equally important points become markers, the order of the automatic numbers, and the
-  key's columns.
+### Only tested
+**Valid input passes those checks** in random figures at five scales, and in figures with every
+coordinate, size and option at its limit.
+
+**Just which points get labels** is compared with a slow model, on the same figures. It covers the
+order of equally important points, the room that fitted labels find and their use of an empty side.
+The proof alone would let one large label push out all of its equals. Another test checks that mixed
+fitted labels fill over nine tenths of four sides.
+
+**Few points are `:crowded`** in the tests, though the proof allows any number once two more
+important points share an x or a y. None is crowded in a menu, a keypad, a toolbar or a grid of 20
+controls, nor in a rough row or column, nor if it has a clear way to a spare slot when its turn
+comes. Tight clumps have to reach a fixed count of labels with even slots.
+
+**Leaders' lengths** with even slots are compared with a separate search for the best matching, on
+figures of up to 40 points. Straight leaders have the least total length. So do right-angled ones if
+the points are `leader_spacing` apart in both x and y, and they're within a tenth of it for
+scattered points, a menu, a keypad or a toolbar. That leaves out any growth of `gap`, which can add
+nearly half as much again when many leaders go to one side. Their length in a tight clump isn't
+tested. For fitted slots, tests check that no label could be nearer to being in line, and compare
+the leaders' average length with that for even slots.
+
+**Right-angled leaders keep `leader_spacing`** in tests of points that are that far apart in both x
+and y, of a small menu, keypad or toolbar with a clump elsewhere, and of two points that nearly line
+up. A separate search, on figures of up to 21 points, finds no exchange of two labels that would
+help. Only a few examples show that a leader has one bend where there's room.
+
+**Markers' places and numbers** are compared with slow models, on small random figures. Those check
+which markers stay centered, that the others take the nearest clear place, and that your own numbers
+move nothing and leave no gaps in the key. The same figures show that a narrow `gap` grows only when
+and as far as it has to. The order of the automatic numbers, the key's columns and the fault that a
+`Problem` names are tested on examples.
+
+**Speed** is tested against loose limits. 100 fitted labels have to take under a tenth of a second,
+and 1,000 under 5 seconds. 100,000 `:no_slot` markers have to take under 5 seconds with straight
+leaders, and 20,000 sorted points have to fill every slot in under 10.
+
+## Working on the package
+A change has to pass `stet prove --thorough` and `stet test --thorough --scripts`. NOTES.md has the
+rules that must always hold, and the finer ones that this page leaves out.
+
+| Where | What's there |
+|-|-|
+| callouts.stet | `arrange`, its claims and the public types, with the first examples in callouts.tests |
+| layout/ | The private modules, each with any tests of its own beside it. Start at selection.stet |
+| layout/proofs/ | Those modules' lemmas |
+| proofs/ | The long searches that `stet prove` has saved |
+| tests/ | Tests of whole layouts, a file for each subject, which `stet test` runs |
+| tests/helpers/ | What tests share, to make figures and to read and measure layouts |
+| tests/models/ | Slow models of the rules that several tests check. They share no code with the package |
+| test/ | Programs that time large figures. Only `stet test --scripts` runs them, and it needs this name |
+| bench/, demo/ | A program that prints more times, and the bicycle |
