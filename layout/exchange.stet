@@ -55,8 +55,6 @@ fn exchange_pairs(
     invariant if style is :even { stay_sound(figure.frame, exits, old exits) }
 
     for j in 0..i {
-      invariant if style is :even { stay_sound(figure.frame, exits, old exits) }
-
       (a, b) = best_exchange(figure, points, style, exits, places, i, j) else continue
 
       // That search isn't proved. `fitted.draw` checks a whole layout at the end, but one in even
