@@ -299,5 +299,6 @@ rules that must always hold, and the finer ones that this page leaves out.
 | tests/ | Tests of whole layouts, a file for each subject, which `stet test` runs |
 | tests/helpers/ | What tests share, to make figures and to read and measure layouts |
 | tests/models/ | Slow models of the rules that several tests check. They share no code with the package |
-| test/ | Programs that time large figures. Only `stet test --scripts` runs them, and it needs this name |
-| bench/, demo/ | A program that prints more times, and the bicycle |
+| test/ | Scripts that time large figures. Only `stet test --scripts` runs them, and it needs this name |
+| bench/ | Programs to time on an optimized build. A script in test/ runs the one for sorted points |
+| demo/ | The program that draws the bicycle |
