@@ -101,6 +101,7 @@ pub fn arrange(frame: Rect, points: [Point], options: Options = Options {}) -> L
   var marked = markers.unlabeled(points, outcomes)
   numbers = numbering.assign(checked, marked)
   callouts = markers.complete(checked, outcomes, numbers)
+  proof rules.labels_match_at_narrower_gap(frame, points, checked.options, options, callouts)
   proof selection.slots_run_out_at_any_gap(checked, outcomes, options, callouts)
   proof numbering.shown_numbers_are_lowest_free(points, marked, numbers, callouts)
 

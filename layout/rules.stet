@@ -51,6 +51,19 @@ pub spec fn labels_match_points(
   }
 }
 
+// A figure with markers may be laid out with a wider gap than the one that was given.
+pub proof fn labels_match_at_narrower_gap(
+  frame: Rect,
+  points: [Point],
+  used: Options,
+  given: Options,
+  callouts: [Callout],
+) {
+  require labels_match_points(frame, points, used, callouts)
+  require used.sides == given.sides, used.leaders == given.leaders, used.gap >= given.gap
+  claim labels_match_points(frame, points, given, callouts)
+}
+
 // The label has the point's size, and is at least `gap` beyond a side that's allowed. Its leader
 // has the chosen style, and runs from the point to the middle of the label's edge that faces the
 // picture.
